@@ -1,0 +1,49 @@
+// floorplan MIX
+//
+// Plans a factory floor on the terminal, and shows how far its carts travel in a day.
+import cli
+import io
+import screen_io { ScreenIo }
+import system
+import terminal
+import extra/term_ui as ui
+import ./app { App }
+import ./files
+import ./view
+
+// Plans a factory floor, and shows how far its carts travel in a day.
+data Options {
+  mix: cli.File,  // a CSV file with the columns product, daily_quantity, cart_size and route
+}
+
+Options is cli.Cli { mix as "MIX" }
+
+// How long the program has to finish after a signal such as SIGTERM.
+const time_to_stop = 5s
+
+// Takes over the terminal, runs the view until it ends, and then puts the terminal back.
+fn run_on_screen(edit app: App) -> ui.Ending {
+  (ending, received) = terminal.full_screen(time_to_stop, screen => with ScreenIo = screen.io() {
+    ui.run(edit app, (edit draft, edit provider) => with ui.View = edit provider {
+      view.show(edit draft)
+    })
+  })
+
+  // If a signal stopped the program, it exits by that signal once main has returned.
+  if received is some(signal) { Signals.exit_with_signal(signal) }
+  ending
+}
+
+fn report(problem: Str) -> u8 { io.report(1, "floorplan: {system.unquoted_line(problem)}") }
+
+fn main() -> u8 {
+  options = cli.read<Options>("floorplan") catch e { return cli.report(e) }
+  mix = files.read_mix(options.mix.path()) catch e { return report(e.message) }
+  var app = App { mix }
+  ending = run_on_screen(edit app) catch e { return report("can't use the terminal: {e}") }
+
+  match ending {
+    :quit => 0
+    :interrupted => 130  // as a shell reports Ctrl-C
+  }
+}

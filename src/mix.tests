@@ -1,0 +1,48 @@
+const header = "product,daily_quantity,cart_size,route\n"
+
+fn carts(daily_quantity: Quantity, cart_size: CartSize) -> Int {
+  Product { name: "Washer", daily_quantity, cart_size, legs: [] }.carts()
+}
+
+fn complaint(text: Str) -> Text {
+  _ = parse(text) catch e { return e.message }
+  "accepted"
+}
+
+test "a part load takes a whole cart" {
+  expect [carts(0, 8), carts(1, 8), carts(8, 8), carts(9, 8)] == [0, 1, 1, 2]
+  expect carts(Int.max_value(), Int.max_value()) == 1
+}
+
+test "a route becomes its legs, and may return to a station" {
+  mix = parse("{header}Washer,9,4, Press>Wet test > Press\n")
+  legs = [Leg { from: "Press", to: "Wet test" }, Leg { from: "Wet test", to: "Press" }]
+  expect mix.products == [Product { name: "Washer", daily_quantity: 9, cart_size: 4, legs }]
+  expect mix.station_names() == ["Press", "Wet test"]
+}
+
+test "a spreadsheet's export is read" {
+  mix = parse(
+    "\u{feff}Route,Product,Cart Size,Daily Quantity,Note\r\nA > B,\"Dryer, gas\", 4 ,9,\r\n,,,,\r\n"
+  )
+  expect mix.products.map(product => (product.name, product.carts())) == [("Dryer, gas", 3)]
+}
+
+test "a mistake is refused with its line" {
+  expect complaint("{header}W,1,1,A>B\nW,2,1,A>B") == "line 3: W is listed twice"
+  expect complaint("{header}W,1,1,{each("A", "A>", "A> >B")}").starts_with("line 2: a route needs")
+  expect complaint("{header}W,1,0,A>B").contains("must be at least 1")
+  expect complaint("{header}W,-1,1,A>B").contains("can't be negative")
+  expect complaint("{header}W,1.5,1,A>B").contains("line 2")
+  expect complaint("{header} ,1,1,A>B").contains("line 2")
+  expect complaint("product,route\nW,A>B").contains("daily_quantity")
+  expect complaint(header) == "it lists no products"
+}
+
+test "trips that couldn't be added up are refused" {
+  expect complaint("{header}W,500000000,1,A>B>C") == "accepted"
+  expect complaint("{header}W,500000001,1,A>B>C").contains("over a billion")
+  expect complaint("{header}W,{Int.max_value()},1,A>B>C").contains("over a billion")
+}
+
+test "no text makes the reader panic" (rows: Text) { _ = complaint(header + rows) }
