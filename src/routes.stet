@@ -1,0 +1,105 @@
+// Shortest routes along the aisles. A cart moves a square at a time, north, east, south or west.
+import ./grid { Grid, Point, Side }
+
+part routes_proof
+
+// Which of the floor's squares are aisle.
+pub type Aisles = Grid<Bool>
+
+pub fn is_aisle(aisles: Aisles, point: Point) -> Bool { aisles.has(point) and aisles.at(point) }
+
+// Whether a cart can get from `start` to `end` in at most this many steps, without leaving the
+// aisles.
+pub spec fn can_drive(aisles: Aisles, start: Point, end: Point, steps: Int) -> Bool {
+  decreases steps + 1
+
+  if steps < 0 or not is_aisle(aisles, end) { return false }
+  end == start
+    or can_drive(aisles, start, Point { x: end.x, y: end.y - 1 }, steps - 1)
+    or can_drive(aisles, start, Point { x: end.x + 1, y: end.y }, steps - 1)
+    or can_drive(aisles, start, Point { x: end.x, y: end.y + 1 }, steps - 1)
+    or can_drive(aisles, start, Point { x: end.x - 1, y: end.y }, steps - 1)
+}
+
+// Whether `length` is that of the shortest route, or is none because there's no route at all.
+pub spec fn is_shortest(aisles: Aisles, start: Point, end: Point, length: Size?) -> Bool {
+  every steps: Int {
+    can_drive(aisles, start, end, steps) == (length is some(needed) and needed <= steps)
+  }
+}
+
+// The length of the shortest route from one square to each of the others.
+pub type Distances { steps: Grid<Size?> }
+
+pub fn Distances.to(self, end: Point) -> Size? {
+  if @steps.has(end) { @steps.at(end) } else { none }
+}
+
+// A breadth-first search. Each round reaches the squares that are one step further away.
+pub fn distances_from(aisles: Aisles, start: Point) -> Distances {
+  claim every end: Point { is_shortest(aisles, start, end, result.to(end)) } by {
+    settled_is_shortest(aisles, start, result)
+  }
+
+  var found = Distances { steps: Grid.filled<Size?>(aisles.columns, aisles.rows, none) }
+  if not is_aisle(aisles, start) { return found }
+
+  found.steps.set(start, 0)
+  var frontier: List<Point> = [start], length: Size = 0
+  while not frontier.is_empty() {
+    invariant found.to(start) == 0
+    invariant is_sound(aisles, start, found, length)
+    invariant every point in frontier { found.to(point) == length }
+    invariant every point: Point { frontier.has(point) or is_settled(aisles, found, point) }
+
+    var next = List<Point>()
+    for done, point in frontier {
+      invariant found.to(start) == 0
+      invariant is_sound(aisles, start, found, length + 1)
+      invariant every each in frontier { found.to(each) == length }
+      invariant every each in next { found.to(each) == length + 1 }
+      invariant every each: Point {
+        frontier[done..].has(each) or next.has(each) or is_settled(aisles, found, each)
+      }
+
+      found.reach(aisles, point.toward(:north), length + 1, edit next)
+      found.reach(aisles, point.toward(:east), length + 1, edit next)
+      found.reach(aisles, point.toward(:south), length + 1, edit next)
+      found.reach(aisles, point.toward(:west), length + 1, edit next)
+    }
+
+    frontier = next
+    length += 1
+  }
+
+  found
+}
+
+// Records a route of this length to `point`, if it's an aisle square that has none yet.
+fn Distances.reach(edit self, aisles: Aisles, point: Point, length: Size, edit next: List<Point>) {
+  proved require @steps.columns == aisles.columns and @steps.rows == aisles.rows
+  spec is_new = is_aisle(aisles, point) and (old self).to(point) is none
+  claim @steps.columns == aisles.columns and @steps.rows == aisles.rows
+  claim next == if is_new { old next + [point] } else { old next }
+  claim every other: Point {
+    @to(other) == if is_new and other == point { length } else { (old self).to(other) }
+  }
+
+  if is_aisle(aisles, point) and @to(point) is none {
+    @steps.set(point, length)
+    next.push(point)
+  }
+}
+
+// The squares of a shortest route, from `end` back to the start, or none if there's no route.
+pub fn Distances.route_to(self, end: Point) -> List<Point>? {
+  var squares: List<Point> = [end], here = end
+  for remaining in reverse 0..try @to(end) {
+    side = Side.all.first_where(side => @to(here.toward(side)) == remaining)
+      else panic("the search reached each square from one that's a step closer")
+    here = here.toward(side)
+    squares.push(here)
+  }
+
+  squares
+}
