@@ -1,0 +1,125 @@
+// A layout: the floor, its aisles and its stations. A change that's refused changes nothing.
+import ./grid { Extent, Grid, Point }
+import ./routes { Aisles, is_aisle }
+import ./spot { Spot }
+
+pub data Station { name: Text, spot: Spot, is_bolted: Bool = false }
+
+pub type Layout { pub readonly aisles: Aisles, pub readonly stations: List<Station> }
+  // Every station is inside the walls, and off the aisles.
+  claim every station in @stations { stands_clear(@aisles, station.spot) }
+  // No two stations share a name or a square.
+  claim every i in 0..@stations.size, j in 0..@stations.size {
+    if i != j {
+      @stations[i].name != @stations[j].name and not @stations[i].spot.overlaps(@stations[j].spot)
+    }
+  }
+
+spec fn stands_clear(aisles: Aisles, spot: Spot) -> Bool {
+  every point: Point {
+    if spot.covers(point) { aisles.has(point) and not aisles.at(point) }
+  }
+}
+
+pub type Refusal = outside_walls | on_aisle | occupied(Text) | bolted(Text)
+
+pub table Refusal.message(self) -> Text {
+  :outside_walls  => "Everything has to stay inside the walls."
+  :on_aisle       => "A station can't stand on an aisle."
+  :occupied(name) => "{name} is in the way."
+  :bolted(name)   => "{name} is bolted down."
+}
+
+// An empty floor.
+pub fn Layout.new(columns: Extent, rows: Extent) -> Layout {
+  Layout { aisles: Grid.filled(columns, rows, false), stations: [] }
+}
+
+pub fn Layout.find(self, name: Str) -> Size? {
+  @stations.find_where(station => station.name == name)
+}
+
+pub fn Layout.find_at(self, point: Point) -> Size? {
+  @stations.find_where(station => station.spot.covers(point))
+}
+
+// Paints an aisle on a square, or erases it.
+pub fn Layout.set_aisle(edit self, point: Point, is_painted: Bool) {
+  if not @aisles.has(point) { fail Refusal.outside_walls }
+  if is_painted and @find_at(point) is some(index) { fail Refusal.occupied(@stations[index].name) }
+  @aisles.set(point, is_painted)
+}
+
+// Adds a station, or moves the one that has its name.
+pub fn Layout.put(edit self, station: Station) {
+  claim if succeeds { @stations.has(station) }
+  claim every other in old @stations {
+    if other.is_bolted { @stations.has(other) }
+  }
+
+  if @stations.first_where(
+    other => other.name != station.name and other.spot.overlaps(station.spot)
+  ) is some(other) {
+    fail Refusal.occupied(other.name)
+  }
+
+  check_clear(@aisles, station.spot)
+  index = @find(station.name) else return @stations.push(station)
+  if @stations[index].is_bolted { fail Refusal.bolted(station.name) }
+  @stations[index] = station
+}
+
+fn check_clear(aisles: Aisles, spot: Spot) {
+  claim if succeeds { stands_clear(aisles, spot) }
+
+  if not fits(spot, aisles.columns, aisles.rows) { fail Refusal.outside_walls }
+  for y in spot.top..spot.top + spot.height {
+    invariant every point: Point {
+      if spot.covers(point) and point.y < y { not aisles.at(point) }
+    }
+
+    for x in spot.left..spot.left + spot.width {
+      invariant every point: Point {
+        if spot.covers(point) and point.y == y and point.x < x { not aisles.at(point) }
+      }
+
+      if aisles.at(Point { x, y }) { fail Refusal.on_aisle }
+    }
+  }
+}
+
+fn fits(spot: Spot, columns: Extent, rows: Extent) -> Bool {
+  spot.left + spot.width <= columns and spot.top + spot.height <= rows
+}
+
+pub fn Layout.remove(edit self, index: Size) {
+  require index < @stations.size
+
+  if @stations[index].is_bolted { fail Refusal.bolted(@stations[index].name) }
+  _ = @stations.remove(index)
+}
+
+pub fn Layout.toggle_bolts(edit self, index: Size) {
+  require index < @stations.size
+
+  @stations[index].is_bolted = not @stations[index].is_bolted
+}
+
+// Moves the east and south walls. Nothing may be left outside them.
+pub fn Layout.resize(edit self, columns: Extent, rows: Extent) {
+  if @stations.first_where(station => not fits(station.spot, columns, rows)) is some(station) {
+    fail Refusal.occupied(station.name)
+  }
+
+  var resized = Grid.filled(columns, rows, false)
+  for y in 0..@aisles.rows {
+    for x in 0..@aisles.columns {
+      point = Point { x, y }
+      if not is_aisle(@aisles, point) { continue }
+      if not resized.has(point) { fail Refusal.outside_walls }
+      resized.set(point, true)
+    }
+  }
+
+  @aisles = resized
+}

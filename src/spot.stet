@@ -1,0 +1,73 @@
+// The rectangle that a station stands on, and its two doors.
+import ./grid { Extent, Point, Side, max_extent }
+
+pub type Offset = Int where 0 <= it < max_extent
+
+pub data Spot {
+  left: Offset,
+  top: Offset,
+  width: Extent,
+  height: Extent,
+  pickup: Side,
+  drop_off: Side,
+}
+
+pub fn Spot.covers(self, point: Point) -> Bool {
+  @left <= point.x < @left + @width and @top <= point.y < @top + @height
+}
+
+pub fn Spot.overlaps(self, other: Spot) -> Bool {
+  claim result or every point: Point { not (@covers(point) and other.covers(point)) }
+
+  @left < other.left + other.width
+    and other.left < @left + @width
+    and @top < other.top + other.height
+    and other.top < @top + @height
+}
+
+// A station can be turned, so 2 by 3 is the same size as 3 by 2.
+pub fn Spot.is_same_size(self, other: Spot) -> Bool {
+  (@width == other.width and @height == other.height)
+    or (@width == other.height and @height == other.width)
+}
+
+// The station's own square in the middle of this side.
+pub fn Spot.door(self, side: Side) -> Point {
+  claim @covers(result) and not @covers(result.toward(side))
+
+  middle = Point { x: @left + (@width - 1) / 2, y: @top + (@height - 1) / 2 }
+  match side {
+    :north => Point { ..middle, y: @top }
+    :east => Point { ..middle, x: @left + @width - 1 }
+    :south => Point { ..middle, y: @top + @height - 1 }
+    :west => Point { ..middle, x: @left }
+  }
+}
+
+// The squares outside the doors, where carts start and stop.
+pub fn Spot.pickup_stop(self) -> Point { @door(@pickup).toward(@pickup) }
+pub fn Spot.drop_off_stop(self) -> Point { @door(@drop_off).toward(@drop_off) }
+
+// The spot after a quarter turn clockwise. Its north-west corner stays where it is.
+pub fn Spot.turned(self) -> Spot {
+  Spot {
+    ..self,
+    width: @height,
+    height: @width,
+    pickup: @pickup.clockwise,
+    drop_off: @drop_off.clockwise,
+  }
+}
+
+test "carts stop outside the middle of a side" {
+  spot = Spot { left: 2, top: 5, width: 3, height: 2, pickup: :south, drop_off: :west }
+  expect spot.pickup_stop() == Point { x: 3, y: 7 }
+  expect spot.drop_off_stop() == Point { x: 1, y: 5 }
+  expect spot.turned().pickup_stop() == Point { x: 1, y: 6 }
+  expect spot.turned().drop_off_stop() == Point { x: 2, y: 4 }
+}
+
+test "a turn keeps the size, and four of them change nothing" (spot: Spot) {
+  expect spot.turned().is_same_size(spot)
+  expect spot.turned().turned().turned().turned() == spot
+}
