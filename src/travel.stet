@@ -1,0 +1,186 @@
+// How far the carts travel in a day, for a layout and a product mix.
+import ./layout { Layout }
+import ./mix { Leg, Mix, Product }
+import ./routes { distances_from, is_aisle, is_shortest }
+import ./spot { Spot }
+
+pub const feet_per_square = 10
+
+// A day's travel, in feet. An incomplete layout has no figure, because leaving out the trips that
+// can't be driven would make it look like an improvement.
+pub type Score = complete(Int) | incomplete
+
+pub fn Score.beats(self, other: Score) -> Bool {
+  claim if self is :incomplete { not result }
+
+  :complete(feet) = self else return false
+  :complete(other_feet) = other else return true
+  feet < other_feet
+}
+
+// `lengths[from][to]` is the number of squares from one station's pickup to another's drop-off, or
+// none if no aisle joins them. The indexes are those of the layout's stations.
+pub type Lengths = List<List<Size?>>
+
+// `products` has a score for each product in the mix, and `total` is the layout's.
+pub data Travel { lengths: Lengths, products: List<Score>, total: Score }
+
+pub fn measure(layout: Layout, mix: Mix) -> Travel {
+  claim are_shortest(layout, result.lengths)
+  claim result.products.size == mix.products.size
+  claim every i, product in mix.products {
+    is_score_of(result.products[i], layout, result.lengths, product)
+  }
+
+  // The total is that of all the products. No trip is ever left out of it.
+  claim if result.total is :complete(feet) {
+    feet == mix.products.sum(product => product_feet(layout, result.lengths, product))
+  }
+
+  // A layout is complete just when both doors of every station open onto an aisle, and every leg of
+  // every product can be driven.
+  claim (result.total is :complete(_))
+    == (layout.stations.all(
+      station => is_aisle(layout.aisles, station.spot.pickup_stop())
+        and is_aisle(layout.aisles, station.spot.drop_off_stop())
+    ) and mix.products.all(product => can_make(layout, result.lengths, product)))
+
+  lengths = route_lengths(layout)
+  var products = List<Score>(), total = 0, is_complete = true
+  for done, product in mix.products {
+    invariant products.size == done
+    invariant every i in 0..done { is_score_of(products[i], layout, lengths, mix.products[i]) }
+    invariant is_complete == mix.products[..done].all(each => can_make(layout, lengths, each))
+    invariant if is_complete {
+      total == mix.products[..done].sum(each => product_feet(layout, lengths, each))
+    }
+
+    score = score_product(layout, lengths, product)
+    if score is :complete(feet) { total += feet } else { is_complete = false }
+    products.push(score)
+  }
+
+  has_access = layout.stations.all(station => closed_door(layout, station.spot) is none)
+  Travel {
+    lengths,
+    products,
+    total: if is_complete and has_access { :complete(total) } else { :incomplete },
+  }
+}
+
+fn route_lengths(layout: Layout) -> Lengths {
+  claim are_shortest(layout, result)
+
+  layout.stations.map(from => lengths_from(layout, from.spot))
+}
+
+fn lengths_from(layout: Layout, from: Spot) -> List<Size?> {
+  claim result.size == layout.stations.size
+  claim every i, to in layout.stations {
+    is_shortest(layout.aisles, from.pickup_stop(), to.spot.drop_off_stop(), result[i])
+  }
+
+  distances = distances_from(layout.aisles, from.pickup_stop())
+  layout.stations.map(to => distances.to(to.spot.drop_off_stop()))
+}
+
+fn score_product(layout: Layout, lengths: Lengths, product: Product) -> Score {
+  proved require are_shortest(layout, lengths)
+  claim is_score_of(result, layout, lengths, product)
+
+  var squares = 0
+  for done, leg in product.legs {
+    invariant product.legs[..done].all(each => leg_length(layout, lengths, each) is not none)
+    invariant squares == product.legs[..done].sum(each => leg_length(layout, lengths, each) else 0)
+
+    from = layout.find(leg.from) else return :incomplete
+    to = layout.find(leg.to) else return :incomplete
+    squares += lengths[from][to] else return :incomplete
+  }
+
+  :complete(product.carts() * squares * feet_per_square)
+}
+
+pub table Door | title: Str {
+  pickup       | "pickup"
+  drop_off     | "drop-off"
+}
+
+// A door of this spot that doesn't open onto an aisle.
+pub fn closed_door(layout: Layout, spot: Spot) -> Door? {
+  if not is_aisle(layout.aisles, spot.pickup_stop()) { return :pickup }
+  if not is_aisle(layout.aisles, spot.drop_off_stop()) { return :drop_off }
+  none
+}
+
+// A reason why a layout is incomplete.
+pub type Gap = not_placed(Text) | no_access(Text, Door) | no_route(Leg)
+
+pub fn Gap.message(self) -> Text {
+  match self {
+    :not_placed(name) => "{name} isn't placed."
+    :no_access(name, door) => "{name} has no aisle at its {door.title} door."
+    :no_route(leg) => "No aisle leads from {leg.from} to {leg.to}."
+  }
+}
+
+// Lists what the planner has to mend. A leg is listed only if neither of its stations is.
+pub fn find_gaps(layout: Layout, mix: Mix, lengths: Lengths) -> List<Gap> {
+  var gaps = Set<Gap>()
+  for station in layout.stations {
+    if closed_door(layout, station.spot) is some(door) { gaps.add(:no_access(station.name, door)) }
+  }
+
+  for name in mix.station_names() {
+    if layout.find(name) is none { gaps.add(:not_placed(name)) }
+  }
+
+  for product in mix.products {
+    for leg in product.legs {
+      from = layout.find(leg.from) else continue
+      to = layout.find(leg.to) else continue
+      has_access = [from, to].all(i => closed_door(layout, layout.stations[i].spot) is none)
+      if has_access and lengths[from][to] is none { gaps.add(:no_route(leg)) }
+    }
+  }
+
+  gaps.keys()
+}
+
+// The terms that the claims use.
+
+pub spec fn are_shortest(layout: Layout, lengths: [List<Size?>]) -> Bool {
+  lengths.size == layout.stations.size and every i, from in layout.stations {
+    lengths[i].size == layout.stations.size and every j, to in layout.stations {
+      is_shortest(layout.aisles, from.spot.pickup_stop(), to.spot.drop_off_stop(), lengths[i][j])
+    }
+  }
+}
+
+pub spec fn leg_length(layout: Layout, lengths: [List<Size?>], leg: Leg) -> Size? {
+  from = try layout.stations.find_where(station => station.name == leg.from)
+  to = try layout.stations.find_where(station => station.name == leg.to)
+  try (try lengths.get(from)).get(to)
+}
+
+pub spec fn can_make(layout: Layout, lengths: [List<Size?>], product: Product) -> Bool {
+  product.legs.all(leg => leg_length(layout, lengths, leg) is not none)
+}
+
+pub spec fn product_feet(layout: Layout, lengths: [List<Size?>], product: Product) -> Int {
+  squares = product.legs.sum(leg => leg_length(layout, lengths, leg) else 0)
+  product.daily_quantity.ceil_div(product.cart_size) * squares * 10
+}
+
+pub spec fn is_score_of(
+  score: Score,
+  layout: Layout,
+  lengths: [List<Size?>],
+  product: Product,
+) -> Bool {
+  match score {
+    :complete(feet) =>
+      can_make(layout, lengths, product) and feet == product_feet(layout, lengths, product)
+    :incomplete => not can_make(layout, lengths, product)
+  }
+}

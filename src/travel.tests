@@ -1,0 +1,50 @@
+import ./grid { Point }
+import ./plants { Plant, mix_of, model_feet, square, street }
+
+fn messages(layout: Layout, mix: Mix) -> List<Text> {
+  find_gaps(layout, mix, measure(layout, mix).lengths).map(gap => gap.message())
+}
+
+test "products that share a leg don't share a cart" {
+  travel = measure(street(["A", "B", "C"]), mix_of("Washer,1,10,A>B\nDryer,11,10,A>B>C>A"))
+  expect travel.products == [:complete(20), :complete(160)]
+  expect travel.total == :complete(180)
+}
+
+test "a station with no access makes the layout incomplete, even if no product visits it" {
+  var layout = street(["A", "B", "C"])
+  layout.set_aisle(Point { x: 4, y: 1 }, false)
+  mix = mix_of(each("Washer,5,1,A>B", "Washer,5,1,A>C", "Washer,0,1,A>C"))
+  expect measure(layout, mix).total is :incomplete
+  expect messages(layout, mix) == ["C has no aisle at its pickup door."]
+}
+
+test "so does a broken aisle, or a station that isn't placed" {
+  var layout = street(["A", "B", "C"])
+  layout.set_aisle(Point { x: 3, y: 1 }, false)
+  mix = mix_of("Washer,1,1,A>B\nDryer,1,1,B>C\nCombo,1,1,B>C>D")
+  expect measure(layout, mix).products == [:complete(20), :incomplete, :incomplete]
+  expect measure(layout, mix).total is :incomplete
+  expect messages(layout, mix) == ["D isn't placed.", "No aisle leads from B to C."]
+}
+
+test "any complete layout beats an incomplete one, and a tie beats nothing" {
+  expect Score.complete(Int.max_value()).beats(:incomplete)
+  expect not Score.incomplete.beats(each(:incomplete, :complete(Int.max_value())))
+  expect Score.complete(10).beats(:complete(20)) and not Score.complete(20).beats(:complete(20))
+}
+
+test "the total agrees with the model, and an incomplete one is explained" (plant: Plant) {
+  (layout, mix) = (plant.layout(), plant.mix())
+  total = measure(layout, mix).total
+  feet = model_feet(layout.stations, layout, mix)
+  expect total == if feet is some(known) { :complete(known) } else { :incomplete }
+  expect messages(layout, mix).is_empty() == (feet is not none)
+}
+
+test "erasing an aisle never lowers the score" (plant: Plant, erased: u8) {
+  var layout = plant.layout()
+  before = measure(layout, plant.mix()).total
+  layout.set_aisle(square(erased), false)
+  expect not measure(layout, plant.mix()).total.beats(before)
+}
