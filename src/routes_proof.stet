@@ -73,3 +73,25 @@ proof fn settled_is_shortest(aisles: Aisles, start: Point, found: Distances) {
     }
   }
 }
+
+pub proof fn more_aisle_does_no_harm(
+  fewer: Aisles,
+  more: Aisles,
+  start: Point,
+  end: Point,
+  steps: Int,
+) {
+  require every point: Point {
+    if is_aisle(fewer, point) { is_aisle(more, point) }
+  }
+
+  claim if can_drive(fewer, start, end, steps) { can_drive(more, start, end, steps) }
+  decreases steps + 1
+
+  if steps >= 0 and is_aisle(fewer, end) {
+    more_aisle_does_no_harm(fewer, more, start, Point { x: end.x, y: end.y - 1 }, steps - 1)
+    more_aisle_does_no_harm(fewer, more, start, Point { x: end.x + 1, y: end.y }, steps - 1)
+    more_aisle_does_no_harm(fewer, more, start, Point { x: end.x, y: end.y + 1 }, steps - 1)
+    more_aisle_does_no_harm(fewer, more, start, Point { x: end.x - 1, y: end.y }, steps - 1)
+  }
+}

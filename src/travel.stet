@@ -1,8 +1,11 @@
 // How far the carts travel in a day, for a layout and a product mix.
+import ./grid { Point }
 import ./layout { Layout }
 import ./mix { Leg, Mix, Product }
 import ./routes { distances_from, is_aisle, is_shortest }
 import ./spot { Spot }
+
+part travel_proof
 
 pub const feet_per_square = 10
 
