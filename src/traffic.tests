@@ -1,0 +1,35 @@
+import ./grid { Point }
+import ./plants { Plant, mix_of, square, street }
+import ./travel { measure }
+
+fn along_street(traffic: Traffic) -> List<Int> {
+  List.filled_by(traffic.carts.columns, x => traffic.carts.at(Point { x, y: 1 }))
+}
+
+test "carts add up where their routes share an aisle" {
+  traffic = count_traffic(street(["A", "B", "C"]), mix_of("Washer,10,1,A>C\nDryer,5,2,C>B"))
+  expect along_street(traffic) == [10, 10, 13, 13, 13, 0]
+  expect traffic.peak == 13
+}
+
+test "an incomplete layout shows the trips that can be driven" {
+  var layout = street(["A", "B", "C"])
+  layout.set_aisle(Point { x: 3, y: 1 }, false)
+  expect along_street(count_traffic(layout, mix_of("Washer,2,1,A>B>C>D"))) == [2, 2, 2, 0, 0, 0]
+}
+
+test "heat goes by quarters of the peak" {
+  expect [0, 1, 25, 26, 50, 51, 75, 76, 100].map(carts => heat(carts, 100))
+    == [:unused, :light, :light, :moderate, :moderate, :heavy, :heavy, :busiest, :busiest]
+}
+
+// A trip of n steps touches n + 1 squares.
+test "the traffic on the map accounts for the whole mileage" (plant: Plant) {
+  (layout, mix) = (plant.layout(), plant.mix())
+  :complete(feet) = measure(layout, mix).total else return
+  traffic = count_traffic(layout, mix)
+  counts = List.filled_by(70, number => traffic.carts.at(square(u8(number))))
+  trips = mix.products.sum(product => product.carts() * product.legs.size)
+  expect counts.sum() == feet / 10 + trips
+  expect counts.max() == traffic.peak
+}
