@@ -105,6 +105,41 @@ pub fn Layout.toggle_bolts(edit self, index: Size) {
   @stations[index].is_bolted = not @stations[index].is_bolted
 }
 
+// Whether these two stations are free to trade places.
+pub fn Layout.can_swap(self, first: Size, second: Size) -> Bool {
+  first < second < @stations.size
+    and not @stations[first].is_bolted
+    and not @stations[second].is_bolted
+    and @stations[first].spot.is_same_size(@stations[second].spot)
+}
+
+// The layout after two stations have traded spots. The doors stay with the spots, so the aisles
+// that served one station serve the other.
+pub fn Layout.swapped(self, first: Size, second: Size) -> Layout {
+  require @can_swap(first, second)
+  claim is_swap_of(self, result, first, second)
+
+  var stations = copy @stations
+  stations[first].spot = @stations[second].spot
+  stations[second].spot = @stations[first].spot
+  Layout { aisles: @aisles, stations }
+}
+
+// Two loose stations of equal size have traded spots, and nothing else has changed.
+pub spec fn is_swap_of(before: Layout, after: Layout, first: Size, second: Size) -> Bool {
+  if not (first < second < before.stations.size) { return false }
+  (one, other) = (before.stations[first], before.stations[second])
+  not one.is_bolted
+    and not other.is_bolted
+    and min(one.spot.width, one.spot.height) == min(other.spot.width, other.spot.height)
+    and max(one.spot.width, one.spot.height) == max(other.spot.width, other.spot.height)
+    and identical(after.aisles, before.aisles)
+    and after.stations
+      == before.stations
+        .with_item_at(first, Station { ..one, spot: other.spot })
+        .with_item_at(second, Station { ..other, spot: one.spot })
+}
+
 // Moves the east and south walls. Nothing may be left outside them.
 pub fn Layout.resize(edit self, columns: Extent, rows: Extent) {
   if @stations.first_where(station => not fits(station.spot, columns, rows)) is some(station) {

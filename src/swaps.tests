@@ -1,0 +1,52 @@
+import ./grid { Point }
+import ./plants { Plant, mix_of, model_feet, street }
+
+fn summary(layout: Layout, rows: Str) -> List<(Size, Size, Int)> {
+  suggest(layout, mix_of(rows)).map(swap => (swap.first, swap.second, swap.saved_feet))
+}
+
+test "the best swap comes first, and one that saves nothing isn't suggested" {
+  expect summary(street(["A", "B", "C", "D"]), "Washer,1,1,A>D")
+    == [(0, 2, 40), (1, 3, 40), (0, 1, 20), (2, 3, 20)]
+  expect summary(street(["A", "B", "C"]), "Washer,1,1,A>B>C").is_empty()
+  expect summary(street(["A", "B", "C"]), "Washer,0,1,A>C").is_empty()
+}
+
+test "a bolted station is left alone" {
+  var layout = street(["A", "B", "C"])
+  layout.toggle_bolts(0)
+  expect summary(layout, "Washer,1,1,A>C") == [(1, 2, 20)]
+}
+
+test "a swap never saves travel by moving a station to an aisle that's cut off" {
+  var layout = street(["A", "B", "C", "D"])
+  layout.set_aisle(Point { x: 5, y: 1 }, false)
+  expect summary(layout, "Washer,1,1,A>C") == [(0, 1, 20), (1, 2, 20)]
+  expect summary(layout, "Washer,1,1,A>D").is_empty()
+}
+
+test "the suggestions are the best that trying every pair in the model finds" (plant: Plant) {
+  (layout, mix) = (plant.layout(), plant.mix())
+  before = model_feet(layout.stations, layout, mix) else {
+    expect suggest(layout, mix).is_empty()
+    return
+  }
+
+  var savings = List<Int>()
+  for i, one in layout.stations {
+    for j, other in layout.stations[..i] {
+      // In these plants, stations with the same area have the same shape.
+      is_equal = one.spot.width * one.spot.height == other.spot.width * other.spot.height
+      if one.is_bolted or other.is_bolted or not is_equal { continue }
+
+      var stations = copy layout.stations
+      (stations[i].spot, stations[j].spot) = (other.spot, one.spot)
+      if model_feet(stations, layout, mix) is some(after) and after < before {
+        savings.push(before - after)
+      }
+    }
+  }
+
+  expect suggest(layout, mix).map(swap => swap.saved_feet)
+    == savings.sorted().reversed().first_items(5)
+}
