@@ -7,7 +7,7 @@ import screen_io { ScreenIo }
 import system
 import terminal
 import extra/term_ui as ui
-import ./app { App }
+import ./app { App, empty_floor }
 import ./files
 import ./view
 
@@ -39,7 +39,7 @@ fn report(problem: Str) -> u8 { io.report(1, "floorplan: {system.unquoted_line(p
 fn main() -> u8 {
   options = cli.read<Options>("floorplan") catch e { return cli.report(e) }
   mix = files.read_mix(options.mix.path()) catch e { return report(e.message) }
-  var app = App { mix }
+  var app = App.new(mix, empty_floor())
   ending = run_on_screen(edit app) catch e { return report("can't use the terminal: {e}") }
 
   match ending {

@@ -20,7 +20,7 @@ test "it shows the mix, and q quits" with scenarios {
   scenarios.run(main, autostart: false, () => {
     write_file("week.csv", week)
     program = start_command("week.csv", has_terminal: true)
-    press(program, "", "Washer: 13")
+    press(program, "", "100 in 13 carts")
     program.type_text("q")
     expect program.wait_for_exit(5s) == 0
   })
