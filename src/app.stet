@@ -1,12 +1,22 @@
 // The state of the interface, and what the planner can do to it. Nothing here uses the screen or
 // the disk.
+import unicode
 import ./grid { Point, Side }
-import ./layout { Layout }
+import ./layout { Layout, Refusal, Station }
 import ./mix { Mix }
 import ./plan { Plan, work_out }
+import ./spot { Adjustment, Spot }
 
 // What moving the cursor does.
-pub type Tool = look | paint | erase
+pub type Tool = look | paint | erase | carry(Carried)
+
+// A station that has been picked up. The layout doesn't change until it's put down.
+pub data Carried { station: Station, landing: Landing }
+
+// What putting a carried station down would do.
+pub type Landing = fits(Frozen<Plan>) | refused(Refusal)
+
+pub type Dialog = new_station
 
 // The state is copied for each key, so its large parts are frozen.
 pub data App {
@@ -14,6 +24,9 @@ pub data App {
   plan: Frozen<Plan>,
   cursor: Point = Point { x: 0, y: 0 },
   tool: Tool = :look,
+  dialog: Dialog? = none,
+  // The text in the dialog's input.
+  typed: Text = "",
   // What the last key did, or why it did nothing.
   notice: Text = "",
 }
@@ -26,12 +39,17 @@ pub fn App.new(take mix: Mix, take layout: Layout) -> App {
   App { mix: Frozen.of(mix), plan }
 }
 
+// The plan to put on the screen, which includes a carried station if it fits where it's held.
+pub fn App.shown(self) -> Frozen<Plan> {
+  if @tool is :carry(Carried { landing: :fits(preview), .. }) { preview } else { @plan }
+}
+
 fn App.adopt(edit self, take layout: Layout) {
   if layout != @plan.layout.value { @plan = work_out(Frozen.of(layout), @mix.value) }
 }
 
 // Makes a change to the layout, or says why it's refused.
-fn App.change(edit self, apply: fn(edit Layout) fails layout.Refusal) {
+fn App.change(edit self, apply: fn(edit Layout) fails Refusal) {
   var changed = copy @plan.layout.value
   apply(edit changed) catch refusal {
     @notice = refusal.message()
@@ -42,6 +60,7 @@ fn App.change(edit self, apply: fn(edit Layout) fails layout.Refusal) {
 }
 
 pub fn App.step(edit self, side: Side) {
+  if @tool is :carry(_) { return @adjust(:slide(side)) }
   next = @cursor.toward(side)
   if not @plan.layout.aisles.has(next) { return }
   @cursor = next
@@ -58,4 +77,82 @@ fn App.use_brush(edit self) {
   if @tool is not :paint | :erase { return }
   (square, is_painted) = (@cursor, @tool is :paint)
   @change((edit layout) => layout.set_aisle(square, is_painted))
+}
+
+// The stations that the mix needs and the layout lacks.
+pub fn App.unplaced(self) -> List<Text> {
+  @mix.station_names().filter(name => @plan.layout.find(name) is none)
+}
+
+pub fn App.ask_for_station(edit self) {
+  @typed = @unplaced().first() else ""
+  @dialog = :new_station
+}
+
+// Starts carrying a new station that has the typed name.
+pub fn App.add_station(edit self) {
+  name = "{unicode.trim(@typed)}"
+  if name.is_empty() { return }
+  if @plan.layout.find(name) is not none { return @notice.add("{name} is already placed.") }
+
+  @dialog = none
+  spot = Spot {
+    left: @cursor.x,
+    top: @cursor.y,
+    width: 4,
+    height: 3,
+    pickup: :south,
+    drop_off: :south,
+  }
+
+  @carry(Station { name, spot })
+}
+
+fn App.station_at_cursor(edit self) -> Size? {
+  index = @plan.layout.find_at(@cursor)
+  if index is none { @notice = "There's no station here." }
+  index
+}
+
+pub fn App.pick_up(edit self) {
+  index = @station_at_cursor() else return
+  station = @plan.layout.stations[index]
+  if station.is_bolted { return @notice.add(Refusal.bolted(station.name).message()) }
+  @carry(station)
+}
+
+// The cursor follows the station's corner, so the corner has to stay on the floor. The rest of it
+// may hang over a wall until it's put down.
+pub fn App.adjust(edit self, adjustment: Adjustment) {
+  :carry(carried) = @tool else return
+  spot = carried.station.spot.adjusted(adjustment) else return
+  if @plan.layout.aisles.has(spot.corner()) { @carry(Station { ..carried.station, spot }) }
+}
+
+fn App.carry(edit self, take station: Station) {
+  @cursor = station.spot.corner()
+  @tool = :carry(Carried { landing: @try_landing(station), station })
+}
+
+fn App.try_landing(self, station: Station) -> Landing {
+  var layout = copy @plan.layout.value
+  layout.put(station) catch refusal { return :refused(refusal) }
+  :fits(work_out(Frozen.of(layout), @mix.value))
+}
+
+// If the station doesn't fit, it stays in hand. The screen already says why.
+pub fn App.put_down(edit self) {
+  :carry(Carried { landing: :fits(preview), .. }) = @tool else return
+  @adopt(preview.layout.value)
+  @tool = :look
+}
+
+pub fn App.remove_station(edit self) {
+  index = @station_at_cursor() else return
+  @change((edit layout) => layout.remove(index))
+}
+
+pub fn App.toggle_bolts(edit self) {
+  index = @station_at_cursor() else return
+  @change((edit layout) => layout.toggle_bolts(index))
 }

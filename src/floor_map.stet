@@ -1,9 +1,14 @@
 // Draws the floor from above. A square is two columns wide, so that it looks about square.
 import extra/tui { Frame, Run, Style }
 import ./app { App }
-import ./grid { Point }
+import ./grid { Point, Side }
+import ./layout { Station }
 import ./plan { Plan }
 import ./traffic { Heat, heat }
+import ./travel { closed_door }
+
+// Neighbors are told apart by these. None of them is a color that heat or a fault uses.
+const station_colors: [u8; 6] = [110, 146, 116, 182, 75, 152]
 
 // Each heat has its own shading as well as its own color, for terminals that show no colors.
 table shading(level: Heat) -> (Str, tui.Color) {
@@ -29,14 +34,23 @@ pub fn legend(peak: Int) -> List<Run> {
 }
 
 pub fn draw(edit frame: Frame, app: App) {
-  plan = app.plan.value
+  plan = app.shown().value
   origin = Point {
     x: first_visible(app.cursor.x, frame.columns / 2, plan.layout.aisles.columns),
     y: first_visible(app.cursor.y, frame.rows, plan.layout.aisles.rows),
   }
 
   draw_squares(edit frame, origin, plan)
-  put(edit frame, origin, app.cursor, "[]", Style { bold: true, reverse: true })
+  for index, station in plan.layout.stations {
+    draw_station(edit frame, origin, station, station_color(plan, index))
+  }
+
+  if app.tool is :carry(carried) {
+    color: tui.Color = if carried.landing is :fits(_) { :white } else { :magenta }
+    draw_station(edit frame, origin, carried.station, color)
+  } else {
+    put(edit frame, origin, app.cursor, "[]", Style { bold: true })
+  }
 }
 
 // A floor that's larger than the screen scrolls to keep the cursor in the middle.
@@ -62,4 +76,45 @@ fn draw_squares(edit frame: Frame, origin: Point, plan: Plan) {
       }
     }
   }
+}
+
+fn station_color(plan: Plan, index: Size) -> tui.Color {
+  station = plan.layout.stations[index]
+  if closed_door(plan.layout.value, station.spot) is not none { return :numbered(203) }
+  if station.is_bolted {
+    :numbered(246)
+  } else {
+    :numbered(station_colors[index % station_colors.size])
+  }
+}
+
+fn draw_station(edit frame: Frame, origin: Point, station: Station, color: tui.Color) {
+  spot = station.spot
+  style = Style { color, reverse: true }
+  for y in spot.top..spot.top + spot.height {
+    put(edit frame, origin, Point { x: spot.left, y }, "  ".repeat(spot.width), style)
+  }
+
+  // The name goes on the row with no door that's nearest the middle, if there is one.
+  (pickup, drop_off) = (spot.door(spot.pickup), spot.door(spot.drop_off))
+  rows = List.filled_by(spot.height, i => spot.top + i)
+  middle = spot.top + (spot.height - 1) / 2
+  y = rows.min_by(row => (row == pickup.y or row == drop_off.y, (row - middle).abs()))
+    else panic("a station has a row")
+  name =
+    tui.truncate(if station.is_bolted { "*{station.name}" } else { station.name }, 2 * spot.width)
+  indent = " ".repeat((2 * spot.width - tui.display_width(name)) / 2)
+  put(edit frame, origin, Point { x: spot.left, y }, "{indent}{name}", style)
+
+  door_style = Style { ..style, bold: true }
+  if pickup == drop_off { return put(edit frame, origin, pickup, "PD", door_style) }
+  put(edit frame, origin, pickup, "P{arrow(spot.pickup)}", door_style)
+  put(edit frame, origin, drop_off, "D{arrow(spot.drop_off.clockwise.clockwise)}", door_style)
+}
+
+table arrow(heading: Side) -> Str {
+  :north => "↑"
+  :east  => "→"
+  :south => "↓"
+  :west  => "←"
 }

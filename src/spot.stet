@@ -12,6 +12,8 @@ pub data Spot {
   drop_off: Side,
 }
 
+pub fn Spot.corner(self) -> Point { Point { x: @left, y: @top } }
+
 pub fn Spot.covers(self, point: Point) -> Bool {
   @left <= point.x < @left + @width and @top <= point.y < @top + @height
 }
@@ -56,6 +58,32 @@ pub fn Spot.turned(self) -> Spot {
     height: @width,
     pickup: @pickup.clockwise,
     drop_off: @drop_off.clockwise,
+  }
+}
+
+pub type Adjustment =
+  | slide(Side)
+  | grow(columns: Int, rows: Int)
+  | turn
+  | next_pickup
+  | next_drop_off
+
+// Returns none if no floor could hold the result.
+pub fn Spot.adjusted(self, adjustment: Adjustment) -> Spot? {
+  match adjustment {
+    :slide(side) => Spot {
+      ..self,
+      left: try Offset.of(@left + side.dx),
+      top: try Offset.of(@top + side.dy),
+    }
+    :grow(columns, rows) => Spot {
+      ..self,
+      width: try Extent.of(@width + columns),
+      height: try Extent.of(@height + rows),
+    }
+    :turn => @turned()
+    :next_pickup => Spot { ..self, pickup: @pickup.clockwise }
+    :next_drop_off => Spot { ..self, drop_off: @drop_off.clockwise }
   }
 }
 

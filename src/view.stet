@@ -2,8 +2,10 @@
 import extra/term_ui as ui
 import extra/tui { Run, Style }
 import ./app { App }
+import ./dialogs
 import ./floor_map
 import ./grid { Side }
+import ./layout { Station }
 import ./routes { is_aisle }
 import ./wording
 
@@ -26,14 +28,15 @@ pub fn show(edit app: App) {
     ui.panel("Products", width: :fixed(26), () => products(app))
   })
 
-  ui.styled_text(floor_map.legend(app.plan.traffic.peak), wraps: false)
+  ui.styled_text(floor_map.legend(app.shown().traffic.peak), wraps: false)
   status(app)
   ui.label(hints(app.tool), style: Style { dim: true })
   handle_keys(edit app)
+  dialogs.show(edit app)
 }
 
 fn headline(app: App) {
-  plan = app.plan.value
+  plan = app.shown().value
   var runs = List<Run>()
   if plan.gaps.first() is some(gap) {
     more = if plan.gaps.size > 1 { " ({plan.gaps.size - 1} more)" } else { "" }
@@ -54,25 +57,48 @@ fn products(app: App) {
       " {product.daily_quantity.with_commas()} in {product.carts().with_noun("cart", "carts")}",
       style: Style { dim: true },
     )
-    ui.label(" {wording.score(app.plan.travel.products[i])}")
+    ui.label(" {wording.score(app.shown().travel.products[i])}")
   })
 }
 
 fn status(app: App) {
-  if not app.notice.is_empty() { return ui.label(app.notice, style: Style { color: :yellow }) }
+  warning = Style { color: :yellow }
+  if not app.notice.is_empty() and app.dialog is none {
+    return ui.label(app.notice, style: warning)
+  }
 
   plan = app.plan.value
-  if is_aisle(plan.layout.aisles, app.cursor) {
+  if app.tool is :carry(carried) {
+    match carried.landing {
+      :refused(refusal) =>
+        ui.label("{refusal.message()} {describe(carried.station)}", style: warning)
+      :fits(preview) => {
+        change =
+          wording.change(plan.travel.total, preview.travel.total).map(text => " Here: {text}.")
+        ui.label("{describe(carried.station)}{change else ""}")
+      }
+    }
+  } else if plan.layout.find_at(app.cursor) is some(index) {
+    ui.label(describe(plan.layout.stations[index]))
+  } else if is_aisle(plan.layout.aisles, app.cursor) {
     ui.label("Aisle: {plan.traffic.carts.at(app.cursor).with_noun("cart", "carts")} a day")
   } else {
     ui.label("Open floor")
   }
 }
 
+fn describe(station: Station) -> Text {
+  spot = station.spot
+  doors = "pickup {spot.pickup.name}, drop-off {spot.drop_off.name}"
+  bolts = if station.is_bolted { ", bolted down" } else { "" }
+  "{station.name}: {spot.width} × {spot.height}, {doors}{bolts}."
+}
+
 table hints(tool: app.Tool) -> Str {
-  :look  => "a aisle  e erase  q quit"
-  :paint => "PAINTING  arrows lay the aisle  e erase  Esc stop"
-  :erase => "ERASING  arrows clear the aisle  a paint  Esc stop"
+  :look     => "n new  Enter move  b bolt  x remove  a aisle  e erase  q quit"
+  :carry(_) => "Enter put down  p pickup  d drop-off  r turn  [ ] width  - + depth  Esc cancel"
+  :paint    => "PAINTING  arrows lay the aisle  e erase  Esc stop"
+  :erase    => "ERASING  arrows clear the aisle  a paint  Esc stop"
 }
 
 table direction_keys(side: Side) -> (tui.Key, Char, Char) {
@@ -91,8 +117,30 @@ fn handle_keys(edit app: App) {
     }
   }
 
-  if ui.is_pressed(:char('a')) { app.toggle_brush(:paint) }
-  if ui.is_pressed(:char('e')) { app.toggle_brush(:erase) }
+  if app.tool is :carry(_) { carrying_keys(edit app) } else { editing_keys(edit app) }
   if ui.is_pressed(:escape) { app.tool = :look }
   if ui.is_pressed(:char('q')) { ui.quit() }
+}
+
+fn carrying_keys(edit app: App) {
+  if ui.is_pressed(:enter) or ui.is_pressed(:char(' ')) { app.put_down() }
+  if ui.is_pressed(:char('r')) { app.adjust(:turn) }
+  if ui.is_pressed(:char('p')) { app.adjust(:next_pickup) }
+  if ui.is_pressed(:char('d')) { app.adjust(:next_drop_off) }
+  if ui.is_pressed(:char(']')) { app.adjust(:grow(columns: 1, rows: 0)) }
+  if ui.is_pressed(:char('[')) { app.adjust(:grow(columns: -1, rows: 0)) }
+  if ui.is_pressed(:char('+')) or ui.is_pressed(:char('=')) {
+    app.adjust(:grow(columns: 0, rows: 1))
+  }
+
+  if ui.is_pressed(:char('-')) { app.adjust(:grow(columns: 0, rows: -1)) }
+}
+
+fn editing_keys(edit app: App) {
+  if ui.is_pressed(:char('a')) { app.toggle_brush(:paint) }
+  if ui.is_pressed(:char('e')) { app.toggle_brush(:erase) }
+  if ui.is_pressed(:enter) or ui.is_pressed(:char(' ')) { app.pick_up() }
+  if ui.is_pressed(:char('n')) { app.ask_for_station() }
+  if ui.is_pressed(:char('x')) { app.remove_station() }
+  if ui.is_pressed(:char('b')) { app.toggle_bolts() }
 }
