@@ -22,6 +22,11 @@ pub type Dialog = new_station
 pub data App {
   mix: Frozen<Mix>,
   plan: Frozen<Plan>,
+  // Earlier layouts, and those that have been undone. The nearest of each is last.
+  past: List<Frozen<Layout>> = [],
+  future: List<Frozen<Layout>> = [],
+  // Whether the brush has changed anything since it was picked. A whole stroke is undone at once.
+  is_mid_stroke: Bool = false,
   cursor: Point = Point { x: 0, y: 0 },
   tool: Tool = :look,
   dialog: Dialog? = none,
@@ -45,7 +50,33 @@ pub fn App.shown(self) -> Frozen<Plan> {
 }
 
 fn App.adopt(edit self, take layout: Layout) {
-  if layout != @plan.layout.value { @plan = work_out(Frozen.of(layout), @mix.value) }
+  if layout == @plan.layout.value { return }
+  is_brushing = @tool is :paint | :erase
+  if not (is_brushing and @is_mid_stroke) { @past.push(@plan.layout) }
+  @is_mid_stroke = is_brushing
+  @future.clear()
+  @switch_to(Frozen.of(layout))
+}
+
+// The new floor may be smaller, and then the cursor moves in with its walls.
+fn App.switch_to(edit self, layout: Frozen<Layout>) {
+  @plan = work_out(layout, @mix.value)
+  @cursor = Point {
+    x: min(@cursor.x, layout.aisles.columns - 1),
+    y: min(@cursor.y, layout.aisles.rows - 1),
+  }
+}
+
+pub fn App.undo(edit self) {
+  earlier = @past.pop() else return @notice.add("There's nothing to undo.")
+  @future.push(@plan.layout)
+  @switch_to(earlier)
+}
+
+pub fn App.redo(edit self) {
+  later = @future.pop() else return @notice.add("There's nothing to redo.")
+  @past.push(@plan.layout)
+  @switch_to(later)
 }
 
 // Makes a change to the layout, or says why it's refused.
@@ -70,6 +101,7 @@ pub fn App.step(edit self, side: Side) {
 // Starts painting or erasing at the cursor, or stops if that tool is already in use.
 pub fn App.toggle_brush(edit self, take brush: Tool) {
   @tool = if @tool == brush { :look } else { brush }
+  @is_mid_stroke = false
   @use_brush()
 }
 

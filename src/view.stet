@@ -95,7 +95,7 @@ fn describe(station: Station) -> Text {
 }
 
 table hints(tool: app.Tool) -> Str {
-  :look     => "n new  Enter move  b bolt  x remove  a aisle  e erase  q quit"
+  :look     => "n new  Enter move  b bolt  x remove  a aisle  e erase  u undo  q quit"
   :carry(_) => "Enter put down  p pickup  d drop-off  r turn  [ ] width  - + depth  Esc cancel"
   :paint    => "PAINTING  arrows lay the aisle  e erase  Esc stop"
   :erase    => "ERASING  arrows clear the aisle  a paint  Esc stop"
@@ -139,8 +139,17 @@ fn carrying_keys(edit app: App) {
 fn editing_keys(edit app: App) {
   if ui.is_pressed(:char('a')) { app.toggle_brush(:paint) }
   if ui.is_pressed(:char('e')) { app.toggle_brush(:erase) }
-  if ui.is_pressed(:enter) or ui.is_pressed(:char(' ')) { app.pick_up() }
-  if ui.is_pressed(:char('n')) { app.ask_for_station() }
-  if ui.is_pressed(:char('x')) { app.remove_station() }
-  if ui.is_pressed(:char('b')) { app.toggle_bolts() }
+  if is_command(edit app, :enter) or is_command(edit app, :char(' ')) { app.pick_up() }
+  if is_command(edit app, :char('n')) { app.ask_for_station() }
+  if is_command(edit app, :char('x')) { app.remove_station() }
+  if is_command(edit app, :char('b')) { app.toggle_bolts() }
+  if is_command(edit app, :char('u')) { app.undo() }
+  if is_command(edit app, :char('U')) { app.redo() }
+}
+
+// Whether this key was pressed. A command lifts the brush, so that the next move doesn't paint.
+fn is_command(edit app: App, key: tui.Key) -> Bool {
+  if not ui.is_pressed(key) { return false }
+  app.tool = :look
+  true
 }

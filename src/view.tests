@@ -94,3 +94,18 @@ test "a station is drawn with its name and its doors" {
   expect lines[3].starts_with("│ Press  ·")
   expect lines[4].starts_with("│  P↓    ·")
 }
+
+test "undo takes back a whole stroke or a whole move, and redo brings it back" {
+  var desk = desk()
+  expect desk.press("\rlll\r").contains("100 ft a day")
+  expect desk.press("jell").contains("Incomplete")
+  expect desk.press("u").contains("100 ft a day")
+  expect desk.press("u").contains("400 ft a day")
+  expect desk.press("u").contains("nothing to undo")
+  expect desk.press("U").contains("100 ft a day")
+}
+
+test "a new change ends the redo" {
+  var desk = desk()
+  expect desk.press("xubU").contains("nothing to redo")
+}
