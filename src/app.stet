@@ -1,11 +1,12 @@
 // The state of the interface, and what the planner can do to it. Nothing here uses the screen or
 // the disk.
 import unicode
-import ./grid { Point, Side }
+import ./grid { Extent, Point, Side, max_extent }
 import ./layout { Layout, Refusal, Station }
 import ./mix { Mix }
 import ./plan { Plan, work_out }
 import ./spot { Adjustment, Spot }
+import ./swaps { Swap, suggest }
 
 // What moving the cursor does.
 pub type Tool = look | paint | erase | carry(Carried)
@@ -16,7 +17,7 @@ pub data Carried { station: Station, landing: Landing }
 // What putting a carried station down would do.
 pub type Landing = fits(Frozen<Plan>) | refused(Refusal)
 
-pub type Dialog = new_station
+pub type Dialog = new_station | floor_size | swaps(Frozen<List<Swap>>)
 
 // The state is copied for each key, so its large parts are frozen.
 pub data App {
@@ -30,8 +31,9 @@ pub data App {
   cursor: Point = Point { x: 0, y: 0 },
   tool: Tool = :look,
   dialog: Dialog? = none,
-  // The text in the dialog's input.
+  // The text in the dialog's input, and the row that's selected in its list.
   typed: Text = "",
+  selected: Size = 0,
   // What the last key did, or why it did nothing.
   notice: Text = "",
 }
@@ -187,4 +189,40 @@ pub fn App.remove_station(edit self) {
 pub fn App.toggle_bolts(edit self) {
   index = @station_at_cursor() else return
   @change((edit layout) => layout.toggle_bolts(index))
+}
+
+pub fn App.ask_for_floor_size(edit self) {
+  @typed = "{@plan.layout.aisles.columns} x {@plan.layout.aisles.rows}"
+  @dialog = :floor_size
+}
+
+pub fn App.resize_floor(edit self) {
+  extents = @typed.lower_ascii().split('x').map(part => Extent.of(try part.trim().to_int()))
+  [some(columns), some(rows)] =
+    extents else return @notice.add("Type two numbers from 1 to {max_extent}, as in 60 x 40.")
+
+  @dialog = none
+  @change((edit layout) => layout.resize(columns, rows))
+}
+
+pub fn App.suggest_swaps(edit self) {
+  @dialog = none
+  if @plan.travel.total is :incomplete {
+    return @notice.add("Swaps can't be weighed until the layout is complete.")
+  }
+
+  swaps = suggest(@plan.layout.value, @mix.value)
+  if swaps.is_empty() { return @notice.add("No swap would shorten the travel.") }
+  (@dialog, @selected) = (:swaps(Frozen.of(swaps)), 0)
+}
+
+// The other suggestions were for the layout as it was, so they're worked out again.
+pub fn App.take_swap(edit self, swap: Swap) {
+  @adopt(swap.layout)
+  @notice = "Swapped {@swap_title(swap)}. "
+  @suggest_swaps()
+}
+
+pub fn App.swap_title(self, swap: Swap) -> Text {
+  "{@plan.layout.stations[swap.first].name} and {@plan.layout.stations[swap.second].name}"
 }

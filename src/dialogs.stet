@@ -2,10 +2,16 @@
 import extra/term_ui as ui
 import extra/tui { Style }
 import ./app { App }
+import ./swaps { Swap }
+import ./travel { feet_per_square }
+import ./wording
 
 pub fn show(edit app: App) {
-  match app.dialog else return {
+  open = copy app.dialog
+  match open else return {
     :new_station => new_station(edit app)
+    :floor_size => floor_size(edit app)
+    :swaps(swaps) => suggestions(edit app, swaps.value)
   }
 }
 
@@ -38,4 +44,22 @@ fn new_station(edit app: App) {
       if not unplaced.is_empty() { ui.label("Not placed yet: {unplaced.join(", ")}") }
     },
   )
+}
+
+fn floor_size(edit app: App) {
+  dialog(edit app, "Floor size", "Enter move the walls  Esc cancel", (edit state) => {
+    ui.label("Squares across x squares down. A square is {feet_per_square} feet each way.")
+    if ui.text_input("size", edit state.typed) { state.resize_floor() }
+  })
+}
+
+fn suggestions(edit app: App, swaps: [Swap]) {
+  dialog(edit app, "Suggested swaps", "Enter swap them  ↑ ↓ choose  Esc close", (edit state) => {
+    state.selected = ui.list("swaps", swaps.size, state.selected, height: :fixed(swaps.size), i => {
+      saving = wording.distance(swaps[i].saved_feet)
+      ui.label("{saving.pad_start(9)} less a day: {state.swap_title(swaps[i])}")
+    })
+
+    if ui.is_pressed(:enter) { state.take_swap(swaps[state.selected]) }
+  })
 }

@@ -95,7 +95,7 @@ fn describe(station: Station) -> Text {
 }
 
 table hints(tool: app.Tool) -> Str {
-  :look     => "n new  Enter move  b bolt  x remove  a aisle  e erase  u undo  q quit"
+  :look     => "n new  Enter move  b bolt  x remove  a aisle  e erase  s swaps  q quit"
   :carry(_) => "Enter put down  p pickup  d drop-off  r turn  [ ] width  - + depth  Esc cancel"
   :paint    => "PAINTING  arrows lay the aisle  e erase  Esc stop"
   :erase    => "ERASING  arrows clear the aisle  a paint  Esc stop"
@@ -145,6 +145,8 @@ fn editing_keys(edit app: App) {
   if is_command(edit app, :char('b')) { app.toggle_bolts() }
   if is_command(edit app, :char('u')) { app.undo() }
   if is_command(edit app, :char('U')) { app.redo() }
+  if is_command(edit app, :char('f')) { app.ask_for_floor_size() }
+  if is_command(edit app, :char('s')) { app.suggest_swaps() }
 }
 
 // Whether this key was pressed. A command lifts the brush, so that the next move doesn't paint.

@@ -109,3 +109,27 @@ test "a new change ends the redo" {
   var desk = desk()
   expect desk.press("xubU").contains("nothing to redo")
 }
+
+test "a suggested swap saves what it says, and the list is then worked out again" {
+  var desk = desk()
+  offered = desk.press("s")
+  expect offered.contains("200 ft less a day: A and B") and offered.contains("B and C")
+
+  taken = desk.press("\x1b[B\r")
+  expect taken.starts_with("200 ft a day")
+  expect taken.contains("Swapped B and C. No swap would shorten the travel.")
+  expect desk.press("u").starts_with("400 ft a day")
+}
+
+test "an incomplete layout gets no suggestions" {
+  var desk = desk()
+  expect desk.press("xs").contains("until the layout is complete")
+}
+
+test "the walls can move, but not through a station" {
+  var desk = desk()
+  expect desk.press("f\x15{each("251x9", "0x9", "9", "9x9x9", "axb")}\r").contains("from 1 to 250")
+  expect desk.press("\x154 x 3\r").contains("C is in the way.")
+  expect desk.press("f\x1540X30\r").contains("Floor 40 × 30")
+  expect desk.press("LLJJu").contains("Floor 6 × 3") and desk.app.cursor == Point { x: 5, y: 2 }
+}
