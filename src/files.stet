@@ -1,15 +1,73 @@
 // Reads and writes the planner's files.
 import io
+import ./archive { Archive, Saved }
+import ./comparison
 import ./mix { Mix }
+
+// `folder` holds the saved layouts and their comparison.
+pub data Files { mix: Path, folder: Path }
 
 pub data FileProblem { message: Text }
 
-pub fn read_mix(path: Path) -> Mix {
-  text = io.read_text(path) catch e {
+// The screen is frozen while a save waits for another planner's.
+const lock_wait = 10s
+
+fn Files.archive_path(self) -> Path { "{@folder}/layouts.json" }
+fn Files.comparison_path(self) -> Path { "{@folder}/comparison.csv" }
+
+pub fn Files.read_mix(self) -> Mix {
+  text = io.read_text(@mix) catch e {
     fail FileProblem { message: "can't read the product mix: {e.unquoted()}" }
   }
 
   mix.parse(text) catch e {
-    fail FileProblem { message: "{path.display()}: {e.message}" }
+    fail FileProblem { message: "{@mix.display()}: {e.message}" }
+  }
+}
+
+pub fn Files.read_archive(self) -> Archive {
+  bytes = io.read(@archive_path()) catch e {
+    if e.reason is :missing { return Archive.new() }
+    fail FileProblem { message: "can't read the saved layouts: {e.unquoted()}" }
+  }
+
+  archive.from_json(bytes) catch e {
+    fail FileProblem { message: "{@archive_path().display()}: {e.message}" }
+  }
+}
+
+pub type SaveResult =
+  | saved
+  | name_taken
+  | without_comparison(reason: Text)  // The layout itself was saved.
+
+// Saves a layout beside the others, and writes the comparison of them all. The archive is read
+// again under a lock, since another planner may have saved since this one started.
+pub fn Files.save(self, saved: Saved, mix: Mix, may_replace: Bool) -> SaveResult {
+  {
+    io.make_folders(@folder)
+    _lock = io.lock("{@folder}/", wait: lock_wait)
+    var archive = @read_archive()
+    if archive.has(saved.name) and not may_replace { return :name_taken }
+
+    archive.put(saved)
+    io.save(@archive_path(), archive.to_json())
+    @save_comparison(archive, mix) catch e { return :without_comparison(e.message) }
+    :saved
+  } catch io.Error(e) {
+    fail FileProblem { message: "{e.unquoted()}" }
+  }
+}
+
+fn Files.save_comparison(self, archive: Archive, mix: Mix) {
+  text = comparison.to_csv(comparison.score_all(archive, mix), mix)
+  {
+    if io.is_same_file(@comparison_path(), @mix) {
+      fail FileProblem { message: "it would overwrite the product mix" }
+    }
+
+    io.save(@comparison_path(), text)
+  } catch io.Error(e) {
+    fail FileProblem { message: "{e.unquoted()}" }
   }
 }

@@ -1,4 +1,4 @@
-// floorplan MIX
+// floorplan MIX FOLDER
 //
 // Plans a factory floor on the terminal, and shows how far its carts travel in a day.
 import cli
@@ -8,15 +8,16 @@ import system
 import terminal
 import extra/term_ui as ui
 import ./app { App, empty_floor }
-import ./files
+import ./files { Files }
 import ./view
 
 // Plans a factory floor, and shows how far its carts travel in a day.
 data Options {
-  mix: cli.File,  // a CSV file with the columns product, daily_quantity, cart_size and route
+  mix: cli.File,     // a CSV file with the columns product, daily_quantity, cart_size and route
+  folder: cli.File,  // where the layouts and their comparison are saved
 }
 
-Options is cli.Cli { mix as "MIX" }
+Options is cli.Cli { mix as "MIX", folder as "FOLDER" }
 
 // How long the program has to finish after a signal such as SIGTERM.
 const time_to_stop = 5s
@@ -38,7 +39,8 @@ fn report(problem: Str) -> u8 { io.report(1, "floorplan: {system.unquoted_line(p
 
 fn main() -> u8 {
   options = cli.read<Options>("floorplan") catch e { return cli.report(e) }
-  mix = files.read_mix(options.mix.path()) catch e { return report(e.message) }
+  files = Files { mix: options.mix.path(), folder: options.folder.path() }
+  mix = files.read_mix() catch e { return report(e.message) }
   var app = App.new(mix, empty_floor())
   ending = run_on_screen(edit app) catch e { return report("can't use the terminal: {e}") }
 

@@ -19,7 +19,7 @@ fn press(program: HostProcess, keys: Str, expected: Str) {
 test "it shows the mix, and q quits" with scenarios {
   scenarios.run(main, autostart: false, () => {
     write_file("week.csv", week)
-    program = start_command("week.csv", has_terminal: true)
+    program = start_command("week.csv plant", has_terminal: true)
     press(program, "", "100 in 13 carts")
     program.type_text("q")
     expect program.wait_for_exit(5s) == 0
@@ -28,15 +28,15 @@ test "it shows the mix, and q quits" with scenarios {
 
 test "it says why it can't start" with scenarios {
   scenarios.run(main, autostart: false, () => {
-    missing = run_command("week.csv")
+    missing = run_command("week.csv plant")
     expect missing.exit_code == 1 and missing.stderr.contains("can't read the product mix")
 
     write_file("week.csv", "{week}Dryer,5,0,Press > Pack\n")
-    invalid = run_command("week.csv")
+    invalid = run_command("week.csv plant")
     expect invalid.exit_code == 1 and invalid.stderr.contains("line 3")
 
     write_file("week.csv", week)
-    piped = run_command("week.csv")
+    piped = run_command("week.csv plant")
     expect piped.exit_code == 1 and piped.stderr.contains("can't use the terminal")
   })
 }
