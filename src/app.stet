@@ -1,6 +1,7 @@
 // The state of the interface, and what the planner can do to it. Nothing here uses the screen or
 // the disk.
 import unicode
+import ./comparison { Scored }
 import ./grid { Extent, Point, Side, max_extent }
 import ./layout { Layout, Refusal, Station }
 import ./mix { Mix }
@@ -17,12 +18,20 @@ pub data Carried { station: Station, landing: Landing }
 // What putting a carried station down would do.
 pub type Landing = fits(Frozen<Plan>) | refused(Refusal)
 
-pub type Dialog = new_station | floor_size | swaps(Frozen<List<Swap>>)
+pub type Dialog =
+  | new_station
+  | floor_size
+  | swaps(Frozen<List<Swap>>)
+  | save
+  | replace
+  | compare(Frozen<List<Scored>>)
 
 // The state is copied for each key, so its large parts are frozen.
 pub data App {
   mix: Frozen<Mix>,
   plan: Frozen<Plan>,
+  // The layout that was last saved or opened. Changes in the mileage are shown against it.
+  baseline: Frozen<Scored>? = none,
   // Earlier layouts, and those that have been undone. The nearest of each is last.
   past: List<Frozen<Layout>> = [],
   future: List<Frozen<Layout>> = [],
@@ -31,9 +40,10 @@ pub data App {
   cursor: Point = Point { x: 0, y: 0 },
   tool: Tool = :look,
   dialog: Dialog? = none,
-  // The text in the dialog's input, and the row that's selected in its list.
+  // The text in the dialog's input, and the rows that are selected in its lists.
   typed: Text = "",
   selected: Size = 0,
+  selected_product: Size = 0,
   // What the last key did, or why it did nothing.
   notice: Text = "",
 }
@@ -225,4 +235,29 @@ pub fn App.take_swap(edit self, swap: Swap) {
 
 pub fn App.swap_title(self, swap: Swap) -> Text {
   "{@plan.layout.stations[swap.first].name} and {@plan.layout.stations[swap.second].name}"
+}
+
+// Records that the layout on the screen is the one that's saved under this name.
+pub fn App.set_baseline(edit self, name: Str) {
+  (products, total) = (@plan.travel.products, @plan.travel.total)
+  @baseline = Frozen.of(Scored { name, layout: @plan.layout, products, total })
+}
+
+pub fn App.has_unsaved_changes(self) -> Bool {
+  if @baseline is some(saved) { return saved.layout != @plan.layout }
+  @plan.layout.value != empty_floor()
+}
+
+pub fn App.ask_to_save(edit self) {
+  @typed = @baseline?.name else ""
+  @dialog = :save
+}
+
+// Opening is a change like any other, so undo brings back the layout that was on the screen.
+pub fn App.open(edit self, saved: Scored) {
+  undo_hint = if @has_unsaved_changes() { " Press u to get your unsaved layout back." } else { "" }
+  @dialog = none
+  @adopt(saved.layout.value)
+  @set_baseline(saved.name)
+  @notice = "Opened {saved.name}.{undo_hint}"
 }

@@ -2,16 +2,23 @@
 import extra/term_ui as ui
 import extra/tui { Style }
 import ./app { App }
+import ./compare_view
+import ./comparison { Scored }
+import ./files { Files }
+import ./saving
 import ./swaps { Swap }
 import ./travel { feet_per_square }
 import ./wording
 
-pub fn show(edit app: App) {
+pub fn show(edit app: App, files: Files) {
   open = copy app.dialog
   match open else return {
     :new_station => new_station(edit app)
     :floor_size => floor_size(edit app)
     :swaps(swaps) => suggestions(edit app, swaps.value)
+    :save => save(edit app, files)
+    :replace => confirm_replace(edit app, files)
+    :compare(layouts) => compare(edit app, layouts.value)
   }
 }
 
@@ -62,4 +69,26 @@ fn suggestions(edit app: App, swaps: [Swap]) {
 
     if ui.is_pressed(:enter) { state.take_swap(swaps[state.selected]) }
   })
+}
+
+fn save(edit app: App, files: Files) {
+  hints = "Enter save  Ctrl-U clear the name  Esc cancel"
+  dialog(edit app, "Save the layout as", hints, (edit state) => {
+    if ui.text_input("name", edit state.typed, placeholder: "Name") {
+      saving.save(edit state, files, may_replace: false)
+    }
+  })
+}
+
+fn confirm_replace(edit app: App, files: Files) {
+  dialog(edit app, "Replace it?", "y replace  n choose another name  Esc cancel", (edit state) => {
+    ui.text("A layout is already saved as {state.typed}.")
+    if ui.is_pressed(:char('y')) { saving.save(edit state, files, may_replace: true) }
+    if ui.is_pressed(:char('n')) { state.dialog = :save }
+  })
+}
+
+fn compare(edit app: App, layouts: [Scored]) {
+  hints = "↑ ↓ choose  Enter open it  Tab other list  Esc close"
+  dialog(edit app, "Travel a day", hints, (edit state) => compare_view.show(edit state, layouts))
 }

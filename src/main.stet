@@ -7,8 +7,9 @@ import screen_io { ScreenIo }
 import system
 import terminal
 import extra/term_ui as ui
-import ./app { App, empty_floor }
+import ./app { App }
 import ./files { Files }
+import ./saving
 import ./view
 
 // Plans a factory floor, and shows how far its carts travel in a day.
@@ -22,11 +23,14 @@ Options is cli.Cli { mix as "MIX", folder as "FOLDER" }
 // How long the program has to finish after a signal such as SIGTERM.
 const time_to_stop = 5s
 
+// No key uses Alt, so Esc and a quick second key are two keys. The mouse stays free to select text.
+const screen_options = ui.Options { uses_alt: false, uses_mouse: false }
+
 // Takes over the terminal, runs the view until it ends, and then puts the terminal back.
-fn run_on_screen(edit app: App) -> ui.Ending {
+fn run_on_screen(edit app: App, files: Files) -> ui.Ending {
   (ending, received) = terminal.full_screen(time_to_stop, screen => with ScreenIo = screen.io() {
-    ui.run(edit app, (edit draft, edit provider) => with ui.View = edit provider {
-      view.show(edit draft)
+    ui.run(edit app, screen_options, (edit draft, edit provider) => with ui.View = edit provider {
+      view.show(edit draft, files)
     })
   })
 
@@ -40,9 +44,8 @@ fn report(problem: Str) -> u8 { io.report(1, "floorplan: {system.unquoted_line(p
 fn main() -> u8 {
   options = cli.read<Options>("floorplan") catch e { return cli.report(e) }
   files = Files { mix: options.mix.path(), folder: options.folder.path() }
-  mix = files.read_mix() catch e { return report(e.message) }
-  var app = App.new(mix, empty_floor())
-  ending = run_on_screen(edit app) catch e { return report("can't use the terminal: {e}") }
+  var app = saving.start(files) catch e { return report(e.message) }
+  ending = run_on_screen(edit app, files) catch e { return report("can't use the terminal: {e}") }
 
   match ending {
     :quit => 0

@@ -2,17 +2,21 @@
 import extra/term_ui as ui
 import extra/tui { Run, Style }
 import ./app { App }
+import ./compare_view { change_style }
 import ./dialogs
+import ./files { Files }
 import ./floor_map
 import ./grid { Side }
 import ./layout { Station }
 import ./routes { is_aisle }
+import ./saving
+import ./travel { Score }
 import ./wording
 
 const long_step = 5
 
 // This runs again after every key, so the state may only change inside a handler.
-pub fn show(edit app: App) {
+pub fn show(edit app: App, files: Files) {
   ui.intercept_keys(_ => {
     app.notice.clear()
     false
@@ -20,8 +24,7 @@ pub fn show(edit app: App) {
 
   headline(app)
   ui.row(height: :fill, () => {
-    aisles = app.plan.layout.aisles
-    ui.panel("Floor {aisles.columns} × {aisles.rows}", width: :fill, () => {
+    ui.panel(floor_title(app), width: :fill, () => {
       ui.canvas((edit frame) => floor_map.draw(edit frame, app))
     })
 
@@ -31,8 +34,18 @@ pub fn show(edit app: App) {
   ui.styled_text(floor_map.legend(app.shown().traffic.peak), wraps: false)
   status(app)
   ui.label(hints(app.tool), style: Style { dim: true })
-  handle_keys(edit app)
-  dialogs.show(edit app)
+  handle_keys(edit app, files)
+  dialogs.show(edit app, files)
+}
+
+fn floor_title(app: App) -> Text {
+  aisles = app.plan.layout.aisles
+  state = if app.has_unsaved_changes() { " (unsaved)" } else { "" }
+  "{app.baseline?.name else "Floor"} {aisles.columns} × {aisles.rows}{state}"
+}
+
+fn change_run(before: Score, now: Score) -> Run? {
+  Run { text: "  {try wording.change(before, now)}", style: change_style(before, now) }
 }
 
 fn headline(app: App) {
@@ -44,6 +57,9 @@ fn headline(app: App) {
     runs.push(Run { text: "{gap.message()}{more}" })
   } else {
     runs.push(Run { text: "{wording.score(plan.travel.total)} a day", style: Style { bold: true } })
+    if app.baseline is some(saved) and change_run(saved.total, plan.travel.total) is some(change) {
+      runs.append([change, Run { text: " from {saved.name}" }])
+    }
   }
 
   ui.styled_text(runs, wraps: false)
@@ -57,7 +73,16 @@ fn products(app: App) {
       " {product.daily_quantity.with_commas()} in {product.carts().with_noun("cart", "carts")}",
       style: Style { dim: true },
     )
-    ui.label(" {wording.score(app.shown().travel.products[i])}")
+
+    score = app.shown().travel.products[i]
+    var runs: List<Run> = [Run { text: " {wording.score(score)}" }]
+    if app.baseline is some(saved)
+        and saved.products[i] != score
+        and change_run(saved.products[i], score) is some(change) {
+      runs.push(change)
+    }
+
+    ui.styled_text(runs, wraps: false)
   })
 }
 
@@ -95,7 +120,7 @@ fn describe(station: Station) -> Text {
 }
 
 table hints(tool: app.Tool) -> Str {
-  :look     => "n new  Enter move  b bolt  x remove  a aisle  e erase  s swaps  q quit"
+  :look     => "n new  Enter move  a aisle  e erase  s swaps  w save  c compare  q quit"
   :carry(_) => "Enter put down  p pickup  d drop-off  r turn  [ ] width  - + depth  Esc cancel"
   :paint    => "PAINTING  arrows lay the aisle  e erase  Esc stop"
   :erase    => "ERASING  arrows clear the aisle  a paint  Esc stop"
@@ -108,7 +133,7 @@ table direction_keys(side: Side) -> (tui.Key, Char, Char) {
   :west  => (:left, 'h', 'H')
 }
 
-fn handle_keys(edit app: App) {
+fn handle_keys(edit app: App, files: Files) {
   for side in Side.all {
     (arrow, letter, capital) = direction_keys(side)
     if ui.is_pressed(arrow) or ui.is_pressed(:char(letter)) { app.step(side) }
@@ -117,7 +142,7 @@ fn handle_keys(edit app: App) {
     }
   }
 
-  if app.tool is :carry(_) { carrying_keys(edit app) } else { editing_keys(edit app) }
+  if app.tool is :carry(_) { carrying_keys(edit app) } else { editing_keys(edit app, files) }
   if ui.is_pressed(:escape) { app.tool = :look }
   if ui.is_pressed(:char('q')) { ui.quit() }
 }
@@ -136,7 +161,7 @@ fn carrying_keys(edit app: App) {
   if ui.is_pressed(:char('-')) { app.adjust(:grow(columns: 0, rows: -1)) }
 }
 
-fn editing_keys(edit app: App) {
+fn editing_keys(edit app: App, files: Files) {
   if ui.is_pressed(:char('a')) { app.toggle_brush(:paint) }
   if ui.is_pressed(:char('e')) { app.toggle_brush(:erase) }
   if is_command(edit app, :enter) or is_command(edit app, :char(' ')) { app.pick_up() }
@@ -147,6 +172,8 @@ fn editing_keys(edit app: App) {
   if is_command(edit app, :char('U')) { app.redo() }
   if is_command(edit app, :char('f')) { app.ask_for_floor_size() }
   if is_command(edit app, :char('s')) { app.suggest_swaps() }
+  if is_command(edit app, :char('w')) { app.ask_to_save() }
+  if is_command(edit app, :char('c')) { saving.compare(edit app, files) }
 }
 
 // Whether this key was pressed. A command lifts the brush, so that the next move doesn't paint.

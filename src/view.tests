@@ -1,6 +1,9 @@
 // A Session runs the view with no terminal.
+import system { FakeDisk }
 import ./grid { Point }
 import ./plants { mix_of, street }
+
+with Fs, Disk, FileInfo, FileControl = FakeDisk.new()
 
 const escape = "\x1b"
 
@@ -14,8 +17,9 @@ fn desk() -> Desk {
 
 // Types the keys, and returns the text on the screen.
 fn Desk.press(edit self, keys: Str) -> Text {
+  files = Files { mix: "week.csv", folder: "plant" }
   @session.send_keys(keys, uses_alt: false)
-  @session.render((edit provider) => with ui.View = edit provider { show(edit @app) }).text()
+  @session.render((edit provider) => with ui.View = edit provider { show(edit @app, files) }).text()
 }
 
 test "the screen shows the mileage, the products and the busy aisle" {
@@ -132,4 +136,52 @@ test "the walls can move, but not through a station" {
   expect desk.press("\x154 x 3\r").contains("C is in the way.")
   expect desk.press("f\x1540X30\r").contains("Floor 40 × 30")
   expect desk.press("LLJJu").contains("Floor 6 × 3") and desk.app.cursor == Point { x: 5, y: 2 }
+}
+
+// The words that follow this text on the screen, up to the next border.
+fn words_beside(screen: Str, text: Str) -> Text {
+  (_, some(rest)) = screen.cut_text(text) else panic("{text} isn't in {screen}")
+  rest.cut_text("│").0.words().list().join(" ")
+}
+
+test "after a save, changes are shown against the saved layout" {
+  var desk = desk()
+  saved = desk.press("wNow\r")
+  expect saved.contains("Saved Now") and not saved.contains("unsaved")
+
+  changed = desk.press("s\r")
+  expect changed.starts_with("200 ft a day  -200 ft from Now")
+  expect changed.contains("Now 6 × 3 (unsaved)") and changed.contains("│ 200 ft  -200 ft")
+}
+
+test "saved layouts are compared by product, and can be opened" {
+  var desk = desk()
+  expect desk.press("c").contains("No layout has been saved yet.")
+
+  compared = desk.press("wNow\rs\rw\x15Idea\rc\x1b[A")
+  expect words_beside(compared, "│ Idea") == "200 ft 200 ft no change"
+  expect words_beside(compared, "│ Washer") == "400 ft 200 ft -200 ft"
+  expect desk.press("\r").starts_with("400 ft a day  no change from Now")
+}
+
+test "opening a layout doesn't lose the one on the screen" {
+  var desk = desk()
+  expect desk.press("wNow\rs\rc\r").contains("Press u to get your unsaved layout back.")
+  expect desk.press("u").starts_with("200 ft a day")
+}
+
+test "it asks before replacing a saved layout" {
+  var desk = desk()
+  expect desk.press("wNow\rs\rw\r").contains("already saved as Now")
+  expect desk.press("n{escape}").contains("-200 ft from Now")
+  expect desk.press("w\ry").contains("no change from Now")
+}
+
+test "a save that fails says so, and can be tried again" {
+  var desk = desk()
+  Fs.free_bytes = 0
+  failed = desk.press("wNow\r")
+  expect failed.contains("Not saved") and failed.contains("(unsaved)")
+  Fs.free_bytes = 1 << 20
+  expect desk.press("\r").contains("Saved Now")
 }

@@ -1,0 +1,62 @@
+// The saved layouts, and one of them beside the layout on the screen, product by product.
+import extra/term_ui as ui
+import extra/tui { Style }
+import ./app { App }
+import ./comparison { Scored }
+import ./travel { Score }
+import ./wording
+
+// Longer lists scroll, so that the dialog fits in 24 rows.
+const visible_layouts = 5
+const visible_products = 9
+
+fn columns(first_title: Str) -> List<ui.TableColumn> {
+  [
+    ui.TableColumn { title: first_title },
+    ui.TableColumn { title: "Saved", width: :fixed(12), align: :right },
+    ui.TableColumn { title: "On screen", width: :fixed(12), align: :right },
+    ui.TableColumn { title: "Change", width: :fixed(13), align: :right },
+  ]
+}
+
+pub fn show(edit app: App, layouts: [Scored]) {
+  plan = copy app.plan
+  app.selected = ui.table_list(
+    "layouts",
+    columns("Layout"),
+    layouts.size,
+    app.selected,
+    height: :fixed(min(layouts.size, visible_layouts) + 1),
+    (row, column) => cell(column, layouts[row].name, layouts[row].total, plan.travel.total),
+  )
+
+  ui.separator()
+  chosen = layouts[app.selected]
+  mix = copy app.mix
+  app.selected_product = ui.table_list(
+    "by product",
+    columns("Product"),
+    mix.products.size,
+    app.selected_product,
+    height: :fixed(min(mix.products.size, visible_products) + 1),
+    (row, column) => {
+      cell(column, mix.products[row].name, chosen.products[row], plan.travel.products[row])
+    },
+  )
+
+  if ui.is_pressed(:enter) { app.open(chosen) }
+}
+
+fn cell(column: Size, title: Str, saved: Score, now: Score) {
+  match column {
+    0 => ui.label(title)
+    1 => ui.label(wording.score(saved), align: :right)
+    2 => ui.label(wording.score(now), align: :right)
+    else => ui.label(wording.change(saved, now) else "", change_style(saved, now), align: :right)
+  }
+}
+
+pub fn change_style(before: Score, now: Score) -> Style {
+  if now.beats(before) { return Style { color: :green } }
+  if before.beats(now) { Style { color: :red } } else { Style {} }
+}

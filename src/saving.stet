@@ -1,0 +1,47 @@
+// The planner's actions that use the disk. A failure becomes a notice, and the work stays on the
+// screen.
+import unicode
+import ./app { App, empty_floor }
+import ./archive { Saved }
+import ./comparison
+import ./files { Files }
+
+// Starts on the layout that was saved last, or on an empty floor.
+pub fn start(files: Files) -> App {
+  mix = files.read_mix()
+  archive = files.read_archive()
+  latest = archive.layouts.last() else return App.new(mix, empty_floor())
+  var app = App.new(mix, latest.layout.value)
+  app.set_baseline(latest.name)
+  app
+}
+
+// Saves the layout under the typed name.
+pub fn save(edit app: App, files: Files, may_replace: Bool) {
+  name = "{unicode.trim(app.typed)}"
+  if name.is_empty() { return }
+
+  result = files.save(Saved { name, layout: app.plan.layout }, app.mix.value, may_replace) catch e {
+    return app.notice.add("Not saved: {e.message}")
+  }
+
+  match result {
+    :name_taken => {
+      app.dialog = :replace
+      return
+    }
+    :saved => app.notice = "Saved {name}, and the comparison by product."
+    :without_comparison(reason) => app.notice = "Saved {name}, but not the comparison: {reason}"
+  }
+
+  app.dialog = none
+  app.set_baseline(name)
+}
+
+pub fn compare(edit app: App, files: Files) {
+  archive = files.read_archive() catch e { return app.notice.add(e.message) }
+  if archive.layouts.is_empty() { return app.notice.add("No layout has been saved yet.") }
+
+  app.dialog = :compare(Frozen.of(comparison.score_all(archive, app.mix.value)))
+  app.selected = archive.layouts.find_where(saved => saved.name == app.baseline?.name) else 0
+}
