@@ -25,6 +25,7 @@ pub type Dialog =
   | save
   | replace
   | compare(Frozen<List<Scored>>)
+  | quit
 
 // The state is copied for each key, so its large parts are frozen.
 pub data App {

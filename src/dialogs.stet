@@ -19,6 +19,7 @@ pub fn show(edit app: App, files: Files) {
     :save => save(edit app, files)
     :replace => confirm_replace(edit app, files)
     :compare(layouts) => compare(edit app, layouts.value)
+    :quit => confirm_quit(edit app)
   }
 }
 
@@ -91,4 +92,12 @@ fn confirm_replace(edit app: App, files: Files) {
 fn compare(edit app: App, layouts: [Scored]) {
   hints = "↑ ↓ choose  Enter open it  Tab other list  Esc close"
   dialog(edit app, "Travel a day", hints, (edit state) => compare_view.show(edit state, layouts))
+}
+
+fn confirm_quit(edit app: App) {
+  dialog(edit app, "Quit?", "y quit without saving  w save  Esc cancel", (edit state) => {
+    ui.text("The layout has changes that aren't saved.")
+    if ui.is_pressed(:char('y')) { ui.quit() }
+    if ui.is_pressed(:char('w')) { state.ask_to_save() }
+  })
 }

@@ -47,8 +47,16 @@ fn main() -> u8 {
   var app = saving.start(files) catch e { return report(e.message) }
   ending = run_on_screen(edit app, files) catch e { return report("can't use the terminal: {e}") }
 
-  match ending {
-    :quit => 0
-    :interrupted => 130  // as a shell reports Ctrl-C
+  if ending is :quit { return 0 }
+
+  // Ctrl-C, a signal or a lost connection gave the planner no chance to save.
+  if app.has_unsaved_changes() {
+    name = saving.rescue(app, files) catch e {
+      return report("the layout wasn't saved: {e.message}")
+    }
+
+    Log.line("floorplan: the layout was saved as {system.unquoted_line(name)}")
   }
+
+  130  // as a shell reports Ctrl-C
 }

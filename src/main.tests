@@ -1,6 +1,8 @@
 // These tests run the real main on a simulated machine.
 import extra/tui
-import server/scenarios { HostProcess, becomes_true, run_command, start_command, write_file }
+import server/scenarios {
+  HostProcess, becomes_true, read_file, run_command, start_command, write_file,
+}
 
 const week = "product,daily_quantity,cart_size,route\nWasher,100,8,Press > Pack\n"
 
@@ -36,7 +38,56 @@ test "it says why it can't start" with scenarios {
     expect invalid.exit_code == 1 and invalid.stderr.contains("line 3")
 
     write_file("week.csv", week)
+    write_file("damaged/layouts.json", "shopping list")
+    damaged = run_command("week.csv damaged")
+    expect damaged.exit_code == 1 and damaged.stderr.contains("layouts.json")
+
     piped = run_command("week.csv plant")
     expect piped.exit_code == 1 and piped.stderr.contains("can't use the terminal")
+  })
+}
+
+fn start() -> HostProcess { start_command("week.csv plant", has_terminal: true) }
+
+// Places both stations, six squares apart, and paints an aisle between their doors.
+const build_plant = "n\r\rLln\r\rjjjlaHh"
+
+test "a plant is built and saved, and is there at the next start" with scenarios {
+  scenarios.run(main, autostart: false, () => {
+    write_file("week.csv", week)
+    first = start()
+    press(first, "{build_plant}wNow\r", "Saved Now")
+    first.type_text("q")
+    expect first.wait_for_exit(5s) == 0
+    expect (read_file("plant/comparison.csv") else "").contains("Washer,13,780\r\n")
+    press(start(), "", "0.15 mi a day  no change from Now")
+  })
+}
+
+test "q asks before it discards changes" with scenarios {
+  scenarios.run(main, autostart: false, () => {
+    write_file("week.csv", week)
+    program = start()
+    press(program, "aq", "aren't saved")
+    program.type_text("y")
+    expect program.wait_for_exit(5s) == 0 and read_file("plant/layouts.json") is none
+  })
+}
+
+test "Ctrl-C and a signal keep unsaved work, each under a name of its own" with scenarios {
+  scenarios.run(main, autostart: false, () => {
+    write_file("week.csv", week)
+    first = start()
+    press(first, build_plant, "0.15 mi a day")
+    first.type_text("\x03")
+    expect first.wait_for_exit(5s) == 130
+
+    second = start()
+    press(second, "", "no change from Recovered")
+    press(second, "x", "Incomplete")
+    second.signal(each(:term, :hup))
+    _ = second.wait_for_exit(10s)
+    expect (read_file("plant/comparison.csv") else "").contains("Washer,13,780,incomplete")
+    press(start(), "", "Recovered 2 26 × 18")
   })
 }

@@ -45,3 +45,15 @@ pub fn compare(edit app: App, files: Files) {
   app.dialog = :compare(Frozen.of(comparison.score_all(archive, app.mix.value)))
   app.selected = archive.layouts.find_where(saved => saved.name == app.baseline?.name) else 0
 }
+
+// Saves the layout under a name that's free, when there's nobody to ask for one. Returns the name.
+pub fn rescue(app: App, files: Files) -> Text {
+  var name = "Recovered", attempt = 1
+  while files.save(Saved { name, layout: app.plan.layout }, app.mix.value, may_replace: false)
+      is :name_taken {
+    attempt += 1
+    name = "Recovered {attempt}"
+  }
+
+  name
+}

@@ -144,7 +144,9 @@ fn handle_keys(edit app: App, files: Files) {
 
   if app.tool is :carry(_) { carrying_keys(edit app) } else { editing_keys(edit app, files) }
   if ui.is_pressed(:escape) { app.tool = :look }
-  if ui.is_pressed(:char('q')) { ui.quit() }
+  if is_command(edit app, :char('q')) {
+    if app.has_unsaved_changes() { app.dialog = :quit } else { ui.quit() }
+  }
 }
 
 fn carrying_keys(edit app: App) {
