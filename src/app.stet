@@ -1,6 +1,7 @@
 // The state of the interface, and what the planner can do to it. Nothing here uses the screen or
 // the disk.
 import unicode
+import ./archive { Saved }
 import ./comparison { Scored }
 import ./grid { Extent, Point, Side, max_extent }
 import ./layout { Layout, Refusal, Station }
@@ -26,6 +27,7 @@ pub type Dialog =
   | replace
   | compare(Frozen<List<Scored>>)
   | quit
+  | help
 
 // The state is copied for each key, so its large parts are frozen.
 pub data App {
@@ -261,4 +263,14 @@ pub fn App.open(edit self, saved: Scored) {
   @adopt(saved.layout.value)
   @set_baseline(saved.name)
   @notice = "Opened {saved.name}.{undo_hint}"
+}
+
+// The baseline is measured again too, so that a change of mix isn't shown as a change of layout.
+pub fn App.set_mix(edit self, take mix: Mix) {
+  if @baseline is some(before) {
+    @baseline = Frozen.of(comparison.score(Saved { name: before.name, layout: before.layout }, mix))
+  }
+
+  @plan = work_out(@plan.layout, mix)
+  @mix = Frozen.of(mix)
 }

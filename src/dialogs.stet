@@ -10,6 +10,25 @@ import ./swaps { Swap }
 import ./travel { feet_per_square }
 import ./wording
 
+const help = """
+  Arrows, h j k l  move, or five squares with Shift
+  a  paint aisle as you move      e  erase aisle as you move
+  n  new station                  x  remove the station
+  b  bolt it down, or unbolt it   Enter  pick it up, or put it down
+  s  suggest swaps                u U  undo, redo
+  w  save the layout              c  compare or open saved layouts
+  m  load the mix file again      f  floor size
+  PgUp PgDn  scroll the products  q  quit
+
+  While you carry a station:
+  p  next pickup side             d  next drop-off side
+  [ ]  narrower, wider            - +  shallower, deeper
+  r  turn it                      Esc  put it back
+
+  P is a pickup door and D a drop-off. Each needs an aisle just
+  outside it, or the station turns red. * marks a bolted station.
+  """
+
 pub fn show(edit app: App, files: Files) {
   open = copy app.dialog
   match open else return {
@@ -20,6 +39,7 @@ pub fn show(edit app: App, files: Files) {
     :replace => confirm_replace(edit app, files)
     :compare(layouts) => compare(edit app, layouts.value)
     :quit => confirm_quit(edit app)
+    :help => dialog(edit app, "Keys", "Esc close", (edit _) => ui.text(help))
   }
 }
 

@@ -16,6 +16,12 @@ pub fn start(files: Files) -> App {
   app
 }
 
+pub fn reload_mix(edit app: App, files: Files) {
+  mix = files.read_mix() catch e { return app.notice.add("Mix not changed: {e.message}") }
+  app.notice = "Loaded {mix.products.size.with_noun("product", "products")}."
+  app.set_mix(mix)
+}
+
 // Saves the layout under the typed name.
 pub fn save(edit app: App, files: Files, may_replace: Bool) {
   name = "{unicode.trim(app.typed)}"

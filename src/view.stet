@@ -120,7 +120,7 @@ fn describe(station: Station) -> Text {
 }
 
 table hints(tool: app.Tool) -> Str {
-  :look     => "n new  Enter move  a aisle  e erase  s swaps  w save  c compare  q quit"
+  :look     => "n new  Enter move  a aisle  e erase  s swaps  w save  c compare  ? help  q quit"
   :carry(_) => "Enter put down  p pickup  d drop-off  r turn  [ ] width  - + depth  Esc cancel"
   :paint    => "PAINTING  arrows lay the aisle  e erase  Esc stop"
   :erase    => "ERASING  arrows clear the aisle  a paint  Esc stop"
@@ -143,6 +143,7 @@ fn handle_keys(edit app: App, files: Files) {
   }
 
   if app.tool is :carry(_) { carrying_keys(edit app) } else { editing_keys(edit app, files) }
+  if ui.is_pressed(:char('?')) { app.dialog = :help }
   if ui.is_pressed(:escape) { app.tool = :look }
   if is_command(edit app, :char('q')) {
     if app.has_unsaved_changes() { app.dialog = :quit } else { ui.quit() }
@@ -176,6 +177,7 @@ fn editing_keys(edit app: App, files: Files) {
   if is_command(edit app, :char('s')) { app.suggest_swaps() }
   if is_command(edit app, :char('w')) { app.ask_to_save() }
   if is_command(edit app, :char('c')) { saving.compare(edit app, files) }
+  if is_command(edit app, :char('m')) { saving.reload_mix(edit app, files) }
 }
 
 // Whether this key was pressed. A command lifts the brush, so that the next move doesn't paint.

@@ -1,7 +1,8 @@
 // A Session runs the view with no terminal.
+import io
 import system { FakeDisk }
 import ./grid { Point }
-import ./plants { mix_of, street }
+import ./plants { mix_of, model_feet, street }
 
 with Fs, Disk, FileInfo, FileControl = FakeDisk.new()
 
@@ -184,4 +185,35 @@ test "a save that fails says so, and can be tried again" {
   expect failed.contains("Not saved") and failed.contains("(unsaved)")
   Fs.free_bytes = 1 << 20
   expect desk.press("\r").contains("Saved Now")
+}
+
+test "a new mix is measured on both the layout and its baseline" {
+  var desk = desk()
+  _ = desk.press("wNow\rs\r")
+  expect desk.press("m").contains("Mix not changed: can't read the product mix")
+
+  io.save("week.csv", "product,daily_quantity,cart_size,route\nDryer,1,1,B>A\nCombo,1,1,A>C")
+  expect desk.press("m").starts_with("40 ft a day  -20 ft from Now")
+}
+
+test "the help fits on the screen, and a long list of products scrolls" {
+  var desk = desk()
+  desk.app.set_mix(mix_of(List.filled_by(9, i => "Model {i},1,1,A>B").join("\n")))
+  expect desk.press("?").contains("marks a bolted station")
+  expect not desk.press(escape).contains("Model 8")
+  expect desk.press("\x1b[6~").contains("Model 8")
+}
+
+const all_keys = "hjklHJKLaenxb\r\rrpd[]-+uUsswcmfy?1\t\x1b\x1b"
+
+test "whatever is typed, the figures are the model's" (keys: List<u8>, columns: u8, rows: u8) {
+  var desk = desk()
+  desk.session.resize((columns % 100, rows % 30))
+  for key in keys.first_items(60) {
+    _ = desk.press("{Char(all_keys[key % all_keys.size])}")
+    plan = desk.app.shown()
+    feet = model_feet(plan.layout.stations, plan.layout.value, desk.app.mix.value)
+    expect plan.travel.total == if feet is some(known) { :complete(known) } else { :incomplete }
+    expect plan.layout.aisles.has(desk.app.cursor)
+  }
 }
