@@ -14,3 +14,19 @@
 5. A suggested swap only trades stations of equal size, and leaves bolted-down machines alone.
 6. No station stands on another station, on an aisle or outside the walls.
 7. A saved layout comes back as it was saved, and saving one never loses another.
+
+## Other rules
+- A floor is at most 250 squares each way, and a new one is 26 by 18. A mix may have up to a billion cart trips a day, so that the distances can't overflow.
+- Aisles are two-way, and carts don't move diagonally. A trip is measured between the aisle squares outside its two doors, so doors that share a square are 0 feet apart.
+- On a side of even length, the door is the northern or western of the two middle squares.
+- Where two routes are equally short, all of a leg's carts take the same one.
+- Both doors of every station need an aisle, even if no product uses them this week. A product whose quantity is 0 still needs its route.
+- In an incomplete layout, a product whose own route can be driven still shows its distance, and the aisles show the trips that can be driven. No swaps are suggested.
+- Names are matched exactly, apart from spaces at their ends. A product may be listed only once, and a route may visit a station more than once.
+- A station that's turned is still the same size, so 2 by 3 can swap with 3 by 2. The five best swaps are shown.
+- A bolted station can't be moved, reshaped or removed by hand either, until it's unbolted.
+- A station can't be put down on an aisle, so the aisle has to be erased first. The walls can't be moved in past a station or an aisle.
+- Changes in mileage are shown against the layout that was last saved or opened. Saved layouts are always measured with the mix that's loaded now, and `comparison.csv` has the mix of the latest save.
+- The screen shows miles to two places, and feet below a tenth of a mile.
+- Saving over a layout asks first. After Ctrl-C or a signal, unsaved work is saved as "Recovered", "Recovered 2" and so on.
+- A damaged `layouts.json` is reported, and never overwritten.
