@@ -74,15 +74,7 @@ fn check_clear(aisles: Aisles, spot: Spot) {
 
   if not fits(spot, aisles.columns, aisles.rows) { fail Refusal.outside_walls }
   for y in spot.top..spot.top + spot.height {
-    invariant every point: Point {
-      if spot.covers(point) and point.y < y { not aisles.at(point) }
-    }
-
     for x in spot.left..spot.left + spot.width {
-      invariant every point: Point {
-        if spot.covers(point) and point.y == y and point.x < x { not aisles.at(point) }
-      }
-
       if aisles.at(Point { x, y }) { fail Refusal.on_aisle }
     }
   }

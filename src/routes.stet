@@ -50,6 +50,8 @@ pub fn distances_from(aisles: Aisles, start: Point) -> Distances {
     invariant found.to(start) == 0
     invariant is_sound(aisles, start, found, length)
     invariant every point in frontier { found.to(point) == length }
+
+    // Only the frontier can have neighbors left to reach, so the search is done when it's empty.
     invariant every point: Point { frontier.has(point) or is_settled(aisles, found, point) }
 
     var next = List<Point>()

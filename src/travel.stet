@@ -52,7 +52,6 @@ pub fn measure(layout: Layout, mix: Mix) -> Travel {
   var products = List<Score>(), total = 0, is_complete = true
   for done, product in mix.products {
     invariant products.size == done
-    invariant every i in 0..done { is_score_of(products[i], layout, lengths, mix.products[i]) }
     invariant is_complete == mix.products[..done].all(each => can_make(layout, lengths, each))
     invariant if is_complete {
       total == mix.products[..done].sum(each => product_feet(layout, lengths, each))

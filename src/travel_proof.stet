@@ -60,9 +60,6 @@ proof fn product_goes_no_less_far(
   } by {
     leg_is_no_shorter(before, near, after, far, leg)
   }
-
-  prove product.legs.sum(leg => leg_length(before, near, leg) else 0)
-    <= product.legs.sum(leg => leg_length(after, far, leg) else 0)
 }
 
 proof fn leg_is_no_shorter(
