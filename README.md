@@ -45,6 +45,6 @@ A square is 10 feet each way. `P` and `D` mark a station's pickup and drop-off d
 
 That a suggested swap shortens total travel, by just the amount shown, is checked on every call, by measuring the swapped layout in full.
 
-The rest is only tested: that the suggestions are the best swaps, which square of a side is its door, the traffic colors, reading the mix, the screen and its keys, and the files. The totals and the suggestions are compared with a slow model on generated plants. Saving is tested with power cuts, a full disk and several planners at once.
+The rest is only tested: that the suggestions are the best swaps, where a station's doors and stops are, that a station which fits is accepted, the traffic colors, reading the mix, the screen and its keys, and the files. The totals and the suggestions are compared with a slow model on generated plants. Saving is tested with power cuts, a full disk and several planners at once.
 
 On the largest floor, painted all over and with 400 stations, a change takes about half a second to measure, and suggestions take under two.

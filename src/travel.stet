@@ -15,6 +15,8 @@ pub type Score = complete(Int) | incomplete
 
 pub fn Score.beats(self, other: Score) -> Bool {
   claim if self is :incomplete { not result }
+  claim if self is :complete(mine) and other is :complete(theirs) { result == (mine < theirs) }
+  claim if self is :complete(_) and other is :incomplete { result }
 
   :complete(feet) = self else return false
   :complete(other_feet) = other else return true
