@@ -60,12 +60,10 @@ fn new_station(edit app: App) {
     "Enter place it  ↑ ↓ other unplaced stations  Esc cancel",
     (edit state) => {
       unplaced = state.unplaced()
-      if ui.text_input(
-        "name",
-        edit state.typed,
-        placeholder: "Name",
-        history: unplaced.reversed(),
-      ) {
+
+      // The input starts on the first name, and Up goes through its history from the end.
+      others = unplaced.last_items(max(unplaced.size - 1, 0)).reversed()
+      if ui.text_input("name", edit state.typed, placeholder: "Name", history: others) {
         state.add_station()
       }
 

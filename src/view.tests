@@ -79,6 +79,11 @@ test "a removed station is offered again, and can be shaped before it's put down
   expect desk.press("\rddd\r").contains("400 ft a day")
 }
 
+test "Up offers the next station that isn't placed" {
+  var desk = desk()
+  expect desk.press("xllllxn\x1b[A\r").contains("C: 4 × 3")
+}
+
 test "two stations can't have one name" {
   var desk = desk()
   expect desk.press("n B \r").contains("B is already placed.")
