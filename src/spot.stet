@@ -36,6 +36,7 @@ pub fn Spot.is_same_size(self, other: Spot) -> Bool {
 // The station's own square in the middle of this side.
 pub fn Spot.door(self, side: Side) -> Point {
   claim @covers(result) and not @covers(result.toward(side))
+  claim is_stop(self, side, result.toward(side))
 
   middle = Point { x: @left + (@width - 1) / 2, y: @top + (@height - 1) / 2 }
   match side {
@@ -47,8 +48,30 @@ pub fn Spot.door(self, side: Side) -> Point {
 }
 
 // The squares outside the doors, where carts start and stop.
-pub fn Spot.pickup_stop(self) -> Point { @door(@pickup).toward(@pickup) }
-pub fn Spot.drop_off_stop(self) -> Point { @door(@drop_off).toward(@drop_off) }
+pub fn Spot.pickup_stop(self) -> Point {
+  claim is_stop(self, @pickup, result)
+
+  @door(@pickup).toward(@pickup)
+}
+
+pub fn Spot.drop_off_stop(self) -> Point {
+  claim is_stop(self, @drop_off, result)
+
+  @door(@drop_off).toward(@drop_off)
+}
+
+// The square touches this side from outside, and has as much of the side before it as after it. On
+// a side of even length, the spare square is to its east or south.
+spec fn is_stop(spot: Spot, side: Side, square: Point) -> Bool {
+  (west, east) = (square.x - spot.left, spot.left + spot.width - 1 - square.x)
+  (north, south) = (square.y - spot.top, spot.top + spot.height - 1 - square.y)
+  match side {
+    :north => north == -1 and west <= east <= west + 1
+    :south => south == -1 and west <= east <= west + 1
+    :west => west == -1 and north <= south <= north + 1
+    :east => east == -1 and north <= south <= north + 1
+  }
+}
 
 // The spot after a quarter turn clockwise. Its north-west corner stays where it is.
 pub fn Spot.turned(self) -> Spot {
@@ -93,6 +116,17 @@ test "carts stop outside the middle of a side" {
   expect spot.drop_off_stop() == Point { x: 1, y: 5 }
   expect spot.turned().pickup_stop() == Point { x: 1, y: 6 }
   expect spot.turned().drop_off_stop() == Point { x: 2, y: 4 }
+}
+
+test "a long side has its door in the middle too" {
+  (length, middle) = each((4, 1), (5, 2), (6, 2), (7, 3), (249, 124), (250, 124))
+  wide = Spot { left: 10, top: 20, width: length, height: 1, pickup: :north, drop_off: :south }
+  expect wide.pickup_stop() == Point { x: 10 + middle, y: 19 }
+  expect wide.drop_off_stop() == Point { x: 10 + middle, y: 21 }
+
+  deep = Spot { left: 10, top: 20, width: 1, height: length, pickup: :west, drop_off: :east }
+  expect deep.pickup_stop() == Point { x: 9, y: 20 + middle }
+  expect deep.drop_off_stop() == Point { x: 11, y: 20 + middle }
 }
 
 test "a turn keeps the size, and four of them change nothing" (spot: Spot) {

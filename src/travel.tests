@@ -1,4 +1,5 @@
 import ./grid { Point }
+import ./layout { Station }
 import ./plants { Plant, mix_of, model_feet, square, street }
 
 fn messages(layout: Layout, mix: Mix) -> List<Text> {
@@ -9,6 +10,18 @@ test "products that share a leg don't share a cart" {
   travel = measure(street(["A", "B", "C"]), mix_of("Washer,1,10,A>B\nDryer,11,10,A>B>C>A"))
   expect travel.products == [:complete(20), :complete(160)]
   expect travel.total == :complete(180)
+}
+
+test "a long station is measured from the middle of its side, and has no access elsewhere" {
+  var layout = street(["A", "B", "C", "D", "E"])
+  spot = Spot { left: 0, top: 2, width: 9, height: 1, pickup: :north, drop_off: :north }
+  layout.put(Station { name: "Oven", spot })
+  expect measure(layout, mix_of("Washer,1,1,A>Oven\nDryer,1,1,Oven>D")).products
+    == [:complete(40), :complete(20)]
+
+  layout.remove(2)
+  layout.set_aisle(Point { x: 4, y: 1 }, false)
+  expect messages(layout, mix_of("Washer,1,1,A>Oven")) == ["Oven has no aisle at its pickup door."]
 }
 
 test "a station with no access makes the layout incomplete, even if no product visits it" {
