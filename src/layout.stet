@@ -14,6 +14,12 @@ pub type Layout { pub readonly aisles: Aisles, pub readonly stations: List<Stati
       @stations[i].name != @stations[j].name and not @stations[i].spot.overlaps(@stations[j].spot)
     }
   }
+  // A bolted station stays as it is until it's unbolted.
+  claim every method except [toggle_bolts] {
+    every station in old @stations {
+      if station.is_bolted { @stations.has(station) }
+    }
+  }
 
 spec fn stands_clear(aisles: Aisles, spot: Spot) -> Bool {
   every point: Point {
@@ -32,6 +38,9 @@ pub table Refusal.message(self) -> Text {
 
 // An empty floor.
 pub fn Layout.new(columns: Extent, rows: Extent) -> Layout {
+  claim result.aisles.columns == columns and result.aisles.rows == rows
+  claim result.stations.is_empty() and every point: Point { not is_aisle(result.aisles, point) }
+
   Layout { aisles: Grid.filled(columns, rows, false), stations: [] }
 }
 
@@ -45,6 +54,21 @@ pub fn Layout.find_at(self, point: Point) -> Size? {
 
 // Paints an aisle on a square, or erases it.
 pub fn Layout.set_aisle(edit self, point: Point, is_painted: Bool) {
+  claim fails
+    == (not (old @aisles).has(point)
+      or (is_painted and (old @stations).any(station => station.spot.covers(point))))
+  claim if fails { identical(self, old self) }
+
+  // Only that square changes.
+  claim @stations == old @stations
+  claim @aisles.columns == old @aisles.columns and @aisles.rows == old @aisles.rows
+  claim if succeeds {
+    every square: Point {
+      is_aisle(@aisles, square)
+        == if square == point { is_painted } else { is_aisle(old @aisles, square) }
+    }
+  }
+
   if not @aisles.has(point) { fail Refusal.outside_walls }
   if is_painted and @find_at(point) is some(index) { fail Refusal.occupied(@stations[index].name) }
   @aisles.set(point, is_painted)
@@ -52,6 +76,9 @@ pub fn Layout.set_aisle(edit self, point: Point, is_painted: Bool) {
 
 // Adds a station, or moves the one that has its name.
 pub fn Layout.put(edit self, station: Station) {
+  claim succeeds == has_room_for(old self, station)
+  claim if fails { identical(self, old self) }
+  claim if succeeds { is_put(old self, self, station) }
   claim if succeeds { @stations.has(station) }
   claim every other in old @stations {
     if other.is_bolted { @stations.has(other) }
@@ -69,9 +96,32 @@ pub fn Layout.put(edit self, station: Station) {
   @stations[index] = station
 }
 
-fn check_clear(aisles: Aisles, spot: Spot) {
-  claim if succeeds { stands_clear(aisles, spot) }
+// The station's squares are free, and it isn't bolted down somewhere already.
+pub spec fn has_room_for(layout: Layout, station: Station) -> Bool {
+  stands_clear(layout.aisles, station.spot) and every other in layout.stations {
+    if other.name == station.name {
+      not other.is_bolted
+    } else {
+      not other.spot.overlaps(station.spot)
+    }
+  }
+}
 
+// The station has been added, or has replaced the one with its name, and nothing else has changed.
+pub spec fn is_put(before: Layout, after: Layout, station: Station) -> Bool {
+  identical(after.aisles, before.aisles)
+    and after.stations
+      == if before.stations.find_where(other => other.name == station.name) is some(index) {
+        before.stations.with_item_at(index, station)
+      } else {
+        before.stations + [station]
+      }
+}
+
+fn check_clear(aisles: Aisles, spot: Spot) {
+  claim succeeds == stands_clear(aisles, spot)
+
+  prove spot.covers(far_corner(spot))
   if not fits(spot, aisles.columns, aisles.rows) { fail Refusal.outside_walls }
   for y in spot.top..spot.top + spot.height {
     for x in spot.left..spot.left + spot.width {
@@ -80,12 +130,19 @@ fn check_clear(aisles: Aisles, spot: Spot) {
   }
 }
 
+spec fn far_corner(spot: Spot) -> Point {
+  Point { x: spot.left + spot.width - 1, y: spot.top + spot.height - 1 }
+}
+
 fn fits(spot: Spot, columns: Extent, rows: Extent) -> Bool {
   spot.left + spot.width <= columns and spot.top + spot.height <= rows
 }
 
 pub fn Layout.remove(edit self, index: Size) {
   require index < @stations.size
+  claim fails == (old @stations)[index].is_bolted
+  claim identical(@aisles, old @aisles)
+  claim @stations == if succeeds { (old @stations).without(index) } else { old @stations }
 
   if @stations[index].is_bolted { fail Refusal.bolted(@stations[index].name) }
   _ = @stations.remove(index)
@@ -93,6 +150,10 @@ pub fn Layout.remove(edit self, index: Size) {
 
 pub fn Layout.toggle_bolts(edit self, index: Size) {
   require index < @stations.size
+  spec before = (old @stations)[index]
+  claim identical(@aisles, old @aisles)
+  claim @stations
+    == (old @stations).with_item_at(index, Station { ..before, is_bolted: not before.is_bolted })
 
   @stations[index].is_bolted = not @stations[index].is_bolted
 }
@@ -134,13 +195,36 @@ pub spec fn is_swap_of(before: Layout, after: Layout, first: Size, second: Size)
 
 // Moves the east and south walls. Nothing may be left outside them.
 pub fn Layout.resize(edit self, columns: Extent, rows: Extent) {
+  claim succeeds == every point: Point {
+    if is_aisle(old @aisles, point) or (old @stations).any(station => station.spot.covers(point)) {
+      point.x < columns and point.y < rows
+    }
+  }
+
+  claim if fails { identical(self, old self) }
+  claim if succeeds { @aisles.columns == columns and @aisles.rows == rows }
+
+  // Every station and every square of aisle stays where it is, and the new squares are open floor.
+  claim @stations == old @stations
+  claim every point: Point { is_aisle(@aisles, point) == is_aisle(old @aisles, point) }
+
   if @stations.first_where(station => not fits(station.spot, columns, rows)) is some(station) {
+    prove station.spot.covers(far_corner(station.spot))
     fail Refusal.occupied(station.name)
   }
 
   var resized = Grid.filled(columns, rows, false)
   for y in 0..@aisles.rows {
+    invariant every square: Point {
+      is_aisle(resized, square) == (is_aisle(@aisles, square) and square.y < y)
+    }
+
     for x in 0..@aisles.columns {
+      invariant every square: Point {
+        is_aisle(resized, square)
+          == (is_aisle(@aisles, square) and (square.y < y or (square.y == y and square.x < x)))
+      }
+
       point = Point { x, y }
       if not is_aisle(@aisles, point) { continue }
       if not resized.has(point) { fail Refusal.outside_walls }

@@ -21,6 +21,10 @@ pub fn Spot.covers(self, point: Point) -> Bool {
 pub fn Spot.overlaps(self, other: Spot) -> Bool {
   claim result or every point: Point { not (@covers(point) and other.covers(point)) }
 
+  // Two spots that only touch don't overlap.
+  spec shared = Point { x: max(@left, other.left), y: max(@top, other.top) }
+  claim if result { @covers(shared) and other.covers(shared) }
+
   @left < other.left + other.width
     and other.left < @left + @width
     and @top < other.top + other.height
