@@ -24,11 +24,29 @@ pub fn Product.carts(self) -> Quantity {
   @daily_quantity.ceil_div(@cart_size)
 }
 
+pub spec fn Product.visits(self, station: Str) -> Bool {
+  @legs.any(leg => leg.from == station or leg.to == station)
+}
+
 // The stations that the products visit, each once, in the order of their first mention.
 pub fn Mix.station_names(self) -> List<Text> {
+  claim every name: Text {
+    result.has(name) == @products.any(product => product.visits(name))
+  }
+
   var names = Set<Text>()
-  for product in @products {
-    for leg in product.legs {
+  for done, product in @products {
+    invariant every name: Text {
+      names.has(name) == @products[..done].any(each => each.visits(name))
+    }
+
+    for legs_done, leg in product.legs {
+      invariant every name: Text {
+        names.has(name)
+          == (@products[..done].any(each => each.visits(name))
+            or product.legs[..legs_done].any(each => each.from == name or each.to == name))
+      }
+
       names.add(leg.from)
       names.add(leg.to)
     }

@@ -42,25 +42,19 @@ pub fn measure(layout: Layout, mix: Mix) -> Travel {
     feet == mix.products.sum(product => product_feet(layout, result.lengths, product))
   }
 
-  // A layout is complete just when both doors of every station open onto an aisle, and every leg of
-  // every product can be driven.
-  claim (result.total is :complete(_))
-    == (layout.stations.all(
-      station => is_aisle(layout.aisles, station.spot.pickup_stop())
-        and is_aisle(layout.aisles, station.spot.drop_off_stop())
-    ) and mix.products.all(product => can_make(layout, result.lengths, product)))
+  claim (result.total is :complete(_)) == is_complete(layout, result.lengths, mix)
 
   lengths = route_lengths(layout)
-  var products = List<Score>(), total = 0, is_complete = true
+  var products = List<Score>(), total = 0, can_make_all = true
   for done, product in mix.products {
     invariant products.size == done
-    invariant is_complete == mix.products[..done].all(each => can_make(layout, lengths, each))
-    invariant if is_complete {
+    invariant can_make_all == mix.products[..done].all(each => can_make(layout, lengths, each))
+    invariant if can_make_all {
       total == mix.products[..done].sum(each => product_feet(layout, lengths, each))
     }
 
     score = score_product(layout, lengths, product)
-    if score is :complete(feet) { total += feet } else { is_complete = false }
+    if score is :complete(feet) { total += feet } else { can_make_all = false }
     products.push(score)
   }
 
@@ -68,7 +62,7 @@ pub fn measure(layout: Layout, mix: Mix) -> Travel {
   Travel {
     lengths,
     products,
-    total: if is_complete and has_access { :complete(total) } else { :incomplete },
+    total: if can_make_all and has_access { :complete(total) } else { :incomplete },
   }
 }
 
@@ -130,17 +124,46 @@ pub fn Gap.message(self) -> Text {
 
 // Lists what the planner has to mend. A leg is listed only if neither of its stations is.
 pub fn find_gaps(layout: Layout, mix: Mix, lengths: Lengths) -> List<Gap> {
+  proved require are_shortest(layout, lengths)
+  claim result.is_empty() == is_complete(layout, lengths, mix)
+  claim every gap in result { is_real(gap, layout, lengths, mix) }
+
   var gaps = Set<Gap>()
-  for station in layout.stations {
+  for done, station in layout.stations {
+    invariant every gap in gaps { is_real(gap, layout, lengths, mix) }
+    invariant gaps.is_empty()
+      == layout.stations[..done].all(each => closed_door(layout, each.spot) is none)
+
     if closed_door(layout, station.spot) is some(door) { gaps.add(:no_access(station.name, door)) }
   }
 
-  for name in mix.station_names() {
+  spec all_have_access = gaps.is_empty()
+  names = mix.station_names()
+  for done, name in names {
+    invariant every gap in gaps { is_real(gap, layout, lengths, mix) }
+    invariant gaps.is_empty()
+      == (all_have_access and names[..done].all(each => layout.find(each) is not none))
+
     if layout.find(name) is none { gaps.add(:not_placed(name)) }
   }
 
-  for product in mix.products {
-    for leg in product.legs {
+  spec all_are_ready = gaps.is_empty()
+  prove if gaps.is_empty() {
+    every product in mix.products, leg in product.legs { names.has(leg.from) and names.has(leg.to) }
+  }
+
+  for done, product in mix.products {
+    invariant every gap in gaps { is_real(gap, layout, lengths, mix) }
+    invariant gaps.is_empty()
+      == (all_are_ready and mix.products[..done].all(each => can_make(layout, lengths, each)))
+
+    for legs_done, leg in product.legs {
+      invariant every gap in gaps { is_real(gap, layout, lengths, mix) }
+      invariant gaps.is_empty()
+        == (all_are_ready
+          and mix.products[..done].all(each => can_make(layout, lengths, each))
+          and product.legs[..legs_done].all(each => leg_length(layout, lengths, each) is not none))
+
       from = layout.find(leg.from) else continue
       to = layout.find(leg.to) else continue
       has_access = [from, to].all(i => closed_door(layout, layout.stations[i].spot) is none)
@@ -169,6 +192,30 @@ pub spec fn leg_length(layout: Layout, lengths: [List<Size?>], leg: Leg) -> Size
 
 pub spec fn can_make(layout: Layout, lengths: [List<Size?>], product: Product) -> Bool {
   product.legs.all(leg => leg_length(layout, lengths, leg) is not none)
+}
+
+// Both doors of every station open onto an aisle, and every leg of every product can be driven.
+pub spec fn is_complete(layout: Layout, lengths: [List<Size?>], mix: Mix) -> Bool {
+  layout.stations.all(
+    station => is_aisle(layout.aisles, station.spot.pickup_stop())
+      and is_aisle(layout.aisles, station.spot.drop_off_stop())
+  ) and mix.products.all(product => can_make(layout, lengths, product))
+}
+
+// What the gap's message tells the planner is true.
+pub spec fn is_real(gap: Gap, layout: Layout, lengths: [List<Size?>], mix: Mix) -> Bool {
+  match gap {
+    :not_placed(name) => mix.products.any(product => product.visits(name))
+      and not layout.stations.any(station => station.name == name)
+    :no_access(name, :pickup) => layout.stations.any(
+      station => station.name == name and not is_aisle(layout.aisles, station.spot.pickup_stop())
+    )
+    :no_access(name, :drop_off) => layout.stations.any(
+      station => station.name == name and not is_aisle(layout.aisles, station.spot.drop_off_stop())
+    )
+    :no_route(leg) => mix.products.any(product => product.legs.has(leg))
+      and leg_length(layout, lengths, leg) is none
+  }
 }
 
 pub spec fn product_feet(layout: Layout, lengths: [List<Size?>], product: Product) -> Int {
