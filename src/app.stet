@@ -31,7 +31,6 @@ pub type Dialog =
 
 // The state is copied for each key, so its large parts are frozen.
 pub data App {
-  mix: Frozen<Mix>,
   plan: Frozen<Plan>,
   // The layout that was last saved or opened. Changes in the mileage are shown against it.
   baseline: Frozen<Scored>? = none,
@@ -55,8 +54,7 @@ pub data App {
 pub fn empty_floor() -> Layout { Layout.new(26, 18) }
 
 pub fn App.new(take mix: Mix, take layout: Layout) -> App {
-  plan = work_out(Frozen.of(layout), mix)
-  App { mix: Frozen.of(mix), plan }
+  App { plan: work_out(Frozen.of(layout), Frozen.of(mix)) }
 }
 
 // The plan to put on the screen, which includes a carried station if it fits where it's held.
@@ -75,7 +73,7 @@ fn App.adopt(edit self, take layout: Layout) {
 
 // The new floor may be smaller, and then the cursor moves in with its walls.
 fn App.switch_to(edit self, layout: Frozen<Layout>) {
-  @plan = work_out(layout, @mix.value)
+  @plan = work_out(layout, @plan.mix)
   @cursor = Point {
     x: min(@cursor.x, layout.aisles.columns - 1),
     y: min(@cursor.y, layout.aisles.rows - 1),
@@ -128,7 +126,7 @@ fn App.use_brush(edit self) {
 
 // The stations that the mix needs and the layout lacks.
 pub fn App.unplaced(self) -> List<Text> {
-  @mix.station_names().filter(name => @plan.layout.find(name) is none)
+  @plan.mix.station_names().filter(name => @plan.layout.find(name) is none)
 }
 
 pub fn App.ask_for_station(edit self) {
@@ -184,7 +182,7 @@ fn App.carry(edit self, take station: Station) {
 fn App.try_landing(self, station: Station) -> Landing {
   var layout = copy @plan.layout.value
   layout.put(station) catch refusal { return :refused(refusal) }
-  :fits(work_out(Frozen.of(layout), @mix.value))
+  :fits(work_out(Frozen.of(layout), @plan.mix))
 }
 
 // If the station doesn't fit, it stays in hand. The screen already says why.
@@ -224,7 +222,7 @@ pub fn App.suggest_swaps(edit self) {
     return @notice.add("Swaps can't be weighed until the layout is complete.")
   }
 
-  swaps = suggest(@plan.layout.value, @mix.value)
+  swaps = suggest(@plan.layout.value, @plan.mix.value)
   if swaps.is_empty() { return @notice.add("No swap would shorten the travel.") }
   (@dialog, @selected) = (:swaps(Frozen.of(swaps)), 0)
 }
@@ -271,6 +269,5 @@ pub fn App.set_mix(edit self, take mix: Mix) {
     @baseline = Frozen.of(comparison.score(Saved { name: before.name, layout: before.layout }, mix))
   }
 
-  @plan = work_out(@plan.layout, mix)
-  @mix = Frozen.of(mix)
+  @plan = work_out(@plan.layout, Frozen.of(mix))
 }

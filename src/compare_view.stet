@@ -32,7 +32,7 @@ pub fn show(edit app: App, layouts: [Scored]) {
 
   ui.separator()
   chosen = layouts[app.selected]
-  mix = copy app.mix
+  mix = plan.mix
   app.selected_product = ui.table_list(
     "by product",
     columns("Product"),

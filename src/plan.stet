@@ -2,19 +2,27 @@
 import ./layout { Layout }
 import ./mix { Mix }
 import ./traffic { Traffic, count_traffic }
-import ./travel { Gap, Travel, find_gaps, measure }
+import ./travel { Gap, Travel, find_gaps, is_real, measure }
 
-// The fields can't be changed, so the figures on the screen always belong to the layout beside
-// them.
+// The fields can't be changed, so the figures on the screen always belong to the layout and the mix
+// beside them.
 pub type Plan {
   pub readonly layout: Frozen<Layout>,
+  pub readonly mix: Frozen<Mix>,
   pub readonly travel: Travel,
   pub readonly gaps: List<Gap>,
   pub readonly traffic: Traffic,
 }
+  claim @travel == measure(@layout.value, @mix.value)
+  claim @traffic == count_traffic(@layout.value, @mix.value)
+  claim every gap in @gaps { is_real(gap, @layout.value, @travel.lengths, @mix.value) }
+  // The headline shows the first gap, or the total if there's none.
+  claim @gaps.is_empty() == (@travel.total is :complete(_))
 
-pub fn work_out(layout: Frozen<Layout>, mix: Mix) -> Frozen<Plan> {
-  travel = measure(layout.value, mix)
-  gaps = find_gaps(layout.value, mix, travel.lengths)
-  Frozen.of(Plan { layout, travel, gaps, traffic: count_traffic(layout.value, mix) })
+pub fn work_out(layout: Frozen<Layout>, mix: Frozen<Mix>) -> Frozen<Plan> {
+  claim identical(result.layout, layout) and identical(result.mix, mix)
+
+  travel = measure(layout.value, mix.value)
+  gaps = find_gaps(layout.value, mix.value, travel.lengths)
+  Frozen.of(Plan { layout, mix, travel, gaps, traffic: count_traffic(layout.value, mix.value) })
 }

@@ -27,7 +27,11 @@ pub fn save(edit app: App, files: Files, may_replace: Bool) {
   name = "{unicode.trim(app.typed)}"
   if name.is_empty() { return }
 
-  result = files.save(Saved { name, layout: app.plan.layout }, app.mix.value, may_replace) catch e {
+  result = files.save(
+    Saved { name, layout: app.plan.layout },
+    app.plan.mix.value,
+    may_replace,
+  ) catch e {
     return app.notice.add("Not saved: {e.message}")
   }
 
@@ -48,14 +52,14 @@ pub fn compare(edit app: App, files: Files) {
   archive = files.read_archive() catch e { return app.notice.add(e.message) }
   if archive.layouts.is_empty() { return app.notice.add("No layout has been saved yet.") }
 
-  app.dialog = :compare(Frozen.of(comparison.score_all(archive, app.mix.value)))
+  app.dialog = :compare(Frozen.of(comparison.score_all(archive, app.plan.mix.value)))
   app.selected = archive.layouts.find_where(saved => saved.name == app.baseline?.name) else 0
 }
 
 // Saves the layout under a name that's free, when there's nobody to ask for one. Returns the name.
 pub fn rescue(app: App, files: Files) -> Text {
   var name = "Recovered", attempt = 1
-  while files.save(Saved { name, layout: app.plan.layout }, app.mix.value, may_replace: false)
+  while files.save(Saved { name, layout: app.plan.layout }, app.plan.mix.value, may_replace: false)
       is :name_taken {
     attempt += 1
     name = "Recovered {attempt}"

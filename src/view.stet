@@ -66,8 +66,8 @@ fn headline(app: App) {
 }
 
 fn products(app: App) {
-  ui.scroll_list("products", app.mix.products.size, takes_focus: false, i => {
-    product = app.mix.products[i]
+  ui.scroll_list("products", app.plan.mix.products.size, takes_focus: false, i => {
+    product = app.plan.mix.products[i]
     ui.label(product.name, style: Style { bold: true })
     ui.label(
       " {product.daily_quantity.with_commas()} in {product.carts().with_noun("cart", "carts")}",

@@ -217,7 +217,7 @@ test "whatever is typed, the figures are the model's" (keys: List<u8>, columns: 
   for key in keys.first_items(60) {
     _ = desk.press("{Char(all_keys[key % all_keys.size])}")
     plan = desk.app.shown()
-    feet = model_feet(plan.layout.stations, plan.layout.value, desk.app.mix.value)
+    feet = model_feet(plan.layout.stations, plan.layout.value, desk.app.plan.mix.value)
     expect plan.travel.total == if feet is some(known) { :complete(known) } else { :incomplete }
     expect plan.layout.aisles.has(desk.app.cursor)
   }
