@@ -2,9 +2,9 @@
 // the disk.
 import unicode
 import ./archive { Saved }
-import ./comparison { Scored }
+import ./comparison { Scored, is_measured }
 import ./grid { Extent, Point, Side, max_extent }
-import ./layout { Layout, Refusal, Station }
+import ./layout { Layout, Refusal, Station, is_put }
 import ./mix { Mix }
 import ./plan { Plan, work_out }
 import ./spot { Adjustment, Spot }
@@ -30,39 +30,52 @@ pub type Dialog =
   | help
 
 // The state is copied for each key, so its large parts are frozen.
-pub data App {
-  plan: Frozen<Plan>,
+pub type App {
+  pub readonly plan: Frozen<Plan>,
   // The layout that was last saved or opened. Changes in the mileage are shown against it.
-  baseline: Frozen<Scored>? = none,
+  pub readonly baseline: Frozen<Scored>? = none,
   // Earlier layouts, and those that have been undone. The nearest of each is last.
   past: List<Frozen<Layout>> = [],
   future: List<Frozen<Layout>> = [],
   // Whether the brush has changed anything since it was picked. A whole stroke is undone at once.
   is_mid_stroke: Bool = false,
-  cursor: Point = Point { x: 0, y: 0 },
-  tool: Tool = :look,
-  dialog: Dialog? = none,
+  pub readonly cursor: Point = Point { x: 0, y: 0 },
+  pub readonly tool: Tool = :look,
+  pub dialog: Dialog? = none,
   // The text in the dialog's input, and the rows that are selected in its lists.
-  typed: Text = "",
-  selected: Size = 0,
-  selected_product: Size = 0,
+  pub typed: Text = "",
+  pub selected: Size = 0,
+  pub selected_product: Size = 0,
   // What the last key did, or why it did nothing.
-  notice: Text = "",
+  pub notice: Text = "",
 }
+  // The baseline and the preview of a carried station are measured with the mix that's loaded.
+  claim if @baseline is some(saved) { is_measured(saved.value, @plan.mix.value) }
+  claim if @tool is :carry(Carried { station, landing: :fits(preview) }) {
+    identical(preview.mix, @plan.mix) and is_put(@plan.layout.value, preview.layout.value, station)
+  }
+  claim every method except [set_mix] { identical(@plan.mix, old @plan.mix) }
 
 // An empty floor of this size just fills a terminal of 80 by 24.
 pub fn empty_floor() -> Layout { Layout.new(26, 18) }
 
 pub fn App.new(take mix: Mix, take layout: Layout) -> App {
+  claim identical(result.plan.mix.value, mix) and identical(result.plan.layout.value, layout)
+
   App { plan: work_out(Frozen.of(layout), Frozen.of(mix)) }
 }
 
 // The plan to put on the screen, which includes a carried station if it fits where it's held.
 pub fn App.shown(self) -> Frozen<Plan> {
+  claim identical(result.mix, @plan.mix)
+  claim @tool is :carry(_) or identical(result, @plan)
+
   if @tool is :carry(Carried { landing: :fits(preview), .. }) { preview } else { @plan }
 }
 
 fn App.adopt(edit self, take layout: Layout) {
+  claim @plan.layout.value == layout
+
   if layout == @plan.layout.value { return }
   is_brushing = @tool is :paint | :erase
   if not (is_brushing and @is_mid_stroke) { @past.push(@plan.layout) }
@@ -73,12 +86,20 @@ fn App.adopt(edit self, take layout: Layout) {
 
 // The new floor may be smaller, and then the cursor moves in with its walls.
 fn App.switch_to(edit self, layout: Frozen<Layout>) {
+  @put_back()
   @plan = work_out(layout, @plan.mix)
   @cursor = Point {
     x: min(@cursor.x, layout.aisles.columns - 1),
     y: min(@cursor.y, layout.aisles.rows - 1),
   }
 }
+
+// A carried station's preview is for the plan as it is, so it can't outlast that plan.
+fn App.put_back(edit self) {
+  if @tool is :carry(_) { @tool = :look }
+}
+
+pub fn App.drop_tool(edit self) { @tool = :look }
 
 pub fn App.undo(edit self) {
   earlier = @past.pop() else return @notice.add("There's nothing to undo.")
@@ -113,6 +134,8 @@ pub fn App.step(edit self, side: Side) {
 
 // Starts painting or erasing at the cursor, or stops if that tool is already in use.
 pub fn App.toggle_brush(edit self, take brush: Tool) {
+  require brush is :paint | :erase
+
   @tool = if @tool == brush { :look } else { brush }
   @is_mid_stroke = false
   @use_brush()
@@ -187,6 +210,8 @@ fn App.try_landing(self, station: Station) -> Landing {
 
 // If the station doesn't fit, it stays in hand. The screen already says why.
 pub fn App.put_down(edit self) {
+  claim @plan.layout.value == (old self).shown().layout.value
+
   :carry(Carried { landing: :fits(preview), .. }) = @tool else return
   @adopt(preview.layout.value)
   @tool = :look
@@ -265,6 +290,9 @@ pub fn App.open(edit self, saved: Scored) {
 
 // The baseline is measured again too, so that a change of mix isn't shown as a change of layout.
 pub fn App.set_mix(edit self, take mix: Mix) {
+  claim identical(@plan.mix.value, mix) and identical(@plan.layout, old @plan.layout)
+
+  @put_back()
   if @baseline is some(before) {
     @baseline = Frozen.of(comparison.score(Saved { name: before.name, layout: before.layout }, mix))
   }

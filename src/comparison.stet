@@ -8,12 +8,27 @@ import ./travel { Score, measure }
 
 pub data Scored { name: Text, layout: Frozen<Layout>, products: List<Score>, total: Score }
 
+pub spec fn is_measured(scored: Scored, mix: Mix) -> Bool {
+  travel = measure(scored.layout.value, mix)
+  scored.products == travel.products and scored.total == travel.total
+}
+
 pub fn score(saved: Saved, mix: Mix) -> Scored {
+  claim result.name == saved.name and identical(result.layout, saved.layout)
+  claim is_measured(result, mix)
+
   travel = measure(saved.layout.value, mix)
   Scored { name: saved.name, layout: saved.layout, products: travel.products, total: travel.total }
 }
 
 pub fn score_all(archive: Archive, mix: Mix) -> List<Scored> {
+  claim result.size == archive.layouts.size
+  claim every i, saved in archive.layouts {
+    result[i].name == saved.name
+      and identical(result[i].layout, saved.layout)
+      and is_measured(result[i], mix)
+  }
+
   archive.layouts.map(saved => score(saved, mix))
 }
 

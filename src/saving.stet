@@ -8,6 +8,10 @@ import ./files { Files }
 
 // Starts on the layout that was saved last, or on an empty floor.
 pub fn start(files: Files) -> App {
+  claim if succeeds {
+    any Files.read_mix(_) returned mix { identical(result.plan.mix.value, mix) }
+  }
+
   mix = files.read_mix()
   archive = files.read_archive()
   latest = archive.layouts.last() else return App.new(mix, empty_floor())
@@ -17,6 +21,9 @@ pub fn start(files: Files) -> App {
 }
 
 pub fn reload_mix(edit app: App, files: Files) {
+  claim (Files.read_mix failed and identical(app.plan, old app.plan))
+    or any Files.read_mix(_) returned mix { identical(app.plan.mix.value, mix) }
+
   mix = files.read_mix() catch e { return app.notice.add("Mix not changed: {e.message}") }
   app.notice = "Loaded {mix.products.size.with_noun("product", "products")}."
   app.set_mix(mix)

@@ -144,7 +144,7 @@ fn handle_keys(edit app: App, files: Files) {
 
   if app.tool is :carry(_) { carrying_keys(edit app) } else { editing_keys(edit app, files) }
   if ui.is_pressed(:char('?')) { app.dialog = :help }
-  if ui.is_pressed(:escape) { app.tool = :look }
+  if ui.is_pressed(:escape) { app.drop_tool() }
   if is_command(edit app, :char('q')) {
     if app.has_unsaved_changes() { app.dialog = :quit } else { ui.quit() }
   }
@@ -183,6 +183,6 @@ fn editing_keys(edit app: App, files: Files) {
 // Whether this key was pressed. A command lifts the brush, so that the next move doesn't paint.
 fn is_command(edit app: App, key: tui.Key) -> Bool {
   if not ui.is_pressed(key) { return false }
-  app.tool = :look
+  app.drop_tool()
   true
 }

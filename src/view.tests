@@ -201,6 +201,17 @@ test "a new mix is measured on both the layout and its baseline" {
   expect desk.press("m").starts_with("40 ft a day  -20 ft from Now")
 }
 
+test "a new mix reaches the gaps, the traffic, a carried station and an undone layout" {
+  var desk = desk()
+  io.save("week.csv", "product,daily_quantity,cart_size,route\nDryer,3,1,B>C>D")
+  expect desk.press("m").starts_with("Incomplete: D isn't placed.")
+
+  io.save("week.csv", "product,daily_quantity,cart_size,route\nDryer,3,1,A>B")
+  expect desk.press("xmu").starts_with("60 ft a day")
+  expect desk.press("j").contains("Aisle: 3 carts a day")
+  expect desk.press("k\rL").starts_with("90 ft a day")
+}
+
 test "the help fits on the screen, and a long list of products scrolls" {
   var desk = desk()
   desk.app.set_mix(mix_of(List.filled_by(9, i => "Model {i},1,1,A>B").join("\n")))
