@@ -95,3 +95,17 @@ pub proof fn more_aisle_does_no_harm(
     more_aisle_does_no_harm(fewer, more, start, Point { x: end.x - 1, y: end.y }, steps - 1)
   }
 }
+
+pub proof fn shortest_is_unique(
+  aisles: Aisles,
+  start: Point,
+  end: Point,
+  one: Size?,
+  other: Size?,
+) {
+  require is_shortest(aisles, start, end, one), is_shortest(aisles, start, end, other)
+  claim one == other
+
+  if one is some(steps) { prove can_drive(aisles, start, end, steps) }
+  if other is some(steps) { prove can_drive(aisles, start, end, steps) }
+}

@@ -1,8 +1,12 @@
 // Suggests pairs of stations that should trade places.
 import ./layout { Layout, is_swap_of }
-import ./mix { Mix }
-import ./traffic { flows }
-import ./travel { Lengths, feet_per_square, measure }
+import ./mix { Leg, Mix, Product }
+import ./routes
+import ./travel {
+  Lengths, are_shortest, can_make, feet_per_square, is_complete, leg_length, measure, product_feet,
+}
+
+part swaps_proof
 
 // Only the best few are worth reading, since taking one changes what the others would save.
 const max_suggestions = 5
@@ -13,11 +17,14 @@ pub data Swap { first: Size, second: Size, saved_feet: Int, layout: Layout }
 // Returns the swaps that save the most, best first. An incomplete layout has no travel to shorten,
 // so it gets none.
 pub fn suggest(layout: Layout, mix: Mix) -> List<Swap> {
+  claim every swap in result { swap.saved_feet > 0 }
   claim every swap in result {
-    measure(layout, mix).total is :complete(before)
-      and measure(swap.layout, mix).total is :complete(after)
-      and after < before
-      and swap.saved_feet == before - after
+    if measure(swap.layout, mix) returns swapped {
+      measure(layout, mix).total is :complete(before)
+        and swapped.total is :complete(after)
+        and after < before
+        and swap.saved_feet == before - after
+    }
   }
 
   claim every swap in result { is_swap_of(layout, swap.layout, swap.first, swap.second) }
@@ -26,41 +33,78 @@ pub fn suggest(layout: Layout, mix: Mix) -> List<Swap> {
   }
 
   travel = measure(layout, mix)
-  :complete(feet) = travel.total else return []
+  if travel.total is :incomplete { return [] }
 
+  flows = list_flows(layout, mix)
+  best = rank(layout, flows, travel.lengths).first_items(max_suggestions)
   var swaps = List<Swap>()
-  ranked = rank(layout, mix, travel.lengths)
-  for (first, second, saved_feet) in ranked.first_items(max_suggestions) {
-    // `rank` only looks at the legs that change, so its answer is checked by measuring in full.
-    swapped = layout.swapped(first, second)
-    if saved_feet <= 0 or measure(swapped, mix).total != :complete(feet - saved_feet) {
-      panic("a swap's saving was worked out wrongly")
+  for (first, second, saved_feet) in best {
+    invariant every swap in swaps {
+      if measure(swap.layout, mix) returns after {
+        after.total is :complete(feet)
+          and feet == total_feet(flows, travel.lengths) - swap.saved_feet
+      }
     }
 
+    swapped = layout.swapped(first, second)
+    proof saving_is_exact(layout, travel.lengths, swapped, mix, flows, first, second)
     swaps.push(Swap { first, second, saved_feet, layout: swapped })
   }
 
   swaps
 }
 
+// The carts that travel one leg of one product's route. The stations are given by their indexes.
 data Flow { from: Size, to: Size, carts: Int }
 
-// Returns each pair whose swap would save travel, and the feet that it saves, best first. The
-// layout has to be complete.
-fn rank(layout: Layout, mix: Mix, lengths: Lengths) -> List<(Size, Size, Int)> {
-  var touching = List.filled(layout.stations.size, List<Flow>())
-  for from, sent in flows(layout, mix) {
-    for to, carts in sent {
-      touching[from].push(Flow { from, to, carts })
-      if to != from { touching[to].push(Flow { from, to, carts }) }
-    }
+fn Flow.touches(self, station: Size) -> Bool { @from == station or @to == station }
+
+fn list_flows(layout: Layout, mix: Mix) -> List<Flow> {
+  proved require every product in mix.products { is_placed(layout, product) }
+  claim stand_for_products(result, layout, mix.products)
+
+  var flows = List<Flow>()
+  for done, product in mix.products {
+    invariant stand_for_products(flows, layout, mix.products[..done])
+
+    flows.append(product_flows(layout, product))
   }
 
+  flows
+}
+
+fn product_flows(layout: Layout, product: Product) -> List<Flow> {
+  proved require is_placed(layout, product)
+  spec carts = product.daily_quantity.ceil_div(product.cart_size)
+  claim stand_for_legs(result, layout, product.legs, carts)
+
+  var flows = List<Flow>()
+  for done, leg in product.legs {
+    invariant stand_for_legs(flows, layout, product.legs[..done], carts)
+
+    (from, to) = (layout.find(leg.from) else never, layout.find(leg.to) else never)
+    flows.push(Flow { from, to, carts: product.carts() })
+  }
+
+  flows
+}
+
+// Returns each pair whose swap would save travel, and the feet that it saves, best first.
+fn rank(layout: Layout, flows: [Flow], lengths: Lengths) -> List<(Size, Size, Int)> {
+  proved require can_drive_all(flows, lengths)
+  claim every entry in result {
+    layout.can_swap(entry.0, entry.1)
+      and entry.2 > 0
+      and saving(flows, lengths, entry.0, entry.1) == entry.2
+  }
+
+  touching =
+    List.filled_by(layout.stations.size, station => flows.filter(flow => flow.touches(station)))
   var savings = List<(Size, Size, Int)>()
   for second in 0..layout.stations.size {
     for first in 0..second {
       if layout.can_swap(first, second)
-          and feet_saved(touching, lengths, first, second) is some(feet)
+          and feet_saved(proof_only(flows), touching, lengths, first, second) is some(feet)
           and feet > 0 {
         savings.push((first, second, feet))
       }
@@ -73,20 +117,48 @@ fn rank(layout: Layout, mix: Mix, lengths: Lengths) -> List<(Size, Size, Int)> {
 
 // A swap moves no doors, so the lengths between spots still hold, and only the flows that touch the
 // two stations change. Returns none if one of those could no longer be driven.
-fn feet_saved(touching: [List<Flow>], lengths: Lengths, first: Size, second: Size) -> Int? {
-  var squares = 0
-  for station in [first, second] {
-    for flow in touching[station] {
-      is_counted = station == second and (flow.from == first or flow.to == first)
-      if is_counted { continue }
+fn feet_saved(
+  flows: ProofOnly<List<Flow>>,
+  touching: [List<Flow>],
+  lengths: Lengths,
+  first: Size,
+  second: Size,
+) -> Int? {
+  proved require first < second < touching.size and can_drive_all(flows, lengths)
+  proved require touching[first] == flows.filter(flow => flow.touches(first))
+  proved require touching[second] == flows.filter(flow => flow.touches(second))
+  claim result == saving(flows, lengths, first, second)
 
-      before = lengths[flow.from][flow.to] else panic("the layout is complete")
-      after = try lengths[spot_after(flow.from, first, second)][spot_after(flow.to, first, second)]
-      squares += flow.carts * (before - after)
-    }
+  var feet = 0
+  for done, flow in touching[first] {
+    invariant can_drive_after(touching[first][..done], lengths, first, second)
+    invariant feet == touching[first][..done].sum(each => flow_saving(lengths, each, first, second))
+
+    feet += try flow.feet_saved(lengths, first, second)
   }
 
-  squares * feet_per_square
+  spec by_first = feet
+  for done, flow in touching[second] {
+    invariant can_drive_after(touching[second][..done], lengths, first, second)
+    invariant feet
+      == by_first
+        + touching[second][..done].sum(each => further_saving(lengths, each, first, second))
+
+    if not flow.touches(first) { feet += try flow.feet_saved(lengths, first, second) }
+  }
+
+  proof only_touching_flows_count(flows, lengths, first, second)
+  feet
+}
+
+fn Flow.feet_saved(self, lengths: Lengths, first: Size, second: Size) -> Int? {
+  proved require length_between(lengths, @from, @to) is not none
+  claim (result is not none) == (length_after(lengths, self, first, second) is not none)
+  claim if result is some(feet) { feet == flow_saving(lengths, self, first, second) }
+
+  before = lengths[@from][@to] else never
+  after = try lengths[spot_after(@from, first, second)][spot_after(@to, first, second)]
+  @carts * (before - after) * feet_per_square
 }
 
 fn spot_after(station: Size, first: Size, second: Size) -> Size {

@@ -1,0 +1,191 @@
+// Why the ranking, which only looks at the flows that a swap changes, gives the same saving as
+// measuring the swapped layout in full.
+part of swaps
+
+spec fn is_placed(layout: Layout, product: Product) -> Bool {
+  every leg in product.legs {
+    layout.find(leg.from) is not none and layout.find(leg.to) is not none
+  }
+}
+
+spec fn length_between(lengths: [List<Size?>], from: Size, to: Size) -> Size? {
+  try (try lengths.get(from)).get(to)
+}
+
+spec fn can_drive_all(flows: [Flow], lengths: [List<Size?>]) -> Bool {
+  flows.all(flow => length_between(lengths, flow.from, flow.to) is not none)
+}
+
+spec fn flow_feet(lengths: [List<Size?>], flow: Flow) -> Int {
+  flow.carts * (length_between(lengths, flow.from, flow.to) else 0) * 10
+}
+
+spec fn total_feet(flows: [Flow], lengths: [List<Size?>]) -> Int {
+  flows.sum(flow => flow_feet(lengths, flow))
+}
+
+spec fn join_stations(flows: [Flow], layout: Layout) -> Bool {
+  flows.all(flow => flow.from < layout.stations.size and flow.to < layout.stations.size)
+}
+
+// The flows travel as far as the products do, however far apart the stations are.
+spec fn stand_for_products(flows: [Flow], layout: Layout, products: [Product]) -> Bool {
+  join_stations(flows, layout) and every lengths: List<List<Size?>> {
+    total_feet(flows, lengths) == products.sum(product => product_feet(layout, lengths, product))
+      and can_drive_all(flows, lengths)
+        == products.all(product => can_make(layout, lengths, product))
+  }
+}
+
+spec fn stand_for_legs(flows: [Flow], layout: Layout, legs: [Leg], carts: Int) -> Bool {
+  join_stations(flows, layout) and every lengths: List<List<Size?>> {
+    total_feet(flows, lengths)
+        == carts * legs.sum(leg => leg_length(layout, lengths, leg) else 0) * 10
+      and can_drive_all(flows, lengths)
+        == legs.all(leg => leg_length(layout, lengths, leg) is not none)
+  }
+}
+
+spec fn length_after(lengths: [List<Size?>], flow: Flow, first: Size, second: Size) -> Size? {
+  length_between(lengths, spot_after(flow.from, first, second), spot_after(flow.to, first, second))
+}
+
+spec fn flow_saving(lengths: [List<Size?>], flow: Flow, first: Size, second: Size) -> Int {
+  flow_feet(lengths, flow) - flow.carts * (length_after(lengths, flow, first, second) else 0) * 10
+}
+
+// A flow between the two stations is counted with the first one's.
+spec fn further_saving(lengths: [List<Size?>], flow: Flow, first: Size, second: Size) -> Int {
+  if flow.touches(first) { 0 } else { flow_saving(lengths, flow, first, second) }
+}
+
+spec fn can_drive_after(flows: [Flow], lengths: [List<Size?>], first: Size, second: Size) -> Bool {
+  flows.all(flow => length_after(lengths, flow, first, second) is not none)
+}
+
+// The feet that a swap saves over all the flows, or none if it cuts one of them off.
+spec fn saving(flows: [Flow], lengths: [List<Size?>], first: Size, second: Size) -> Int? {
+  if not can_drive_after(flows, lengths, first, second) { return none }
+  flows.sum(flow => flow_saving(lengths, flow, first, second))
+}
+
+proof fn saving_is_exact(
+  before: Layout,
+  near: [List<Size?>],
+  after: Layout,
+  mix: Mix,
+  flows: [Flow],
+  first: Size,
+  second: Size,
+) {
+  require is_swap_of(before, after, first, second), stand_for_products(flows, before, mix.products)
+  require are_shortest(before, near), is_complete(before, near, mix)
+  claim if measure(after, mix) returns travel {
+    match saving(flows, near, first, second) {
+      some(saved) => travel.total is :complete(feet) and feet == total_feet(flows, near) - saved
+      none => travel.total is :incomplete
+    }
+  }
+
+  if measure(after, mix) returns travel {
+    flows_agree(before, near, after, travel.lengths, flows, first, second)
+    names_stay(before, after, travel.lengths, mix, first, second)
+    doors_stay(before, after, first, second)
+  }
+}
+
+proof fn doors_stay(before: Layout, after: Layout, first: Size, second: Size) {
+  require is_swap_of(before, after, first, second)
+  claim every i, station in after.stations {
+    station.spot == before.stations[spot_after(i, first, second)].spot
+  }
+}
+
+proof fn flows_agree(
+  before: Layout,
+  near: [List<Size?>],
+  after: Layout,
+  far: [List<Size?>],
+  flows: [Flow],
+  first: Size,
+  second: Size,
+) {
+  require is_swap_of(before, after, first, second),
+    are_shortest(before, near),
+    are_shortest(after, far)
+  require join_stations(flows, before)
+  claim can_drive_all(flows, far) == can_drive_after(flows, near, first, second)
+  claim total_feet(flows, far)
+    == total_feet(flows, near) - flows.sum(flow => flow_saving(near, flow, first, second))
+
+  prove every flow in flows {
+    length_between(far, flow.from, flow.to) == length_after(near, flow, first, second)
+  } by {
+    lengths_follow_spots(before, near, after, far, first, second, flow.from, flow.to)
+  }
+}
+
+proof fn lengths_follow_spots(
+  before: Layout,
+  near: [List<Size?>],
+  after: Layout,
+  far: [List<Size?>],
+  first: Size,
+  second: Size,
+  from: Size,
+  to: Size,
+) {
+  require is_swap_of(before, after, first, second),
+    are_shortest(before, near),
+    are_shortest(after, far)
+  require from < before.stations.size, to < before.stations.size
+  claim far[from][to] == near[spot_after(from, first, second)][spot_after(to, first, second)]
+
+  routes.shortest_is_unique(
+    before.aisles,
+    after.stations[from].spot.pickup_stop(),
+    after.stations[to].spot.drop_off_stop(),
+    far[from][to],
+    near[spot_after(from, first, second)][spot_after(to, first, second)],
+  )
+}
+
+proof fn names_stay(
+  before: Layout,
+  after: Layout,
+  lengths: [List<Size?>],
+  mix: Mix,
+  first: Size,
+  second: Size,
+) {
+  require is_swap_of(before, after, first, second)
+  claim mix.products.all(product => can_make(after, lengths, product))
+    == mix.products.all(product => can_make(before, lengths, product))
+  claim mix.products.sum(product => product_feet(after, lengths, product))
+    == mix.products.sum(product => product_feet(before, lengths, product))
+
+  prove every leg: Leg {
+    leg_length(after, lengths, leg) == leg_length(before, lengths, leg)
+  }
+}
+
+// The flows that touch neither station save nothing, so they can be left out.
+proof fn only_touching_flows_count(
+  flows: [Flow],
+  lengths: [List<Size?>],
+  first: Size,
+  second: Size,
+) {
+  spec firsts = flows.filter(flow => flow.touches(first))
+  spec seconds = flows.filter(flow => flow.touches(second))
+  claim flows.sum(flow => flow_saving(lengths, flow, first, second))
+    == firsts.sum(flow => flow_saving(lengths, flow, first, second))
+      + seconds.sum(flow => further_saving(lengths, flow, first, second))
+
+  filter_sum(flows, flow => flow.touches(first), flow => flow_saving(lengths, flow, first, second))
+  filter_sum(
+    flows,
+    flow => flow.touches(second),
+    flow => further_saving(lengths, flow, first, second),
+  )
+}
