@@ -32,13 +32,33 @@ pub fn suggest(layout: Layout, mix: Mix) -> List<Swap> {
     if station.is_bolted { swap.layout.stations.has(station) }
   }
 
+  // A swap that would shorten travel is only left out for five others that save at least as much.
+  claim every other: Layout, first: Size, second: Size {
+    if is_swap_of(layout, other, first, second)
+        and measure(layout, mix).total is :complete(before)
+        and measure(other, mix) returns swapped
+        and swapped.total is :complete(after)
+        and after < before {
+      result.any(swap => swap.first == first and swap.second == second)
+        or (result.size == 5 and result.all(swap => swap.saved_feet >= before - after))
+    }
+  }
+
+  claim every i in 0..result.size, j in 0..i {
+    result[j].saved_feet >= result[i].saved_feet
+      and (result[j].first != result[i].first or result[j].second != result[i].second)
+  }
+
   travel = measure(layout, mix)
   if travel.total is :incomplete { return [] }
 
   flows = list_flows(layout, mix)
-  best = rank(layout, flows, travel.lengths).first_items(max_suggestions)
+  ranked = rank(layout, flows, travel.lengths)
+  best = ranked.first_items(max_suggestions)
   var swaps = List<Swap>()
-  for (first, second, saved_feet) in best {
+  for done, (first, second, saved_feet) in best {
+    invariant swaps.size == done
+      and every i, swap in swaps { (swap.first, swap.second, swap.saved_feet) == ranked[i] }
     invariant every swap in swaps {
       if measure(swap.layout, mix) returns after {
         after.total is :complete(feet)
@@ -49,6 +69,23 @@ pub fn suggest(layout: Layout, mix: Mix) -> List<Swap> {
     swapped = layout.swapped(first, second)
     proof saving_is_exact(layout, travel.lengths, swapped, mix, flows, first, second)
     swaps.push(Swap { first, second, saved_feet, layout: swapped })
+  }
+
+  prove every other: Layout, first: Size, second: Size {
+    if is_swap_of(layout, other, first, second)
+        and measure(other, mix) returns swapped
+        and swapped.total is :complete(after)
+        and after < total_feet(flows, travel.lengths) {
+      ranked.any(
+        entry => entry.0 == first
+          and entry.1 == second
+          and entry.2 == total_feet(flows, travel.lengths) - after
+      )
+    }
+  } by {
+    if is_swap_of(layout, other, first, second) {
+      saving_is_exact(layout, travel.lengths, other, mix, flows, first, second)
+    }
   }
 
   swaps
@@ -98,11 +135,33 @@ fn rank(layout: Layout, flows: [Flow], lengths: Lengths) -> List<(Size, Size, In
       and saving(flows, lengths, entry.0, entry.1) == entry.2
   }
 
+  claim every first: Size, second: Size {
+    is_listed_if_it_saves(result, layout, flows, lengths, first, second)
+  }
+
+  claim every i in 0..result.size, j in 0..i { result[j].2 >= result[i].2 }
+  claim has_no_repeats(result)
+
   touching =
     List.filled_by(layout.stations.size, station => flows.filter(flow => flow.touches(station)))
   var savings = List<(Size, Size, Int)>()
   for second in 0..layout.stations.size {
+    invariant has_no_repeats(savings) and savings.all(entry => entry.1 < second)
+    invariant every one: Size, other: Size {
+      if other < second {
+        is_listed_if_it_saves(savings, layout, flows, lengths, one, other)
+      }
+    }
+
     for first in 0..second {
+      invariant has_no_repeats(savings)
+        and savings.all(entry => entry.1 < second or (entry.1 == second and entry.0 < first))
+      invariant every one: Size, other: Size {
+        if other < second or (other == second and one < first) {
+          is_listed_if_it_saves(savings, layout, flows, lengths, one, other)
+        }
+      }
+
       if layout.can_swap(first, second)
           and feet_saved(proof_only(flows), touching, lengths, first, second) is some(feet)
           and feet > 0 {

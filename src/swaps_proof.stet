@@ -69,6 +69,29 @@ spec fn saving(flows: [Flow], lengths: [List<Size?>], first: Size, second: Size)
   flows.sum(flow => flow_saving(lengths, flow, first, second))
 }
 
+spec fn is_listed_if_it_saves(
+  ranked: [(Size, Size, Int)],
+  layout: Layout,
+  flows: [Flow],
+  lengths: [List<Size?>],
+  first: Size,
+  second: Size,
+) -> Bool {
+  if layout.can_swap(first, second)
+      and saving(flows, lengths, first, second) is some(feet)
+      and feet > 0 {
+    ranked.any(entry => entry.0 == first and entry.1 == second and entry.2 == feet)
+  } else {
+    true
+  }
+}
+
+spec fn has_no_repeats(ranked: [(Size, Size, Int)]) -> Bool {
+  every i in 0..ranked.size, j in 0..ranked.size {
+    i == j or ranked[i].0 != ranked[j].0 or ranked[i].1 != ranked[j].1
+  }
+}
+
 proof fn saving_is_exact(
   before: Layout,
   near: [List<Size?>],
