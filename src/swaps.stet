@@ -49,6 +49,9 @@ pub fn suggest(layout: Layout, mix: Mix) -> List<Swap> {
       and (result[j].first != result[i].first or result[j].second != result[i].second)
   }
 
+  // These only add up and count, and the limits keep their figures far from overflowing.
+  claim never panics except [add_saving, measure, travel.score_product, routes.distances_from]
+
   travel = measure(layout, mix)
   if travel.total is :incomplete { return [] }
 
@@ -99,6 +102,7 @@ fn Flow.touches(self, station: Size) -> Bool { @from == station or @to == statio
 fn list_flows(layout: Layout, mix: Mix) -> List<Flow> {
   proved require every product in mix.products { is_placed(layout, product) }
   claim stand_for_products(result, layout, mix.products)
+  claim never panics
 
   var flows = List<Flow>()
   for done, product in mix.products {
@@ -128,7 +132,7 @@ fn product_flows(layout: Layout, product: Product) -> List<Flow> {
 
 // Returns each pair whose swap would save travel, and the feet that it saves, best first.
 fn rank(layout: Layout, flows: [Flow], lengths: Lengths) -> List<(Size, Size, Int)> {
-  proved require can_drive_all(flows, lengths)
+  proved require is_square(lengths, layout.stations.size) and can_drive_all(flows, lengths)
   claim every entry in result {
     layout.can_swap(entry.0, entry.1)
       and entry.2 > 0
@@ -141,6 +145,7 @@ fn rank(layout: Layout, flows: [Flow], lengths: Lengths) -> List<(Size, Size, In
 
   claim every i in 0..result.size, j in 0..i { result[j].2 >= result[i].2 }
   claim has_no_repeats(result)
+  claim never panics except [add_saving]
 
   touching =
     List.filled_by(layout.stations.size, station => flows.filter(flow => flow.touches(station)))
@@ -170,7 +175,7 @@ fn rank(layout: Layout, flows: [Flow], lengths: Lengths) -> List<(Size, Size, In
     }
   }
 
-  savings.sort_by_int(((_, _, feet)) => -feet)
+  savings.sort_with(((_, _, one), (_, _, other)) => one > other)
   savings
 }
 
@@ -183,7 +188,8 @@ fn feet_saved(
   first: Size,
   second: Size,
 ) -> Int? {
-  proved require first < second < touching.size and can_drive_all(flows, lengths)
+  proved require first < second < touching.size
+  proved require is_square(lengths, touching.size) and can_drive_all(flows, lengths)
   proved require touching[first] == flows.filter(flow => flow.touches(first))
   proved require touching[second] == flows.filter(flow => flow.touches(second))
   claim result == saving(flows, lengths, first, second)
@@ -193,7 +199,7 @@ fn feet_saved(
     invariant can_drive_after(touching[first][..done], lengths, first, second)
     invariant feet == touching[first][..done].sum(each => flow_saving(lengths, each, first, second))
 
-    feet += try flow.feet_saved(lengths, first, second)
+    feet = add_saving(feet, flow.carts, try flow.squares_saved(lengths, first, second))
   }
 
   spec by_first = feet
@@ -203,21 +209,23 @@ fn feet_saved(
       == by_first
         + touching[second][..done].sum(each => further_saving(lengths, each, first, second))
 
-    if not flow.touches(first) { feet += try flow.feet_saved(lengths, first, second) }
+    if not flow.touches(first) {
+      feet = add_saving(feet, flow.carts, try flow.squares_saved(lengths, first, second))
+    }
   }
 
   proof only_touching_flows_count(flows, lengths, first, second)
   feet
 }
 
-fn Flow.feet_saved(self, lengths: Lengths, first: Size, second: Size) -> Int? {
-  proved require length_between(lengths, @from, @to) is not none
-  claim (result is not none) == (length_after(lengths, self, first, second) is not none)
-  claim if result is some(feet) { feet == flow_saving(lengths, self, first, second) }
-
+fn Flow.squares_saved(self, lengths: Lengths, first: Size, second: Size) -> Int? {
   before = lengths[@from][@to] else never
-  after = try lengths[spot_after(@from, first, second)][spot_after(@to, first, second)]
-  @carts * (before - after) * feet_per_square
+  before - try lengths[spot_after(@from, first, second)][spot_after(@to, first, second)]
+}
+
+// This could overflow but for the limits on the floor and on a day's trips.
+fn add_saving(feet: Int, carts: Int, squares: Int) -> Int {
+  feet + carts * squares * feet_per_square
 }
 
 fn spot_after(station: Size, first: Size, second: Size) -> Size {

@@ -1,4 +1,6 @@
 import ./grid { Point }
+import ./layout { Station }
+import ./spot { Spot }
 import ./plants { Plant, mix_of, model_feet, street }
 
 fn summary(layout: Layout, rows: Str) -> List<(Size, Size, Int)> {
@@ -28,6 +30,28 @@ test "a swap never saves travel by moving a station to an aisle that's cut off" 
   layout.set_aisle(Point { x: 5, y: 1 }, false)
   expect summary(layout, "Washer,1,1,A>C") == [(0, 1, 20), (1, 2, 20)]
   expect summary(layout, "Washer,1,1,A>D").is_empty()
+}
+
+test "a billion trips along an aisle that winds over the largest floor don't overflow" {
+  // Every other row is aisle, and they're joined at the east and west ends in turn.
+  var layout = Layout.new(250, 250)
+  for y in 1..248 by 2 {
+    for x in 0..250 { layout.set_aisle(Point { x, y }, true) }
+    if y > 1 {
+      layout.set_aisle(Point { x: if y % 4 == 3 { 249 } else { 0 }, y: y - 1 }, true)
+    }
+  }
+
+  spot = Spot { left: 0, top: 0, width: 1, height: 1, pickup: :south, drop_off: :south }
+  layout.put(Station { name: "A", spot, is_bolted: true })
+  layout.put(Station { name: "B", spot: Spot { ..spot, left: 1 } })
+  layout.put(Station {
+    name: "C",
+    spot: Spot { ..spot, top: 248, pickup: :north, drop_off: :north },
+  })
+
+  squares = 124 * 249 + 123 * 2
+  expect summary(layout, "Washer,1000000000,1,A>C") == [(1, 2, (squares - 1) * 10_000_000_000)]
 }
 
 test "the suggestions are the best that trying every pair in the model finds" (plant: Plant) {

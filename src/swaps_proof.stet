@@ -8,6 +8,10 @@ spec fn is_placed(layout: Layout, product: Product) -> Bool {
   }
 }
 
+spec fn is_square(lengths: [List<Size?>], stations: Int) -> Bool {
+  lengths.size == stations and lengths.all(row => row.size == stations)
+}
+
 spec fn length_between(lengths: [List<Size?>], from: Size, to: Size) -> Size? {
   try (try lengths.get(from)).get(to)
 }
