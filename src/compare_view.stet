@@ -57,6 +57,21 @@ fn cell(column: Size, title: Str, saved: Score, now: Score) {
 }
 
 pub fn change_style(before: Score, now: Score) -> Style {
+  // An incomplete layout never gets the green of a saving, however short its other trips are.
+  claim if now is :incomplete { result.color != :green }
+  claim result.color == match (before, now) {
+    (:complete(was), :complete(feet)) => if feet < was {
+      :green
+    } else if feet > was {
+      :red
+    } else {
+      :usual
+    }
+    (:complete(_), :incomplete) => :red
+    (:incomplete, :complete(_)) => :green
+    (:incomplete, :incomplete) => :usual
+  }
+
   if now.beats(before) { return Style { color: :green } }
   if before.beats(now) { Style { color: :red } } else { Style {} }
 }

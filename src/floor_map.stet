@@ -3,6 +3,7 @@ import extra/tui { Frame, Run, Style }
 import ./app { App }
 import ./grid { Point, Side }
 import ./layout { Station }
+import ./mix
 import ./plan { Plan }
 import ./traffic { Heat, heat }
 import ./travel { closed_door }
@@ -17,6 +18,15 @@ table shading(level: Heat) -> (Str, tui.Color) {
   :moderate => ("▒▒", :yellow)
   :heavy    => ("▓▓", :numbered(208))
   :busiest  => ("██", :red)
+}
+
+// Red is for the squares that have over three quarters of the peak, and green for the quietest.
+pub proof fn the_busiest_aisles_are_red(carts: Int, peak: Int) {
+  require 0 <= carts <= peak <= mix.max_daily_trips
+
+  spec color = shading(heat(carts, peak)).1
+  claim (color is :red) == (4 * carts > 3 * peak)
+  claim (color is :green) == (0 < 4 * carts <= peak)
 }
 
 pub fn legend(peak: Int) -> List<Run> {

@@ -3,7 +3,7 @@ import csv
 import unicode
 
 // No plant comes near this. It keeps a day's travel, in feet, well inside an Int.
-const max_daily_trips = 1_000_000_000
+pub const max_daily_trips = 1_000_000_000
 
 pub type Quantity = Int where it >= 0, "can't be negative"
 pub type CartSize = Int where it >= 1, "must be at least 1"

@@ -16,12 +16,14 @@ fn desk() -> Desk {
   Desk { app, session: ui.Session.new((80, 24)) }
 }
 
-// Types the keys, and returns the text on the screen.
-fn Desk.press(edit self, keys: Str) -> Text {
+// Types the keys, and returns the screen.
+fn Desk.frame_after(edit self, keys: Str) -> tui.Frame {
   files = Files { mix: "week.csv", folder: "plant" }
   @session.send_keys(keys, uses_alt: false)
-  @session.render((edit provider) => with ui.View = edit provider { show(edit @app, files) }).text()
+  @session.render((edit provider) => with ui.View = edit provider { show(edit @app, files) })
 }
+
+fn Desk.press(edit self, keys: Str) -> Text { @frame_after(keys).text() }
 
 test "the screen shows the mileage, the products and the busy aisle" {
   var desk = desk()
@@ -218,6 +220,96 @@ test "the help fits on the screen, and a long list of products scrolls" {
   expect desk.press("?").contains("marks a bolted station")
   expect not desk.press(escape).contains("Model 8")
   expect desk.press("\x1b[6~").contains("Model 8")
+}
+
+// The color of each place on the screen that has this text, from the top down.
+fn colors_of(frame: tui.Frame, text: Str) -> List<tui.Color> {
+  frame.runs()
+    .flat_map(row => row.filter(run => run.text.contains(text)).map(run => run.style.color))
+}
+
+// The glyph and the color of the first squares in one row of the floor.
+fn squares(frame: tui.Frame, y: Size, count: Size) -> List<(Char, tui.Color)> {
+  cells =
+    frame.runs()[2 + y].flat_map(run => run.text.char_list().map(glyph => (glyph, run.style.color)))
+  List.filled_by(count, x => cells[1 + 2 * x])
+}
+
+test "aisles run from green to red as they get busier, and the legend says how busy" {
+  var desk = desk()
+  mix = mix_of("One,25,1,A>B\nTwo,25,1,A>C\nThree,25,1,A>D\nFour,25,1,A>E")
+  desk.app = App.new(mix, street(["A", "B", "C", "D", "E"]))
+  frame = desk.frame_after("")
+  orange = tui.Color.numbered(208)
+  expect squares(frame, 1, 10) == [
+    ('█', :red),
+    ('█', :red),
+    ('█', :red),
+    ('▓', orange),
+    ('▓', orange),
+    ('▒', :yellow),
+    ('▒', :yellow),
+    ('░', :green),
+    ('░', :green),
+    (':', :usual),
+  ]
+
+  expect frame.text().contains(":: none  ░░ to 25  ▒▒ to 50  ▓▓ to 75  ██ to 100")
+  expect colors_of(frame, "░░") == [:green, :green] and colors_of(frame, "▒▒") == [:yellow, :yellow]
+  expect colors_of(frame, "▓▓") == [orange, orange] and colors_of(frame, "██") == [:red, :red]
+}
+
+test "the legend leaves out a level that no number of carts has" {
+  var desk = desk()
+  desk.app.set_mix(mix_of("Washer,2,1,A>C"))
+  expect desk.press("").contains(":: none  ▒▒ to 1  ██ to 2")
+}
+
+test "the colors follow a station while it's carried" {
+  var desk = desk()
+  expect squares(desk.frame_after("\rlll"), 1, 6).map(square => square.1)
+    == [:usual, :usual, :usual, :red, :red, :usual]
+}
+
+test "a saving is green and a longer way is red, in the headline and for each product" {
+  var desk = desk()
+  desk.app.set_mix(mix_of("Washer,10,1,A>C\nDryer,1,1,B>A"))
+  expect colors_of(desk.frame_after("wNow\r"), "no change") == [:usual]
+
+  swapped = desk.frame_after("s\x1b[B\r{escape}")
+  expect colors_of(swapped, "-180 ft") == [:green]
+  expect colors_of(swapped, "-200 ft") == [:green] and colors_of(swapped, "+20 ft") == [:red]
+  expect colors_of(desk.frame_after("w\x15Idea\ru"), "+180 ft") == [:red]
+}
+
+test "the comparison has the same colors" {
+  var desk = desk()
+  better = desk.frame_after("wNow\rs\rc")
+  expect colors_of(better, "-200 ft").last_items(2) == [:green, :green]
+  worse = desk.frame_after("{escape}w\x15Idea\ruc")
+  expect colors_of(worse, "+200 ft").last_items(2) == [:red, :red]
+}
+
+test "cutting a station off shows in red, and as a saving nowhere" {
+  var desk = desk()
+  cut_off = desk.frame_after("wNow\rjlllle{escape}")
+  expect colors_of(cut_off, "Incomplete") == [:red]
+  expect squares(cut_off, 0, 5)[4].1 == :numbered(203)
+
+  compared = desk.frame_after("c")
+  expect words_beside(compared.text(), "│ Now") == "400 ft incomplete"
+  expect words_beside(compared.text(), "│ Washer") == "400 ft incomplete"
+  for frame in [cut_off, compared] {
+    expect frame.runs().all(row => row.all(run => run.style.color != :green))
+  }
+}
+
+test "a station's color says if it's bolted down, or if it fits where it's held" {
+  var desk = desk()
+  expect squares(desk.frame_after("bll"), 0, 5).map(square => square.1)
+    == [:numbered(246), :usual, :usual, :usual, :numbered(116)]
+  expect squares(desk.frame_after("\rl"), 0, 4)[3].1 == :white
+  expect squares(desk.frame_after("l"), 0, 5)[4].1 == :magenta
 }
 
 const all_keys = "hjklHJKLaenxb\r\rrpd[]-+uUsswcmfy?1\t\x1b\x1b"

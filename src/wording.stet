@@ -16,6 +16,8 @@ pub fn score(score: Score) -> Text {
 
 // How far `now` is above or below `before`, or none unless both are complete.
 pub fn change(before: Score, now: Score) -> Text? {
+  claim (result is none) == (before is :incomplete or now is :incomplete)
+
   (:complete(old_feet), :complete(feet)) = (before, now) else return none
   if feet == old_feet { return "no change" }
   sign = if feet > old_feet { "+" } else { "-" }
