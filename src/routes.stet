@@ -41,6 +41,8 @@ pub fn distances_from(aisles: Aisles, start: Point) -> Distances {
     settled_is_shortest(aisles, start, result)
   }
 
+  claim every end: Point { result.to(end) is none or is_aisle(aisles, end) }
+
   var found = Distances { steps: Grid.filled<Size?>(aisles.columns, aisles.rows, none) }
   if not is_aisle(aisles, start) { return found }
 
@@ -95,8 +97,19 @@ fn Distances.reach(edit self, aisles: Aisles, point: Point, length: Size, edit n
 
 // The squares of a shortest route, from `end` back to the start, or none if there's no route.
 pub fn Distances.route_to(self, end: Point) -> List<Point>? {
+  claim (result is none) == (@to(end) is none)
+  claim if result is some(route) {
+    route.first() == end and @leads_back(route) and @to(end) == route.size - 1
+  }
+
   var squares: List<Point> = [end], here = end
-  for remaining in reverse 0..try @to(end) {
+  length = try @to(end)
+  for remaining in reverse 0..length {
+    invariant squares.size == length - remaining + 1
+      and squares.last() == here
+      and squares.first() == end
+    invariant @leads_back(squares)
+
     side = Side.all.first_where(side => @to(here.toward(side)) == remaining)
       else panic("the search reached each square from one that's a step closer")
     here = here.toward(side)
@@ -104,4 +117,13 @@ pub fn Distances.route_to(self, end: Point) -> List<Point>? {
   }
 
   squares
+}
+
+// Each square is beside the one before it, and a step closer to the start.
+pub spec fn Distances.leads_back(self, squares: [Point]) -> Bool {
+  every i, square in squares {
+    @to(square) is some(length)
+      and @to(squares[0]) == length + i
+      and (i == 0 or (square.x - squares[i - 1].x).abs() + (square.y - squares[i - 1].y).abs() == 1)
+  }
 }

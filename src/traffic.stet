@@ -1,8 +1,8 @@
 // Where the day's carts go: between which stations, and over which squares.
-import ./grid { Grid }
+import ./grid { Grid, Point }
 import ./layout { Layout }
 import ./mix { Mix }
-import ./routes { distances_from }
+import ./routes { Aisles, distances_from }
 
 // For each of the layout's stations, the carts that it sends to each other station in a day. Both
 // are given by their indexes.
@@ -10,6 +10,8 @@ pub type Flows = List<Map<Size, Int>>
 
 // Legs whose stations aren't placed yet are left out.
 pub fn flows(layout: Layout, mix: Mix) -> Flows {
+  claim every sent in result, _, carts in sent { carts >= 0 }
+
   var sent = List.filled(layout.stations.size, Map<Size, Int>())
   for product in mix.products {
     for leg in product.legs {
@@ -27,13 +29,21 @@ pub data Traffic { carts: Grid<Int>, peak: Int }
 
 // In an incomplete layout, this shows the trips that can be driven so far.
 pub fn count_traffic(layout: Layout, mix: Mix) -> Traffic {
+  claim is_tally(layout.aisles, result.carts, result.peak)
+
   var carts = Grid.filled(layout.aisles.columns, layout.aisles.rows, 0), peak = 0
   for from, sent in flows(layout, mix) {
+    invariant is_tally(layout.aisles, carts, peak)
+
     if sent.is_empty() { continue }
     distances = distances_from(layout.aisles, layout.stations[from].spot.pickup_stop())
     for to, count in sent {
+      invariant is_tally(layout.aisles, carts, peak)
+
       route = distances.route_to(layout.stations[to].spot.drop_off_stop()) else continue
       for square in route {
+        invariant is_tally(layout.aisles, carts, peak)
+
         carts.set(square, carts.at(square) + count)
         peak = max(peak, carts.at(square))
       }
@@ -41,6 +51,18 @@ pub fn count_traffic(layout: Layout, mix: Mix) -> Traffic {
   }
 
   Traffic { carts, peak }
+}
+
+// Carts are only counted on aisles, and `peak` is the count of the busiest square.
+spec fn is_tally(aisles: Aisles, carts: Grid<Int>, peak: Int) -> Bool {
+  carts.columns == aisles.columns
+    and carts.rows == aisles.rows
+    and (peak == 0 or any square: Point { carts.has(square) and carts.at(square) == peak })
+    and every square: Point {
+      if carts.has(square) {
+        0 <= carts.at(square) <= peak and (carts.at(square) == 0 or aisles.at(square))
+      }
+    }
 }
 
 // How busy a square is. The busy ones are ranked by quarters of the peak.

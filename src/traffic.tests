@@ -1,4 +1,3 @@
-import ./grid { Point }
 import ./plants { Plant, mix_of, square, street }
 import ./travel { measure }
 
