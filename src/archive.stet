@@ -1,7 +1,8 @@
 // The saved layouts, and the JSON that holds them.
 import json { Json }
 import ./grid { Extent, Point, max_extent }
-import ./layout { Layout, Station }
+import ./layout { Layout, Station, has_room_for }
+import ./routes { Aisles, is_aisle }
 
 pub data Saved { name: Text, layout: Frozen<Layout> }
 
@@ -29,25 +30,52 @@ data LayoutRecord { name: Text, floor: List<Text>, stations: List<Station> }
 
 ArchiveFile is Json { is_saved = true }
 
-pub fn Archive.to_json(self) -> Text {
-  layouts = @layouts.map(saved => LayoutRecord {
-    name: saved.name,
-    floor: floor_lines(saved.layout.value),
-    stations: saved.layout.stations,
-  })
+pub fn Archive.to_json(self) -> Text { json.pretty(json.encode(@to_file())) + "\n" }
 
-  json.pretty(json.encode(ArchiveFile { layouts })) + "\n"
+fn Archive.to_file(self) -> ArchiveFile {
+  claim lists(result, self)
+
+  ArchiveFile { layouts: @layouts.map(saved => saved.to_record()) }
 }
 
-fn floor_lines(layout: Layout) -> List<Text> {
-  List.filled_by(layout.aisles.rows, y => {
-    var line = ""
-    for x in 0..layout.aisles.columns {
-      line.push(if layout.aisles.at(Point { x, y }) { '#' } else { '.' })
-    }
+fn Saved.to_record(self) -> LayoutRecord {
+  claim result.name == @name and describes(result, @layout.value)
 
-    line
-  })
+  floor = List.filled_by(@layout.aisles.rows, y => floor_line(@layout.aisles, y))
+  LayoutRecord { name: @name, floor, stations: @layout.stations }
+}
+
+fn floor_line(aisles: Aisles, y: Size) -> Text {
+  require y < aisles.rows
+  claim is_row(result, aisles, y)
+
+  var line = ""
+  for x in 0..aisles.columns {
+    line.push(if aisles.at(Point { x, y }) { '#' } else { '.' })
+  }
+
+  line
+}
+
+spec fn lists(file: ArchiveFile, archive: Archive) -> Bool {
+  file.layouts.size == archive.layouts.size and every i, saved in archive.layouts {
+    file.layouts[i].name == saved.name and describes(file.layouts[i], saved.layout.value)
+  }
+}
+
+// The record has all that there is to the layout: its size, every square and every station.
+spec fn describes(record: LayoutRecord, layout: Layout) -> Bool {
+  record.stations == layout.stations and is_floor(record.floor, layout.aisles)
+}
+
+spec fn is_floor(lines: [Text], aisles: Aisles) -> Bool {
+  lines.size == aisles.rows and every y, line in lines { is_row(line, aisles, y) }
+}
+
+spec fn is_row(line: [u8], aisles: Aisles, y: Size) -> Bool {
+  line.size == aisles.columns and every x, mark in line {
+    mark == if is_aisle(aisles, Point { x, y }) { '#' } else { '.' }
+  }
 }
 
 pub data Damaged { message: Text }
@@ -55,8 +83,21 @@ pub data Damaged { message: Text }
 // The file may have been edited by hand, so each layout is built again under the usual rules.
 pub fn from_json(bytes: [u8]) -> Archive {
   file = json.decode_saved<ArchiveFile>(bytes) catch e { fail Damaged { message: "{e}" } }
+  file.to_archive()
+}
+
+fn ArchiveFile.to_archive(self) -> Archive {
+  claim if succeeds { lists(self, result) }
+  claim every original: Archive {
+    if lists(self, original) { succeeds }
+  }
+
   var archive = Archive.new()
-  for record in file.layouts {
+  for done, record in @layouts {
+    invariant archive.layouts.size == done and every i, saved in archive.layouts {
+      @layouts[i].name == saved.name and describes(@layouts[i], saved.layout.value)
+    }
+
     if archive.has(record.name) {
       fail Damaged { message: "two layouts are named {record.name}" }
     }
@@ -72,13 +113,37 @@ pub fn from_json(bytes: [u8]) -> Archive {
 }
 
 fn LayoutRecord.to_layout(self) -> Layout {
+  claim if succeeds { describes(self, result) }
+
+  // A record that was written from a layout is never refused.
+  claim every original: Layout {
+    if describes(self, original) { succeeds }
+  }
+
   var layout = read_floor(@floor) else fail Damaged {
     message: "the floor isn't a rectangle of # and . up to {max_extent} each way",
   }
 
-  for station in @stations {
+  for done, station in @stations {
+    invariant layout.stations == @stations[..done] and is_floor(@floor, layout.aisles)
+
     if layout.find(station.name) is not none {
       fail Damaged { message: "two stations are named {station.name}" }
+    }
+
+    prove every original: Layout {
+      if describes(self, original) { has_room_for(layout, station) }
+    } by {
+      if describes(self, original) {
+        prove every point: Point {
+          if station.spot.covers(point) {
+            original.aisles.has(point)
+              and not is_aisle(original.aisles, point)
+              and @floor[point.y][point.x] == '.'
+              and not is_aisle(layout.aisles, point)
+          }
+        }
+      }
     }
 
     layout.put(station) catch refusal {
@@ -90,11 +155,32 @@ fn LayoutRecord.to_layout(self) -> Layout {
 }
 
 fn read_floor(lines: [Text]) -> Layout? {
+  claim if result is some(layout) {
+    is_floor(lines, layout.aisles) and layout.stations.is_empty()
+  }
+
+  claim every aisles: Aisles {
+    if is_floor(lines, aisles) { result is not none }
+  }
+
   columns = try Extent.of((try lines.first()).size)
   var layout = Layout.new(columns, try Extent.of(lines.size))
   for y, line in lines {
+    invariant layout.stations.is_empty()
+      and layout.aisles.columns == columns
+      and layout.aisles.rows == lines.size
+    invariant every above in 0..y { is_row(lines[above], layout.aisles, above) }
+
     if line.size != columns or not line.bytes.all(mark => mark is '#' | '.') { return none }
     for x, mark in line.bytes {
+      invariant layout.stations.is_empty()
+        and layout.aisles.columns == columns
+        and layout.aisles.rows == lines.size
+      invariant every above in 0..y { is_row(lines[above], layout.aisles, above) }
+      invariant every left in 0..x {
+        is_aisle(layout.aisles, Point { x: left, y }) == (line[left] == '#')
+      }
+
       layout.set_aisle(Point { x, y }, mark == '#') catch _ { panic("an empty floor has room") }
     }
   }

@@ -44,6 +44,22 @@ pub type SaveResult =
 // Saves a layout beside the others, and writes the comparison of them all. The archive is read
 // again under a lock, since another planner may have saved since this one started.
 pub fn Files.save(self, saved: Saved, mix: Mix, may_replace: Bool) -> SaveResult {
+  // What's written is what was just read under the lock, with this one layout added or replaced. So
+  // a file that can't be read is never overwritten.
+  claim before Files.read_archive(_) { io.lock returned _ }
+  claim before Files.write_archive(_, written) {
+    last Files.read_archive(_) returned read_back
+      and identical(
+        written.layouts,
+        read_back.layouts.filter(other => other.name != saved.name) + [saved],
+      )
+      and (may_replace or read_back.layouts.all(other => other.name != saved.name))
+  }
+
+  claim if succeeds {
+    (result is not :name_taken) == (Files.write_archive returned _)
+  }
+
   {
     io.make_folders(@folder)
     _lock = io.lock("{@folder}/", wait: lock_wait)
@@ -51,12 +67,18 @@ pub fn Files.save(self, saved: Saved, mix: Mix, may_replace: Bool) -> SaveResult
     if archive.has(saved.name) and not may_replace { return :name_taken }
 
     archive.put(saved)
-    io.save(@archive_path(), archive.to_json())
+    @write_archive(archive)
     @save_comparison(archive, mix) catch e { return :without_comparison(e.message) }
     :saved
   } catch io.Error(e) {
     fail FileProblem { message: "{e.unquoted()}" }
   }
+}
+
+fn Files.write_archive(self, archive: Archive) {
+  claim if succeeds { io.save returned _ }
+
+  io.save(@archive_path(), archive.to_json())
 }
 
 fn Files.save_comparison(self, archive: Archive, mix: Mix) {

@@ -12,6 +12,17 @@ import ./files { Files }
 import ./saving
 import ./view
 
+// The saved layouts are only written by `Files.save`, whose claims say that it loses none.
+claim never uses Files.write_archive except [Files.save]
+
+claim never uses files except [
+  files.read,
+  io.make_folders,
+  io.lock,
+  Files.write_archive,
+  Files.save_comparison,
+]
+
 // Plans a factory floor, and shows how far its carts travel in a day.
 data Options {
   mix: cli.File,     // a CSV file with the columns product, daily_quantity, cart_size and route

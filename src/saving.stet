@@ -31,6 +31,11 @@ pub fn reload_mix(edit app: App, files: Files) {
 
 // Saves the layout under the typed name.
 pub fn save(edit app: App, files: Files, may_replace: Bool) {
+  // The layout only stops counting as unsaved once it has been written.
+  claim before App.set_baseline(_, _) {
+    Files.save returned :saved or Files.save returned :without_comparison(_)
+  }
+
   name = "{unicode.trim(app.typed)}"
   if name.is_empty() { return }
 
