@@ -59,6 +59,39 @@ test "planners who save at the same time lose nothing, and only one gets a name"
   expect header.contains("Ann") and header.contains("Bob")
 }
 
+test "that holds in whatever order they run" {
+  names = ["Ann", "Bob", "Ann"]
+  simulate(only: [], () => {
+    results = tasks.map([0, 1, 2], i => plant().save(named(names[i], ["S{i}"]), week(), false))
+    expect results[1] is :saved and (results[0] is :saved) != (results[2] is :saved)
+
+    winner = if results[0] is :saved { "S0" } else { "S2" }
+    expect plant().read_archive().layouts.sorted_by(saved => saved.name[..])
+      == [named("Ann", [winner]), named("Bob", ["S1"])]
+  })
+}
+
+test "an archive that can't be read isn't taken for an empty one" {
+  io.make_folders("plant/layouts.json")
+  expect plant().read_archive() fails FileProblem { .. }
+  expect plant().save(named("Now", ["A"]), week(), true) fails FileProblem { .. }
+  expect not io.exists("plant/comparison.csv")
+}
+
+test "a disk that fails at any point of a save loses no layout" {
+  _ = plant().save(named("Old", ["A"]), week(), false)
+  var is_saved = false
+  simulate(() => {
+    is_saved = (plant().save(named("New", ["B"]), week(), false) is not :name_taken) catch _ {
+      false
+    }
+  })
+
+  layouts = plant().read_archive().layouts
+  expect layouts == [named("Old", ["A"]), named("New", ["B"])]
+    or (not is_saved and layouts == [named("Old", ["A"])])
+}
+
 test "a power cut during a save loses no layout that was reported as saved" {
   _ = plant().save(named("Old", ["A"]), week(), false)
   Disk.power_loss_after = each(0..24)

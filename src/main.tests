@@ -91,3 +91,15 @@ test "Ctrl-C and a signal keep unsaved work, each under a name of its own" with 
     press(start(), "", "Recovered 2 26 × 18")
   })
 }
+
+test "it says so if unsaved work can't be kept" with scenarios {
+  scenarios.run(main, autostart: false, () => {
+    write_file("week.csv", week)
+    program = start()
+    press(program, build_plant, "0.15 mi a day")
+    write_file("plant/layouts.json", "shopping list")
+    program.type_text("\x03")
+    expect program.wait_for_exit(5s) == 1 and program.stderr().contains("the layout wasn't saved")
+    expect read_file("plant/layouts.json") == "shopping list"
+  })
+}

@@ -194,6 +194,29 @@ test "a save that fails says so, and can be tried again" {
   expect desk.press("\r").contains("Saved Now")
 }
 
+test "a save says if the comparison couldn't be written" {
+  var desk = desk()
+  io.make_folders("plant/comparison.csv")
+  screen = desk.press("wNow\r")
+  expect screen.contains("Saved Now, but not the comparison") and not screen.contains("unsaved")
+}
+
+test "an archive that's damaged meanwhile is reported, and the work stays unsaved" {
+  var desk = desk()
+  _ = desk.press("wNow\rx")
+  io.save("plant/layouts.json", "shopping list")
+  expect desk.press("c").contains("plant/layouts.json: ")
+  expect desk.press("w\r").contains("Not saved") and desk.app.has_unsaved_changes()
+  expect io.read_text("plant/layouts.json") == "shopping list"
+}
+
+test "the question before quitting can save the layout" {
+  var desk = desk()
+  expect desk.press("qwNow\r").contains("Saved Now") and not desk.session.has_quit()
+  _ = desk.press("q")
+  expect desk.session.has_quit()
+}
+
 test "a new mix is measured on both the layout and its baseline" {
   var desk = desk()
   _ = desk.press("wNow\rs\r")
