@@ -45,4 +45,38 @@ test "trips that couldn't be added up are refused" {
   expect complaint("{header}W,{Int.max_value()},1,A>B>C").contains("over a billion")
 }
 
+type Stop = press | weld | paint | pack
+
+data Line { quantity: u16, spare_room: u8, first: Stop, others: List<Stop> }
+  where not others.is_empty()
+
+test "every row is read, with its figures and each stop of its route in order" (
+  first: Line,
+  others: List<Line>,
+) {
+  lines = [first] + others
+  var text = "{header}"
+  for i, line in lines {
+    route = ([line.first] + line.others).map(stop => stop.name).join(" > ")
+    text.add("Model {i},{line.quantity},{Int(line.spare_room) + 1},{route}\n")
+  }
+
+  products = parse(text).products
+  expect products.size == lines.size
+  for i, line in lines {
+    product = products[i]
+    expect product.name == "Model {i}"
+    expect product.daily_quantity == line.quantity and product.cart_size == Int(line.spare_room) + 1
+
+    stops = ([line.first] + line.others).map(stop => "{stop.name}")
+    expect product.legs.map(leg => leg.from) == stops[..stops.size - 1]
+    expect product.legs.map(leg => leg.to) == stops[1..]
+  }
+}
+
+test "the limit on trips is for all the products together" {
+  expect complaint("{header}W,600000000,1,A>B\nD,400000000,1,A>B") == "accepted"
+  expect complaint("{header}W,600000000,1,A>B\nD,400000001,1,A>B").starts_with("line 3")
+}
+
 test "no text makes the reader panic" (rows: Text) { _ = complaint(header + rows) }

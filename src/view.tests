@@ -2,6 +2,7 @@
 import io
 import system { FakeDisk }
 import ./grid { Point }
+import ./layout { Layout }
 import ./plants { mix_of, model_feet, street }
 
 with Fs, Disk, FileInfo, FileControl = FakeDisk.new()
@@ -346,5 +347,90 @@ test "whatever is typed, the figures are the model's" (keys: List<u8>, columns: 
     feet = model_feet(plan.layout.stations, plan.layout.value, desk.app.plan.mix.value)
     expect plan.travel.total == if feet is some(known) { :complete(known) } else { :incomplete }
     expect plan.layout.aisles.has(desk.app.cursor)
+  }
+}
+
+// Whole actions, since single keys at random seldom keep a layout complete.
+type Edit = shift(Side) | paint(Side) | erase | bolt | remove | swap
+type Action = walk(Side) | change(Edit) | undo | redo | save | open | load(Week)
+type Actions = List<Action> where it.size <= 20
+
+table Week | rows: Str {
+  washers  | "Washer,95,10,A>C"
+  dryers   | "Dryer,7,2,D>A>B"
+  both     | "Washer,1,10,A>D>A\nDryer,30,4,B>D"
+}
+
+fn letter(side: Side) -> Char { direction_keys(side).1 }
+
+fn keys_for(action: Action) -> Text {
+  match action {
+    :walk(side) => "{letter(side)}{letter(side)}"
+    :change(:shift(side)) => "\r{letter(side)}\r"
+    :change(:paint(side)) => "a{letter(side)}{letter(side)}"
+    :change(:erase) => "jek"
+    :change(:bolt) => "b"
+    :change(:remove) => "x"
+    :change(:swap) => "s\r"
+    :undo => "u"
+    :redo => "U"
+    :save => "w\x15Now\ry"
+    :open => "c\r"
+    :load(_) => "m"
+  }
+}
+
+fn model_score(layout: Layout, week: Week) -> Score {
+  :complete(model_feet(layout.stations, layout, mix_of(week.rows)) else return :incomplete)
+}
+
+test "over a day's work, the headline, undo and the saved layout follow a model" (
+  actions: Actions,
+) {
+  var desk = desk(), week = Week.washers, saved: Layout? = none
+  var history: List<Layout> = [street(["A", "B", "C", "D"])], now = 0
+  desk.app = App.new(mix_of(week.rows), history[0])
+  for action in actions {
+    if action is :load(next) {
+      week = next
+      io.save("week.csv", "product,daily_quantity,cart_size,route\n{week.rows}")
+    }
+
+    before = copy history[now]
+    screen = desk.press(keys_for(action) + escape + escape)
+    after = copy desk.app.plan.layout.value
+    match action {
+      :undo => now = max(now - 1, 0)
+      :redo => now = min(now + 1, history.size - 1)
+      :save => saved = before
+      :change(_) | :open => if after != before {
+        now += 1
+        history.truncate(now)
+        history.push(after)
+      }
+      :walk(_) | :load(_) => {}
+    }
+
+    expect after == history[now]
+    if action is :open and saved is some(opened) { expect after == opened }
+    if action is :change(edit_made) and edit_made is not :bolt {
+      expect before.stations.all(station => not station.is_bolted or after.stations.has(station))
+    }
+
+    score = model_score(after, week)
+    if action is :change(:swap) and after != before {
+      expect score.beats(model_score(before, week))
+    }
+
+    change = saved.map(layout => wording.change(model_score(layout, week), score) else "") else ""
+    headline = screen.lines()[0].trim()
+    if score is :incomplete {
+      expect headline.starts_with("Incomplete: ")
+    } else {
+      expect headline
+        == "{wording.score(score)} a day{if change.is_empty() { "" } else { "  {change} from Now" }}"
+    }
+
+    expect desk.app.has_unsaved_changes() == (saved != after)
   }
 }
