@@ -1,7 +1,7 @@
 // Where the day's carts go: between which stations, and over which squares.
 import ./grid { Grid, Point }
 import ./layout { Layout }
-import ./mix { Mix }
+import ./mix { Leg, Mix, Product }
 import ./routes { Aisles, distances_from }
 
 // For each of the layout's stations, the carts that it sends to each other station in a day. Both
@@ -11,10 +11,20 @@ pub type Flows = List<Map<Size, Int>>
 // Legs whose stations aren't placed yet are left out.
 pub fn flows(layout: Layout, mix: Mix) -> Flows {
   claim every sent in result, _, carts in sent { carts >= 0 }
+  claim are_counted(result, layout, mix.products)
 
   var sent = List.filled(layout.stations.size, Map<Size, Int>())
-  for product in mix.products {
-    for leg in product.legs {
+  for done, product in mix.products {
+    invariant are_counted(sent, layout, mix.products[..done])
+
+    for legs_done, leg in product.legs {
+      invariant sent.size == layout.stations.size
+        and every from in 0..sent.size, to in 0..sent.size {
+          (sent[from].get(to) else 0)
+            == carts_between(layout, mix.products[..done], from, to)
+              + trips_between(layout, product, product.legs[..legs_done], from, to)
+        }
+
       if layout.find(leg.from) is some(from) and layout.find(leg.to) is some(to) {
         sent[from].get_or_insert(to, 0) += product.carts()
       }
@@ -22,6 +32,25 @@ pub fn flows(layout: Layout, mix: Mix) -> Flows {
   }
 
   sent
+}
+
+spec fn are_counted(sent: [Map<Size, Int>], layout: Layout, products: [Product]) -> Bool {
+  sent.size == layout.stations.size and every from in 0..sent.size, to in 0..sent.size {
+    (sent[from].get(to) else 0) == carts_between(layout, products, from, to)
+  }
+}
+
+spec fn carts_between(layout: Layout, products: [Product], from: Int, to: Int) -> Int {
+  products.sum(product => trips_between(layout, product, product.legs, from, to))
+}
+
+spec fn trips_between(layout: Layout, product: Product, legs: [Leg], from: Int, to: Int) -> Int {
+  carts = product.daily_quantity.ceil_div(product.cart_size)
+  legs.sum(leg => if layout.find(leg.from) == from and layout.find(leg.to) == to {
+    carts
+  } else {
+    0
+  })
 }
 
 // The number of carts that use each square in a day, and the highest of those numbers.

@@ -11,6 +11,11 @@ test "carts add up where their routes share an aisle" {
   expect traffic.peak == 13
 }
 
+test "a leg counts each time that a product travels it, up to the limit on trips" {
+  mix = mix_of("Washer,300000000,1,A>B>A>B\nDryer,100000000,1,A>B")
+  expect count_traffic(street(["A", "B"]), mix).peak == 1_000_000_000
+}
+
 test "an incomplete layout shows the trips that can be driven" {
   var layout = street(["A", "B", "C"])
   layout.set_aisle(Point { x: 3, y: 1 }, false)

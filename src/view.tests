@@ -121,6 +121,7 @@ test "undo takes back a whole stroke or a whole move, and redo brings it back" {
 test "a new change ends the redo" {
   var desk = desk()
   expect desk.press("xubU").contains("nothing to redo")
+  expect desk.press("bbbuuuuxU").contains("nothing to redo")
 }
 
 test "a suggested swap saves what it says, and the list is then worked out again" {
@@ -171,6 +172,23 @@ test "saved layouts are compared by product, and can be opened" {
   expect words_beside(compared, "│ Idea") == "200 ft 200 ft no change"
   expect words_beside(compared, "│ Washer") == "400 ft 200 ft -200 ft"
   expect desk.press("\r").starts_with("400 ft a day  no change from Now")
+}
+
+test "each product, each saved layout and each swap shows its own figure" {
+  var desk = desk()
+  desk.app.set_mix(mix_of("Washer,10,1,A>C\nDryer,1,1,B>A"))
+  products = desk.press("\rlll").lines()
+  expect [4, 7].map(row => words_beside(products[row], "││")) == ["100 ft", "10 ft"]
+
+  offered = desk.press("{escape}wNow\rs")
+  expect offered.contains("200 ft less a day: A and B")
+    and offered.contains("180 ft less a day: B and C")
+
+  compared = desk.press("\x1b[B\r{escape}w\x15Idea\rc\x1b[A")
+  expect words_beside(compared, "│ Now") == "420 ft 240 ft -180 ft"
+  expect words_beside(compared, "│ Idea") == "240 ft 240 ft no change"
+  expect words_beside(compared, "│ Washer") == "400 ft 200 ft -200 ft"
+  expect words_beside(compared, "│ Dryer") == "20 ft 40 ft +20 ft"
 }
 
 test "opening a layout doesn't lose the one on the screen" {
