@@ -166,16 +166,10 @@ fn read_floor(lines: [Text]) -> Layout? {
   columns = try Extent.of((try lines.first()).size)
   var layout = Layout.new(columns, try Extent.of(lines.size))
   for y, line in lines {
-    invariant layout.stations.is_empty()
-      and layout.aisles.columns == columns
-      and layout.aisles.rows == lines.size
     invariant every above in 0..y { is_row(lines[above], layout.aisles, above) }
 
     if line.size != columns or not line.bytes.all(mark => mark is '#' | '.') { return none }
     for x, mark in line.bytes {
-      invariant layout.stations.is_empty()
-        and layout.aisles.columns == columns
-        and layout.aisles.rows == lines.size
       invariant every above in 0..y { is_row(lines[above], layout.aisles, above) }
       invariant every left in 0..x {
         is_aisle(layout.aisles, Point { x: left, y }) == (line[left] == '#')

@@ -215,10 +215,6 @@ pub fn Layout.resize(edit self, columns: Extent, rows: Extent) {
 
   var resized = Grid.filled(columns, rows, false)
   for y in 0..@aisles.rows {
-    invariant every square: Point {
-      is_aisle(resized, square) == (is_aisle(@aisles, square) and square.y < y)
-    }
-
     for x in 0..@aisles.columns {
       invariant every square: Point {
         is_aisle(resized, square)

@@ -36,10 +36,6 @@ pub fn Mix.station_names(self) -> List<Text> {
 
   var names = Set<Text>()
   for done, product in @products {
-    invariant every name: Text {
-      names.has(name) == @products[..done].any(each => each.visits(name))
-    }
-
     for legs_done, leg in product.legs {
       invariant every name: Text {
         names.has(name)

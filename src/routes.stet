@@ -49,6 +49,7 @@ pub fn distances_from(aisles: Aisles, start: Point) -> Distances {
   found.steps.set(start, 0)
   var frontier: List<Point> = [start], length: Size = 0
   while not frontier.is_empty() {
+    // Every length is counted from the start.
     invariant found.to(start) == 0
     invariant is_sound(aisles, start, found, length)
     invariant every point in frontier { found.to(point) == length }
@@ -108,7 +109,6 @@ pub fn Distances.route_to(self, end: Point) -> List<Point>? {
     invariant squares.size == length - remaining + 1
       and squares.last() == here
       and squares.first() == end
-    invariant @leads_back(squares)
 
     side = Side.all.first_where(side => @to(here.toward(side)) == remaining)
       else panic("the search reached each square from one that's a step closer")

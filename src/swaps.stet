@@ -62,12 +62,6 @@ pub fn suggest(layout: Layout, mix: Mix) -> List<Swap> {
   for done, (first, second, saved_feet) in best {
     invariant swaps.size == done
       and every i, swap in swaps { (swap.first, swap.second, swap.saved_feet) == ranked[i] }
-    invariant every swap in swaps {
-      if measure(swap.layout, mix) returns after {
-        after.total is :complete(feet)
-          and feet == total_feet(flows, travel.lengths) - swap.saved_feet
-      }
-    }
 
     swapped = layout.swapped(first, second)
     proof saving_is_exact(layout, travel.lengths, swapped, mix, flows, first, second)
@@ -133,12 +127,7 @@ fn product_flows(layout: Layout, product: Product) -> List<Flow> {
 // Returns each pair whose swap would save travel, and the feet that it saves, best first.
 fn rank(layout: Layout, flows: [Flow], lengths: Lengths) -> List<(Size, Size, Int)> {
   proved require is_square(lengths, layout.stations.size) and can_drive_all(flows, lengths)
-  claim every entry in result {
-    layout.can_swap(entry.0, entry.1)
-      and entry.2 > 0
-      and saving(flows, lengths, entry.0, entry.1) == entry.2
-  }
-
+  claim every entry in result { is_saving(entry, layout, flows, lengths) }
   claim every first: Size, second: Size {
     is_listed_if_it_saves(result, layout, flows, lengths, first, second)
   }
@@ -159,6 +148,8 @@ fn rank(layout: Layout, flows: [Flow], lengths: Lengths) -> List<(Size, Size, In
     }
 
     for first in 0..second {
+      // Without this, the first claim needs a long search.
+      invariant every entry in savings { is_saving(entry, layout, flows, lengths) }
       invariant has_no_repeats(savings)
         and savings.all(entry => entry.1 < second or (entry.1 == second and entry.0 < first))
       invariant every one: Size, other: Size {
@@ -204,7 +195,6 @@ fn feet_saved(
 
   spec by_first = feet
   for done, flow in touching[second] {
-    invariant can_drive_after(touching[second][..done], lengths, first, second)
     invariant feet
       == by_first
         + touching[second][..done].sum(each => further_saving(lengths, each, first, second))

@@ -73,6 +73,16 @@ spec fn saving(flows: [Flow], lengths: [List<Size?>], first: Size, second: Size)
   flows.sum(flow => flow_saving(lengths, flow, first, second))
 }
 
+spec fn is_saving(
+  entry: (Size, Size, Int),
+  layout: Layout,
+  flows: [Flow],
+  lengths: [List<Size?>],
+) -> Bool {
+  (first, second, feet) = entry
+  layout.can_swap(first, second) and feet > 0 and saving(flows, lengths, first, second) == feet
+}
+
 spec fn is_listed_if_it_saves(
   ranked: [(Size, Size, Int)],
   layout: Layout,
@@ -117,14 +127,6 @@ proof fn saving_is_exact(
   if measure(after, mix) returns travel {
     flows_agree(before, near, after, travel.lengths, flows, first, second)
     names_stay(before, after, travel.lengths, mix, first, second)
-    doors_stay(before, after, first, second)
-  }
-}
-
-proof fn doors_stay(before: Layout, after: Layout, first: Size, second: Size) {
-  require is_swap_of(before, after, first, second)
-  claim every i, station in after.stations {
-    station.spot == before.stations[spot_after(i, first, second)].spot
   }
 }
 

@@ -67,8 +67,6 @@ pub fn count_traffic(layout: Layout, mix: Mix) -> Traffic {
     if sent.is_empty() { continue }
     distances = distances_from(layout.aisles, layout.stations[from].spot.pickup_stop())
     for to, count in sent {
-      invariant is_tally(layout.aisles, carts, peak)
-
       route = distances.route_to(layout.stations[to].spot.drop_off_stop()) else continue
       for square in route {
         invariant is_tally(layout.aisles, carts, peak)
