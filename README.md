@@ -34,17 +34,38 @@ A square is 10 feet each way. `P` and `D` mark a station's pickup and drop-off d
 
 ## What's proved
 
+**Mileage**
 - A product's carts hold its whole daily quantity, and one cart fewer wouldn't.
-- Each trip's length is that of the shortest aisle route between its two stops. A product's distance is its carts times the length of its legs, and the total is the sum over all the products.
+- Carts stop just outside the middle of a station's pickup or drop-off side, however long it is.
+- Each trip's length is that of the shortest aisle route between its two stops. A product's distance is its carts times the length of its legs, and the total is the sum over all the products. Reading the products from the CSV file is only tested.
 - A layout has a total only if both doors of every station open onto an aisle and every leg can be driven, and then it always has one. An incomplete layout never ranks as better than another, and erasing aisles never improves a score.
-- A suggested swap trades the spots of two unbolted stations of equal size, and changes nothing else.
+- There's a reason to show after "Incomplete" just when the layout is incomplete, and each reason is true. That every fault gets its own reason is only tested.
+- The figures that are kept for the screen belong to their layout and to the mix that was loaded last. That goes for the preview of a carried station too, and for the saved layout that changes are shown against. Putting a station down gives the layout that was previewed. Printing each figure in the right place is only tested.
+
+**Swaps**
+- A suggested swap shortens total travel by just the amount that it gives, and keeps the layout complete. It trades the spots of two unbolted stations of equal size, and changes nothing else.
+- The suggestions come best first, with no repeats. A swap that would shorten travel is only left out for five others that save at least as much.
+- Working them out can't panic, except in four functions that add up distances. That those don't either is only tested, with a billion trips on the largest floor. So is the dialog that shows the swaps and takes one.
+
+**Layouts**
 - No station stands on another, on an aisle or outside the walls, even in a file that was edited by hand.
-- Adding a layout to the list of saved ones keeps all those that have other names.
+- Placing, moving, removing or bolting a station changes only that station, and painting or erasing changes only that square. Moving the walls keeps every station and aisle. None of these moves or removes a bolted station.
+- Such a change is refused just when something is in the way, is bolted down or would be outside the walls, and then the layout stays as it was. Which key makes which change is only tested.
 
-## What's checked or tested
+**Colors**
+- The carts between two stations are those of all the legs that join them, and the route that's traced for them is a shortest one. Only aisles get traffic, and the peak is the count of the busiest square. Adding the carts to each square of their route is only tested.
+- The color for an aisle is red just when it has over three quarters of the peak, and green just when it's used and has at most a quarter. The color for a change in mileage is green for a saving and red for a longer way, and never green for an incomplete layout. Drawing in those colors is only tested.
 
-That a suggested swap shortens total travel, by just the amount shown, is checked on every call, by measuring the swapped layout in full.
+**Saving**
+- The record that's made of a saved layout is always accepted again, and gives the same name, floor, aisles and stations. Writing it as JSON text and reading that text are only tested.
+- A save takes the folder's lock, reads the saved layouts, and writes them back with just this one added. It replaces one of the same name only when told to, and writes nothing over a file that it couldn't read. It only reports success once the write has succeeded. That the lock keeps other planners out until then is only tested.
 
-The rest is only tested: that the suggestions are the best swaps, where a station's doors and stops are, that a station which fits is accepted, the traffic colors, reading the mix, the screen and its keys, and the files. The totals and the suggestions are compared with a slow model on generated plants. Saving is tested with power cuts, a full disk and several planners at once.
+The proofs about figures are about calls that return. Apart from the swaps, they don't rule out a panic.
 
-On the largest floor, painted all over and with 400 stations, a change takes about half a second to measure, and suggestions take under two.
+## What's only tested
+
+Besides what's named above: undo and redo, the other colors, the legend, the wording of distances, `comparison.csv`, and the rescue of unsaved work after a signal. The limits on the floor and on the mix are checked as they're read.
+
+The totals and the suggestions are compared with a slow model on generated plants, and so are the headline, undo and the saved layout over generated sessions. Colors are read from rendered screens. Saving is tested with power cuts, a full or failing disk and several planners at once.
+
+On the largest floor, painted all over and with 400 stations, a change takes up to a second to measure, and suggestions take about half a second.
