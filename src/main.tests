@@ -92,6 +92,18 @@ test "Ctrl-C and a signal keep unsaved work, each under a name of its own" with 
   })
 }
 
+test "a hangup keeps unsaved work, even after a saved layout was chosen" with scenarios {
+  scenarios.run(main, autostart: false, () => {
+    write_file("week.csv", week)
+    program = start()
+    press(program, "wEmpty\r{build_plant}c", "On screen")
+    press(program, "\r", "Open")
+    program.signal(:hup)
+    _ = program.wait_for_exit(10s)
+    press(start(), "", "0.15 mi a day  no change from Recovered")
+  })
+}
+
 test "it says so if unsaved work can't be kept" with scenarios {
   scenarios.run(main, autostart: false, () => {
     write_file("week.csv", week)

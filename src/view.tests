@@ -197,6 +197,12 @@ test "opening a layout doesn't lose the one on the screen" {
   expect desk.press("u").starts_with("200 ft a day")
 }
 
+test "a look at a saved layout doesn't let q drop the unsaved one" {
+  var desk = desk()
+  _ = desk.press("wNow\rs\rc\r{escape}")
+  expect desk.press("q").contains("changes that aren't saved") and not desk.session.has_quit()
+}
+
 test "it asks before replacing a saved layout" {
   var desk = desk()
   expect desk.press("wNow\rs\rw\r").contains("already saved as Now")
