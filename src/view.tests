@@ -374,6 +374,29 @@ test "whatever is typed, the figures are the model's" (keys: List<u8>, columns: 
   }
 }
 
+// The keys come from the screen itself, so a new command or dialog is tried too.
+test "unsaved work stays until it's saved, or the planner agrees to drop it" (choices: List<u8>) {
+  var desk = desk()
+  _ = desk.press("wNow\r")
+  desk.app = App.new(mix_of("Washer,95,10,A>C"), street(["A", "B", "C", "D"]))
+  var screen = desk.press(each("", "c", "q", "s", "w"))
+  for choice in choices.first_items(60) {
+    work = copy desk.app.plan.layout
+    events = desk.session.active_events()
+    event = events[choice % events.size]
+    has_agreed = screen.contains("changes that aren't saved") and event is :key(:char('y'), _)
+    desk.session.send_event(event)
+    screen = desk.press("")
+
+    // From here on, nothing would ask about the work or rescue it.
+    if desk.session.has_quit() or not desk.app.has_unsaved_changes() {
+      archive = Files { mix: "week.csv", folder: "plant" }.read_archive()
+      expect has_agreed or archive.layouts.any(saved => saved.layout == work)
+      return
+    }
+  }
+}
+
 // Whole actions, since single keys at random seldom keep a layout complete.
 type Edit = shift(Side) | paint(Side) | erase | bolt | remove | swap
 type Action = walk(Side) | change(Edit) | undo | redo | save | open | load(Week)
