@@ -14,6 +14,7 @@
 5. A suggested swap only trades stations of equal size, and leaves bolted-down machines alone.
 6. No station stands on another station, on an aisle or outside the walls.
 7. A saved layout comes back as it was saved, and saving one never loses another.
+8. Unsaved work is only dropped if the planner agrees, or is told that it couldn't be saved.
 
 ## Other rules
 - A floor is at most 250 squares each way, and a new one is 26 by 18. A mix may have up to a billion cart trips a day, so that the distances can't overflow.
@@ -28,5 +29,5 @@
 - A station can't be put down on an aisle, so the aisle has to be erased first. The walls can't be moved in past a station or an aisle.
 - Changes in mileage are shown against the layout that was last saved or opened. Saved layouts are always measured with the mix that's loaded now, and `comparison.csv` has the mix of the latest save.
 - The screen shows miles to two places, and feet below a tenth of a mile.
-- Saving over a layout asks first. After Ctrl-C or a signal, unsaved work is saved as "Recovered", "Recovered 2" and so on.
+- Saving over a layout asks first, and so does quitting or opening a layout with changes unsaved. After Ctrl-C or a signal, unsaved work is saved as "Recovered", "Recovered 2" and so on.
 - A damaged `layouts.json` is reported, and never overwritten.

@@ -26,6 +26,7 @@ pub type Dialog =
   | save
   | replace
   | compare(Frozen<List<Scored>>)
+  | open(Frozen<Scored>)
   | quit
   | help
 
@@ -279,9 +280,19 @@ pub fn App.ask_to_save(edit self) {
   @dialog = :save
 }
 
+fn App.would_lose_work(self, saved: Scored) -> Bool {
+  @has_unsaved_changes() and saved.layout != @plan.layout
+}
+
+// Only the layout on the screen is asked about at a quit, or rescued after a signal. So the planner
+// has to agree before an unsaved one leaves the screen.
+pub fn App.ask_to_open(edit self, saved: Scored) {
+  if @would_lose_work(saved) { @dialog = :open(Frozen.of(saved)) } else { @open(saved) }
+}
+
 // Opening is a change like any other, so undo brings back the layout that was on the screen.
 pub fn App.open(edit self, saved: Scored) {
-  undo_hint = if @has_unsaved_changes() { " Press u to get your unsaved layout back." } else { "" }
+  undo_hint = if @would_lose_work(saved) { " Press u to get your unsaved layout back." } else { "" }
   @dialog = none
   @adopt(saved.layout.value)
   @set_baseline(saved.name)

@@ -44,7 +44,7 @@ pub fn show(edit app: App, layouts: [Scored]) {
     },
   )
 
-  if ui.is_pressed(:enter) { app.open(chosen) }
+  if ui.is_pressed(:enter) { app.ask_to_open(chosen) }
 }
 
 fn cell(column: Size, title: Str, saved: Score, now: Score) {

@@ -38,7 +38,9 @@ pub fn show(edit app: App, files: Files) {
     :save => save(edit app, files)
     :replace => confirm_replace(edit app, files)
     :compare(layouts) => compare(edit app, layouts.value)
-    :quit => confirm_quit(edit app)
+    :open(saved) =>
+      confirm_loss(edit app, "Open {saved.name}?", "open", (edit state) => state.open(saved.value))
+    :quit => confirm_loss(edit app, "Quit?", "quit", (edit _) => ui.quit())
     :help => dialog(edit app, "Keys", "Esc close", (edit _) => ui.text(help))
   }
 }
@@ -112,10 +114,11 @@ fn compare(edit app: App, layouts: [Scored]) {
   dialog(edit app, "Travel a day", hints, (edit state) => compare_view.show(edit state, layouts))
 }
 
-fn confirm_quit(edit app: App) {
-  dialog(edit app, "Quit?", "y quit without saving  w save  Esc cancel", (edit state) => {
+// Asks before an action that would drop the unsaved changes.
+fn confirm_loss(edit app: App, title: Str, verb: Str, action: fn(edit App)) {
+  dialog(edit app, title, "y {verb} without saving  w save  Esc cancel", (edit state) => {
     ui.text("The layout has changes that aren't saved.")
-    if ui.is_pressed(:char('y')) { ui.quit() }
+    if ui.is_pressed(:char('y')) { action(edit state) }
     if ui.is_pressed(:char('w')) { state.ask_to_save() }
   })
 }

@@ -193,8 +193,20 @@ test "each product, each saved layout and each swap shows its own figure" {
 
 test "opening a layout doesn't lose the one on the screen" {
   var desk = desk()
-  expect desk.press("wNow\rs\rc\r").contains("Press u to get your unsaved layout back.")
+  expect desk.press("wNow\rs\rc\r").contains("Open Now?")
+  expect desk.press("y").contains("Press u to get your unsaved layout back.")
   expect desk.press("u").starts_with("200 ft a day")
+}
+
+test "the question before opening can save the layout" {
+  var desk = desk()
+  expect desk.press("wNow\rs\rc\rw\x15Idea\r").starts_with("200 ft a day  no change from Idea")
+}
+
+test "opening the very layout that's on the screen asks nothing, and leaves nothing to get back" {
+  var desk = desk()
+  opened = desk.press("wNow\rs\rw\x15Idea\ruc\x1b[A\r")
+  expect opened.contains("Opened Now.") and not opened.contains("Press u")
 }
 
 test "a look at a saved layout doesn't let q drop the unsaved one" {
@@ -422,7 +434,7 @@ fn keys_for(action: Action) -> Text {
     :undo => "u"
     :redo => "U"
     :save => "w\x15Now\ry"
-    :open => "c\r"
+    :open => "c\ry"
     :load(_) => "m"
   }
 }
