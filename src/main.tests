@@ -1,7 +1,9 @@
 // These tests run the real main on a simulated machine.
+import sim
+import unix
 import extra/tui
 import server/scenarios {
-  HostProcess, becomes_true, read_file, run_command, start_command, write_file,
+  HostProcess, becomes_true, read_file, run_command, start_command, wait, write_file,
 }
 
 const week = "product,daily_quantity,cart_size,route\nWasher,100,8,Press > Pack\n"
@@ -101,6 +103,43 @@ test "a hangup keeps unsaved work, even after a saved layout was chosen" with sc
     program.signal(:hup)
     _ = program.wait_for_exit(10s)
     press(start(), "", "0.15 mi a day  no change from Recovered")
+  })
+}
+
+// With no signal, this is Ctrl-C on the screen.
+fn interrupt(program: HostProcess, signal: unix.SignalKind?) {
+  if signal is some(kind) { program.signal(kind) } else { program.type_text("\x03") }
+}
+
+// A rescue makes fewer file operations than this.
+const rescue_operations = 40
+
+test "a rescue that's slow at any point ends with the work saved, whatever signal follows"
+    with scenarios {
+  scenarios.run(main, autostart: false, () => {
+    write_file("week.csv", week)
+    program = start()
+    press(program, "a", "unsaved")
+    first: unix.SignalKind? = each(none, :hup)
+    second: unix.SignalKind = each(:int, :term, :hup, :quit)
+    operation = each(1..=rescue_operations)
+    (_, pause) = sim.pause_at_file_operation(
+      operation,
+      2m,
+      () => {
+        interrupt(program, first)
+        program.wait_for_exit(3m)
+      },
+      _ => {
+        wait(30s)
+        program.signal(second)
+        wait(30s)
+      },
+    )
+
+    if operation == rescue_operations { expect pause is none }
+    expect (read_file("plant/layouts.json") else "").contains("Recovered")
+    expect program.stderr().contains("the layout was saved as Recovered")
   })
 }
 

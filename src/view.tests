@@ -1,6 +1,7 @@
 // A Session runs the view with no terminal.
 import io
 import system { FakeDisk }
+import tasks
 import ./grid { Point }
 import ./layout { Layout }
 import ./plants { mix_of, model_feet, street }
@@ -229,6 +230,23 @@ test "a save that fails says so, and can be tried again" {
   expect failed.contains("Not saved") and failed.contains("(unsaved)")
   Fs.free_bytes = 1 << 20
   expect desk.press("\r").contains("Saved Now")
+}
+
+test "a rescue outwaits another planner's slow save" {
+  app = desk().app
+  io.make_folders("plant")
+  (_, name) = tasks.all(
+    () => {
+      _lock = io.lock("plant/")
+      _ = tasks.sleep(each(2s, 12s, 4m))
+    },
+    () => {
+      _ = tasks.sleep(1s)
+      saving.rescue(app, Files { mix: "week.csv", folder: "plant" })
+    },
+  )
+
+  expect name == "Recovered"
 }
 
 test "a save says if the comparison couldn't be written" {
