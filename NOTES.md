@@ -29,5 +29,5 @@
 - A station can't be put down on an aisle, so the aisle has to be erased first. The walls can't be moved in past a station or an aisle.
 - Changes in mileage are shown against the layout that was last saved or opened. Saved layouts are always measured with the mix that's loaded now, and `comparison.csv` has the mix of the latest save.
 - The screen shows miles to two places, and feet below a tenth of a mile.
-- Saving over a layout asks first, and so does quitting or opening a layout with changes unsaved. After Ctrl-C or a signal, unsaved work is saved as "Recovered", "Recovered 2" and so on.
+- Saving over a layout asks first, and so does quitting or opening a layout with changes unsaved. After Ctrl-C or a signal, unsaved work is saved as "Recovered", "Recovered 2" and so on. Further signals don't stop that. It waits up to 5 minutes for another planner's save, and the program ends 15 minutes after a signal at the latest.
 - A damaged `layouts.json` is reported, and never overwritten.

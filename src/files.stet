@@ -10,7 +10,7 @@ pub data Files { mix: Path, folder: Path }
 pub data FileProblem { message: Text }
 
 // The screen is frozen while a save waits for another planner's.
-const lock_wait = 10s
+const usual_lock_wait = 10s
 
 fn Files.archive_path(self) -> Path { "{@folder}/layouts.json" }
 fn Files.comparison_path(self) -> Path { "{@folder}/comparison.csv" }
@@ -43,7 +43,13 @@ pub type SaveResult =
 
 // Saves a layout beside the others, and writes the comparison of them all. The archive is read
 // again under a lock, since another planner may have saved since this one started.
-pub fn Files.save(self, saved: Saved, mix: Mix, may_replace: Bool) -> SaveResult {
+pub fn Files.save(
+  self,
+  saved: Saved,
+  mix: Mix,
+  may_replace: Bool,
+  lock_wait: Duration = usual_lock_wait,
+) -> SaveResult {
   // What's written is what was just read under the lock, with this one layout added or replaced. So
   // a file that can't be read is never overwritten.
   claim before Files.read_archive(_) { io.lock returned _ }

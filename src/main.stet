@@ -4,6 +4,7 @@
 import cli
 import io
 import screen_io { ScreenIo }
+import sockets
 import system
 import terminal
 import extra/term_ui as ui
@@ -31,8 +32,9 @@ data Options {
 
 Options is cli.Cli { mix as "MIX", folder as "FOLDER" }
 
-// How long the program has to finish after a signal such as SIGTERM.
-const time_to_stop = 5s
+// Unsaved work is lost if this time runs out after a signal. The keys that were typed ahead come
+// first, which is slow on a large floor, and then the rescue may have to wait for the lock.
+const time_to_stop = 15m
 
 // No key uses Alt, so Esc and a quick second key are two keys. The mouse stays free to select text.
 const screen_options = ui.Options { uses_alt: false, uses_mouse: false }
@@ -52,10 +54,7 @@ fn run_on_screen(edit app: App, files: Files) -> ui.Ending {
 
 fn report(problem: Str) -> u8 { io.report(1, "floorplan: {system.unquoted_line(problem)}") }
 
-fn main() -> u8 {
-  options = cli.read<Options>("floorplan") catch e { return cli.report(e) }
-  files = Files { mix: options.mix.path(), folder: options.folder.path() }
-  var app = saving.start(files) catch e { return report(e.message) }
+fn run_and_rescue(edit app: App, files: Files) -> u8 {
   ending = run_on_screen(edit app, files) catch e { return report("can't use the terminal: {e}") }
 
   if ending is :quit { return 0 }
@@ -70,4 +69,13 @@ fn main() -> u8 {
   }
 
   130  // as a shell reports Ctrl-C
+}
+
+fn main() -> u8 {
+  options = cli.read<Options>("floorplan") catch e { return cli.report(e) }
+  files = Files { mix: options.mix.path(), folder: options.folder.path() }
+  var app = saving.start(files) catch e { return report(e.message) }
+
+  // The screen takes these signals while it's open. After that, they mustn't cut the rescue short.
+  sockets.ignore_signals([:int, :term, :hup, :quit], () => run_and_rescue(edit app, files))
 }

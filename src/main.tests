@@ -131,9 +131,10 @@ test "a rescue that's slow at any point ends with the work saved, whatever signa
         program.wait_for_exit(3m)
       },
       _ => {
-        wait(30s)
+        // After 30 s, a file operation fails as it would on a broken disk.
+        wait(12s)
         program.signal(second)
-        wait(30s)
+        wait(12s)
       },
     )
 

@@ -68,10 +68,14 @@ pub fn compare(edit app: App, files: Files) {
   app.selected = archive.layouts.find_where(saved => saved.name == app.baseline?.name) else 0
 }
 
+// A rescue can't be tried again, so it waits much longer for another planner's save.
+const rescue_lock_wait = 5m
+
 // Saves the layout under a name that's free, when there's nobody to ask for one. Returns the name.
 pub fn rescue(app: App, files: Files) -> Text {
+  (layout, mix) = (app.plan.layout, app.plan.mix.value)
   var name = "Recovered", attempt = 1
-  while files.save(Saved { name, layout: app.plan.layout }, app.plan.mix.value, may_replace: false)
+  while files.save(Saved { name, layout }, mix, may_replace: false, lock_wait: rescue_lock_wait)
       is :name_taken {
     attempt += 1
     name = "Recovered {attempt}"
