@@ -382,6 +382,17 @@ test "cutting a station off shows in red, and as a saving nowhere" {
   }
 }
 
+test "a product's saving isn't green while a station has no aisle access" {
+  var desk = desk()
+  _ = desk.press("wNow\r")
+
+  // C moves next to A, and its pickup door is turned to the wall.
+  cut_off = desk.frame_after("llll\rhhhpp\r")
+  expect cut_off.text().starts_with("Incomplete: C has no aisle at its pickup door.")
+  expect colors_of(cut_off, "-300 ft") == [:usual]
+  expect colors_of(desk.frame_after("c"), "-300 ft").last() == :usual
+}
+
 test "a station's color says if it's bolted down, or if it fits where it's held" {
   var desk = desk()
   expect squares(desk.frame_after("bll"), 0, 5).map(square => square.1)
