@@ -4,7 +4,7 @@ import system { FakeDisk }
 import tasks
 import ./grid { Point }
 import ./layout { Layout }
-import ./plants { mix_of, model_feet, street }
+import ./plants { Plant, mix_of, model_feet, street }
 
 with Fs, Disk, FileInfo, FileControl = FakeDisk.new()
 
@@ -391,6 +391,29 @@ test "a product's saving isn't green while a station has no aisle access" {
   expect cut_off.text().starts_with("Incomplete: C has no aisle at its pickup door.")
   expect colors_of(cut_off, "-300 ft") == [:usual]
   expect colors_of(desk.frame_after("c"), "-300 ft").last() == :usual
+}
+
+test "whatever it's compared with, only the quiet aisles of an incomplete layout are green" (
+  saved: Plant,
+  changed: Plant,
+) {
+  var desk = desk()
+  desk.app = App.new(saved.mix(), saved.layout())
+  _ = desk.press("wNow\r")
+
+  // Opening the saved layout makes it the baseline, and undo brings the other one back.
+  desk.app = App.new(saved.mix(), changed.layout())
+  _ = desk.press("c\ryu")
+
+  // A new station in the corner, carried or put down, has a door that faces the wall.
+  corner = "e{escape}n\x15Spare\r[[[--pp"
+  frame = desk.frame_after(each("", "c", corner, "{corner}\rc"))
+  if not frame.text().starts_with("Incomplete") { return }
+  for row in frame.runs() {
+    for run in row {
+      if run.style.color == :green { expect run.text.replace("░", "").is_blank() }
+    }
+  }
 }
 
 test "a station's color says if it's bolted down, or if it fits where it's held" {
