@@ -22,7 +22,7 @@
 - On a side of even length, the door is the northern or western of the two middle squares.
 - Where two routes are equally short, all of a leg's carts take the same one.
 - Both doors of every station need an aisle, even if no product uses them this week. A product whose quantity is 0 still needs its route.
-- In an incomplete layout, a product whose own route can be driven still shows its distance, and the aisles show the trips that can be driven. No swaps are suggested.
+- In an incomplete layout, a product whose own route can be driven still shows its distance and its change, though never in green, and the aisles show the trips that can be driven. No swaps are suggested.
 - Names are matched exactly, apart from spaces at their ends. A product may be listed only once, and a route may visit a station more than once.
 - A station that's turned is still the same size, so 2 by 3 can swap with 3 by 2. The five best swaps are shown.
 - A bolted station can't be moved, reshaped or removed by hand either, until it's unbolted.

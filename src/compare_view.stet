@@ -3,6 +3,7 @@ import extra/term_ui as ui
 import extra/tui { Style }
 import ./app { App }
 import ./comparison { Scored }
+import ./plan { Plan }
 import ./travel { Score }
 import ./wording
 
@@ -20,14 +21,15 @@ fn columns(first_title: Str) -> List<ui.TableColumn> {
 }
 
 pub fn show(edit app: App, layouts: [Scored]) {
-  plan = copy app.plan
+  frozen = copy app.plan
+  plan = frozen.value
   app.selected = ui.table_list(
     "layouts",
     columns("Layout"),
     layouts.size,
     app.selected,
     height: :fixed(min(layouts.size, visible_layouts) + 1),
-    (row, column) => cell(column, layouts[row].name, layouts[row].total, plan.travel.total),
+    (row, column) => cell(column, layouts[row].name, layouts[row].total, plan.travel.total, plan),
   )
 
   ui.separator()
@@ -40,38 +42,42 @@ pub fn show(edit app: App, layouts: [Scored]) {
     app.selected_product,
     height: :fixed(min(mix.products.size, visible_products) + 1),
     (row, column) => {
-      cell(column, mix.products[row].name, chosen.products[row], plan.travel.products[row])
+      cell(column, mix.products[row].name, chosen.products[row], plan.travel.products[row], plan)
     },
   )
 
   if ui.is_pressed(:enter) { app.ask_to_open(chosen) }
 }
 
-fn cell(column: Size, title: Str, saved: Score, now: Score) {
+fn cell(column: Size, title: Str, saved: Score, now: Score, plan: Plan) {
   match column {
     0 => ui.label(title)
     1 => ui.label(wording.score(saved), align: :right)
     2 => ui.label(wording.score(now), align: :right)
-    else => ui.label(wording.change(saved, now) else "", change_style(saved, now), align: :right)
+    else =>
+      ui.label(wording.change(saved, now) else "", change_style(saved, now, plan), align: :right)
   }
 }
 
-pub fn change_style(before: Score, now: Score) -> Style {
+// `now` is the plan's total, or the figure of one of its products.
+pub fn change_style(before: Score, now: Score, plan: Plan) -> Style {
   // An incomplete layout never gets the green of a saving, however short its other trips are.
-  claim if now is :incomplete { result.color != :green }
+  claim if now is :incomplete or not plan.gaps.is_empty() { result.color != :green }
+
+  spec saving = if plan.gaps.is_empty() { tui.Color.green } else { :usual }
   claim result.color == match (before, now) {
     (:complete(was), :complete(feet)) => if feet < was {
-      :green
+      saving
     } else if feet > was {
       :red
     } else {
       :usual
     }
     (:complete(_), :incomplete) => :red
-    (:incomplete, :complete(_)) => :green
+    (:incomplete, :complete(_)) => saving
     (:incomplete, :incomplete) => :usual
   }
 
-  if now.beats(before) { return Style { color: :green } }
+  if now.beats(before) and plan.travel.total is :complete(_) { return Style { color: :green } }
   if before.beats(now) { Style { color: :red } } else { Style {} }
 }

@@ -8,6 +8,7 @@ import ./files { Files }
 import ./floor_map
 import ./grid { Side }
 import ./layout { Station }
+import ./plan { Plan }
 import ./routes { is_aisle }
 import ./saving
 import ./travel { Score }
@@ -44,8 +45,8 @@ fn floor_title(app: App) -> Text {
   "{app.baseline?.name else "Floor"} {aisles.columns} × {aisles.rows}{state}"
 }
 
-fn change_run(before: Score, now: Score) -> Run? {
-  Run { text: "  {try wording.change(before, now)}", style: change_style(before, now) }
+fn change_run(before: Score, now: Score, plan: Plan) -> Run? {
+  Run { text: "  {try wording.change(before, now)}", style: change_style(before, now, plan) }
 }
 
 fn headline(app: App) {
@@ -57,7 +58,8 @@ fn headline(app: App) {
     runs.push(Run { text: "{gap.message()}{more}" })
   } else {
     runs.push(Run { text: "{wording.score(plan.travel.total)} a day", style: Style { bold: true } })
-    if app.baseline is some(saved) and change_run(saved.total, plan.travel.total) is some(change) {
+    if app.baseline is some(saved)
+        and change_run(saved.total, plan.travel.total, plan) is some(change) {
       runs.append([change, Run { text: " from {saved.name}" }])
     }
   }
@@ -78,7 +80,7 @@ fn products(app: App) {
     var runs: List<Run> = [Run { text: " {wording.score(score)}" }]
     if app.baseline is some(saved)
         and saved.products[i] != score
-        and change_run(saved.products[i], score) is some(change) {
+        and change_run(saved.products[i], score, app.shown().value) is some(change) {
       runs.push(change)
     }
 
