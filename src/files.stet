@@ -26,6 +26,12 @@ pub fn Files.read_mix(self) -> Mix {
 }
 
 pub fn Files.read_archive(self) -> Archive {
+  // Only a file that isn't there counts as empty. Any other is read whole, or not at all.
+  claim if succeeds {
+    (io.read failed io.Error { reason: :missing, .. } and result.layouts.is_empty())
+      or any archive.from_json(_) returned parsed { identical(result, parsed) }
+  }
+
   bytes = io.read(@archive_path()) catch e {
     if e.reason is :missing { return Archive.new() }
     fail FileProblem { message: "can't read the saved layouts: {e.unquoted()}" }
@@ -64,6 +70,14 @@ pub fn Files.save(
 
   claim if succeeds {
     (result is not :name_taken) == (Files.write_archive returned _)
+  }
+
+  // It's only turned down for its name if a layout has that name, and mayn't be replaced.
+  claim if succeeds and result is :name_taken {
+    not may_replace
+      and any Files.read_archive(_) returned read_back {
+        read_back.layouts.any(other => other.name == saved.name)
+      }
   }
 
   {
