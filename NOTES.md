@@ -5,6 +5,10 @@
 - **Where on a side do carts stop?** At one door, in the middle of the side. An aisle that touches the side somewhere else gives no access.
 - **Which sides does a station have after a swap?** It takes over the other station's doors along with its spot, so the aisles still serve both. A machine that can only be fed one way round has to be bolted down, or checked by the planner.
 - **What's the score of an incomplete layout?** It has none, and it ranks below every complete layout. No penalty figure is made up for the trips that can't be driven.
+- **Should an incomplete layout show figures by product?** A product whose own route can be driven shows its distance, which may be lower than in the saved layout. The alternative is to show none until the layout is complete.
+- **Does a stub of aisle count as access?** One square outside a door does, even if it joins nothing, as long as no product uses that door. The alternative is to require that all doors are joined.
+- **Do planners share a folder?** On one machine, their saves take turns. On a network drive, the folder's lock may not keep out another machine, and then one of two saves at the same moment could be lost. And if two planners change the same layout, the second gets the usual "Replace it?", with no word that it has changed meanwhile.
+- **Where should unsaved work go if the folder can't take it?** After Ctrl-C or a signal, with a full disk or a damaged `layouts.json`, the program says that the layout wasn't saved, and it's lost. The alternative is a rescue file somewhere else.
 
 ## Rules that must always hold
 1. Trips are counted in whole carts, rounded up for each product.
@@ -14,7 +18,7 @@
 5. A suggested swap only trades stations of equal size, and leaves bolted-down machines alone.
 6. No station stands on another station, on an aisle or outside the walls.
 7. A saved layout comes back as it was saved, and saving one never loses another.
-8. Unsaved work is only dropped if the planner agrees, or is told that it couldn't be saved.
+8. Quitting or opening a layout only drops unsaved work if the planner agrees.
 
 ## Other rules
 - A floor is at most 250 squares each way, and a new one is 26 by 18. A mix may have up to a billion cart trips a day, so that the distances can't overflow.

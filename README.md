@@ -43,7 +43,7 @@ A square is 10 feet each way. `P` and `D` mark a station's pickup and drop-off d
 - The figures that are kept for the screen belong to their layout and to the mix that was loaded last. That goes for the preview of a carried station too, and for the saved layout that changes are shown against. Putting a station down gives the layout that was previewed. Printing each figure in the right place is only tested.
 
 **Swaps**
-- A suggested swap shortens total travel by just the amount that it gives, and keeps the layout complete. It trades the spots of two unbolted stations of equal size, and changes nothing else.
+- A suggested swap shortens total travel by just the amount that it gives, and keeps the layout complete. It trades the spots of two unbolted stations of equal size, doors and all, and changes nothing else.
 - The suggestions come best first, with no repeats. A swap that would shorten travel is only left out for five others that save at least as much.
 - Working them out can't panic, except in four functions that add up distances. That those don't either is only tested, with a billion trips on the largest floor. So is the dialog that shows the swaps and takes one.
 
@@ -53,19 +53,19 @@ A square is 10 feet each way. `P` and `D` mark a station's pickup and drop-off d
 - Such a change is refused just when something is in the way, is bolted down or would be outside the walls, and then the layout stays as it was. Which key makes which change is only tested.
 
 **Colors**
-- The carts between two stations are those of all the legs that join them, and the route that's traced for them is a shortest one. Only aisles get traffic, and the peak is the count of the busiest square. Adding the carts to each square of their route is only tested.
-- The color for an aisle is red just when it has over three quarters of the peak, and green just when it's used and has at most a quarter. The color for a change in mileage is green for a saving and red for a longer way, and never green for an incomplete layout. Drawing in those colors is only tested.
+- The carts between two stations are those of all the legs that join them, and the route that's traced for them is a shortest one. Only aisles get traffic, and the peak is the count of the busiest square. Tracing it between the right doors, and adding the carts to each of its squares, are only tested.
+- The color for an aisle is red just when it has over three quarters of the peak, and green just when it's used and has at most a quarter. The color for a change in mileage is red for a longer way, and green for a saving. In an incomplete layout it's never green, even for a product whose own route is shorter. Drawing in those colors is only tested.
 
 **Saving**
 - The record that's made of a saved layout is always accepted again, and gives the same name, floor, aisles and stations. Writing it as JSON text and reading that text are only tested.
-- A save takes the folder's lock, reads the saved layouts, and writes them back with just this one added. It replaces one of the same name only when told to, and writes nothing over a file that it couldn't read. It only reports success once the write has succeeded. That the lock keeps other planners out until then is only tested.
+- A save takes the folder's lock, reads the saved layouts, and writes them back with just this one added. It replaces one of the same name only when told to, never turns down a name that's free, and writes nothing over a file that it couldn't read. It only reports success once the write has succeeded. That the lock keeps other planners out until then is only tested, and only on one machine: see NOTES.md.
 
 The proofs about figures are about calls that return. Apart from the swaps, they don't rule out a panic.
 
 ## What's only tested
 
-Besides what's named above: undo and redo, the other colors, the legend, the wording of distances, `comparison.csv`, and the rescue of unsaved work after a signal. The limits on the floor and on the mix are checked as they're read.
+Besides what's named above: undo and redo, the other colors, the legend, the wording of distances, `comparison.csv`, the questions before unsaved work is dropped, and the rescue of unsaved work after a signal. The limits on the floor and on the mix are checked as they're read.
 
-The totals and the suggestions are compared with a slow model on generated plants, and so are the headline, undo and the saved layout over generated sessions. Colors are read from rendered screens. Saving is tested with power cuts, a full or failing disk and several planners at once.
+The totals and the suggestions are compared with a slow model on generated plants, and so are the headline, undo and the saved layout over generated sessions. Colors are read from rendered screens. Saving is tested with power cuts, a full or failing disk and several planners at once. The rescue is tested with a slow disk, a second signal and a program that's busy.
 
-On the largest floor, painted all over and with 400 stations, a change takes up to a second to measure, and suggestions take about half a second.
+On the largest floor, painted all over and with 400 stations, a change takes up to a second to measure, and suggestions take about half a second. Saving and comparing measure every saved layout, so they take longer with each one.
