@@ -1,37 +1,42 @@
 # Notes
 
 ## Open questions
-- **Do empty carts count?** The spec doesn't say. Only loaded trips are counted, one way, from a station's pickup door to the next station's drop-off door.
-- **Where on a side do carts stop?** At one door, in the middle of the side. An aisle that touches the side somewhere else gives no access.
-- **Which sides does a station have after a swap?** It takes over the other station's doors along with its spot, so the aisles still serve both. A machine that can only be fed one way round has to be bolted down, or checked by the planner.
-- **What's the score of an incomplete layout?** It has none, and it ranks below every complete layout. No penalty figure is made up for the trips that can't be driven.
-- **Should an incomplete layout show figures by product?** A product whose own route can be driven shows its distance, which may be lower than in the saved layout. The alternative is to show none until the layout is complete.
-- **Does a stub of aisle count as access?** One square outside a door does, even if it joins nothing, as long as no product uses that door. The alternative is to require that all doors are joined.
-- **Do planners share a folder?** On one machine, their saves take turns. On a network drive, the folder's lock may not keep out another machine, and then one of two saves at the same moment could be lost. And if two planners change the same layout, the second gets the usual "Replace it?", with no word that it has changed meanwhile.
-- **Where should unsaved work go if the folder can't take it?** After Ctrl-C or a signal, with a full disk or a damaged `layouts.json`, the program says that the layout wasn't saved, and it's lost. The alternative is a rescue file somewhere else.
+None.
 
 ## Rules that must always hold
 1. Trips are counted in whole carts, rounded up for each product.
-2. Every trip takes the shortest route along the aisles, and the day's mileage is the sum of those trips.
+2. No cart, loaded or empty, enters a square against its arrow. Each takes the shortest route that's left along the aisles, and the day's mileage is the sum of those trips.
 3. A station with no aisle access makes the layout incomplete, and never lowers its score.
-4. A suggested swap always shortens total travel.
+4. A suggested swap always shortens total travel, with arrows and empty trips counted, and never strands a cart.
 5. A suggested swap only trades stations of equal size, and leaves bolted-down machines alone.
 6. No station stands on another station, on an aisle or outside the walls.
 7. A saved layout comes back as it was saved, and saving one never loses another.
 8. Quitting or opening a layout only drops unsaved work if the planner agrees.
+9. Giving a two-way square an arrow, or having a product's carts return, never lowers a layout's score.
 
 ## Other rules
-- A floor is at most 250 squares each way, and a new one is 26 by 18. A mix may have up to a billion cart trips a day, so that the distances can't overflow.
-- Aisles are two-way, and carts don't move diagonally. A trip is measured between the aisle squares outside its two doors, so doors that share a square are 0 feet apart.
-- On a side of even length, the door is the northern or western of the two middle squares.
-- Where two routes are equally short, all of a leg's carts take the same one.
+- A floor is at most 250 squares each way, and a new one is 26 by 18. A mix may have up to a billion cart trips a day, loaded and empty together, so that the distances can't overflow.
+- Carts don't move diagonally. A trip is measured between the aisle squares outside its two doors, so doors that share a square are 0 feet apart.
+- An aisle square may have an arrow. A cart may not enter it moving in the opposite direction, but may enter from either side and leave in any direction. It gives a door access like any aisle.
+- `o` makes the square under the cursor an aisle, and keeps any arrow there. Each step gives the square that it leaves an arrow in the step's direction, in place of any other, even if the step is onto a station. A step that a wall stops changes nothing. `a` makes squares two-way again, and `e` erases the arrow with the aisle.
+- Arrows are part of the layout. A saved floor writes them as `^`, `>`, `v` and `<`, and `#` is two-way.
+- `carts_return` is `yes` or `no`, in any case. A blank or a missing column means no, and any other value refuses the mix, with its line.
+- With yes, after each leg every cart of that product drives back empty, from the drop-off door where it unloaded to the pickup door where it loaded. Empty trips count wherever loaded ones do, but a product's number of carts stays the same. The headline gives the empty part if any product's carts return, even if that's 0 ft.
+- A missing way back makes the layout incomplete, even for a quantity of 0, and the product shows no distance. A leg that can't be driven has no empty trips, and no second reason.
+- Carts stop at one door, in the middle of a side. An aisle that touches the side somewhere else gives no access. On a side of even length, the door is the northern or western of the two middle squares.
+- One square of aisle outside a door counts as access, even if it joins nothing, as long as no product uses that door.
+- Where two routes are equally short, all of a leg's loaded carts take the same one. So do its empty carts, though theirs may be the other.
 - Both doors of every station need an aisle, even if no product uses them this week. A product whose quantity is 0 still needs its route.
-- In an incomplete layout, a product whose own route can be driven still shows its distance and its change, though never in green, and the aisles show the trips that can be driven. No swaps are suggested.
+- An incomplete layout has no score, and ranks below every complete layout. No penalty figure is made up for the trips that can't be driven.
+- In an incomplete layout, a product whose own trips can all be driven still shows its distance and its change, which may be a saving, though never in green, and the aisles show the trips that can be driven. No swaps are suggested.
 - Names are matched exactly, apart from spaces at their ends. A product may be listed only once, and a route may visit a station more than once.
 - A station that's turned is still the same size, so 2 by 3 can swap with 3 by 2. The five best swaps are shown.
+- In a swap, a station takes over the other's doors along with its spot. A machine that can only be fed one way round has to be bolted down, or checked by the planner.
 - A bolted station can't be moved, reshaped or removed by hand either, until it's unbolted.
 - A station can't be put down on an aisle, so the aisle has to be erased first. The walls can't be moved in past a station or an aisle.
 - Changes in mileage are shown against the layout that was last saved or opened. Saved layouts are always measured with the mix that's loaded now, and `comparison.csv` has the mix of the latest save.
 - The screen shows miles to two places, and feet below a tenth of a mile.
 - Saving over a layout asks first, and so does quitting or opening a layout with changes unsaved. After Ctrl-C or a signal, unsaved work is saved as "Recovered", "Recovered 2" and so on. Further signals don't stop that. It waits up to 5 minutes for another planner's save, and the program ends 15 minutes after a signal at the latest.
+- If the folder can't take that rescue, because the disk is full or `layouts.json` is damaged, the program says that the layout wasn't saved, and it's lost.
+- Planners on one machine may share a folder, and their saves take turns. On a network drive the lock may not keep out another machine, and then one of two saves at the same moment could be lost. If two planners change the same layout, the second gets only the usual "Replace it?".
 - A damaged `layouts.json` is reported, and never overwritten.
