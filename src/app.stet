@@ -7,6 +7,7 @@ import ./grid { Extent, Point, Side, max_extent }
 import ./layout { Layout, Refusal, Station, is_put }
 import ./mix { Mix }
 import ./plan { Plan, work_out }
+import ./routes { Aisle }
 import ./spot { Adjustment, Spot }
 import ./swaps { Swap, suggest }
 
@@ -144,8 +145,9 @@ pub fn App.toggle_brush(edit self, take brush: Tool) {
 
 fn App.use_brush(edit self) {
   if @tool is not :paint | :erase { return }
-  (square, is_painted) = (@cursor, @tool is :paint)
-  @change((edit layout) => layout.set_aisle(square, is_painted))
+  square = @cursor
+  aisle: Aisle? = if @tool is :paint { :two_way } else { none }
+  @change((edit layout) => layout.set_aisle(square, aisle))
 }
 
 // The stations that the mix needs and the layout lacks.

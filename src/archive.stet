@@ -2,7 +2,7 @@
 import json { Json }
 import ./grid { Extent, Point, max_extent }
 import ./layout { Layout, Station, has_room_for }
-import ./routes { Aisles, is_aisle }
+import ./routes { Aisle, Aisles, aisle_at, is_aisle }
 
 pub data Saved { name: Text, layout: Frozen<Layout> }
 
@@ -25,8 +25,30 @@ pub fn Archive.put(edit self, saved: Saved) {
 
 data ArchiveFile { layouts: List<LayoutRecord> }
 
-// `floor` has a line for each row, with # for a square of aisle and . for any other.
+// `floor` has a line for each row, with a mark for each square.
 data LayoutRecord { name: Text, floor: List<Text>, stations: List<Station> }
+
+table mark_of(aisle: Aisle?) -> u8 {
+  none                   => '.'
+  some(:two_way)         => '#'
+  some(:one_way(:north)) => '^'
+  some(:one_way(:east))  => '>'
+  some(:one_way(:south)) => 'v'
+  some(:one_way(:west))  => '<'
+}
+
+// Any other mark is read as open floor, so check that `mark_of` gives it back.
+table aisle_of(mark: u8) -> Aisle? {
+  '#'  => :two_way
+  '^'  => :one_way(:north)
+  '>'  => :one_way(:east)
+  'v'  => :one_way(:south)
+  '<'  => :one_way(:west)
+  else => none
+}
+
+// No two kinds of square share a mark.
+claim every aisle: Aisle? { aisle_of(mark_of(aisle)) == aisle }
 
 ArchiveFile is Json { is_saved = true }
 
@@ -50,9 +72,7 @@ fn floor_line(aisles: Aisles, y: Size) -> Text {
   claim is_row(result, aisles, y)
 
   var line = ""
-  for x in 0..aisles.columns {
-    line.push(if aisles.at(Point { x, y }) { '#' } else { '.' })
-  }
+  for x in 0..aisles.columns { line.push(mark_of(aisles.at(Point { x, y }))) }
 
   line
 }
@@ -73,9 +93,8 @@ spec fn is_floor(lines: [Text], aisles: Aisles) -> Bool {
 }
 
 spec fn is_row(line: [u8], aisles: Aisles, y: Size) -> Bool {
-  line.size == aisles.columns and every x, mark in line {
-    mark == if is_aisle(aisles, Point { x, y }) { '#' } else { '.' }
-  }
+  line.size == aisles.columns
+    and every x, mark in line { mark == mark_of(aisle_at(aisles, Point { x, y })) }
 }
 
 pub data Damaged { message: Text }
@@ -121,7 +140,7 @@ fn LayoutRecord.to_layout(self) -> Layout {
   }
 
   var layout = read_floor(@floor) else fail Damaged {
-    message: "the floor isn't a rectangle of # and . up to {max_extent} each way",
+    message: "the floor isn't a rectangle of . # ^ > v and < up to {max_extent} each way",
   }
 
   for done, station in @stations {
@@ -168,14 +187,17 @@ fn read_floor(lines: [Text]) -> Layout? {
   for y, line in lines {
     invariant every above in 0..y { is_row(lines[above], layout.aisles, above) }
 
-    if line.size != columns or not line.bytes.all(mark => mark is '#' | '.') { return none }
+    if line.size != columns or not line.bytes.all(mark => mark_of(aisle_of(mark)) == mark) {
+      return none
+    }
+
     for x, mark in line.bytes {
       invariant every above in 0..y { is_row(lines[above], layout.aisles, above) }
       invariant every left in 0..x {
-        is_aisle(layout.aisles, Point { x: left, y }) == (line[left] == '#')
+        aisle_at(layout.aisles, Point { x: left, y }) == aisle_of(line[left])
       }
 
-      layout.set_aisle(Point { x, y }, mark == '#') catch _ { panic("an empty floor has room") }
+      layout.set_aisle(Point { x, y }, aisle_of(mark)) catch _ { panic("an empty floor has room") }
     }
   }
 

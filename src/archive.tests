@@ -1,4 +1,4 @@
-import ./plants { Plant, street }
+import ./plants { Plant, aisles_of, street }
 
 fn named(name: Str, take layout: Layout) -> Saved { Saved { name, layout: Frozen.of(layout) } }
 
@@ -35,10 +35,18 @@ test "a file that breaks a layout's rules is refused" {
   expect complaint(file_with(`".."`, "{press},{press}")) == "in Now, two stations are named Press"
   expect complaint(file_with(`".."`, "{press},{press.replace("Press", "Weld")}"))
     .contains("in the way")
-  expect complaint(file_with(each("", `""`, `"..","."`, `"x"`), "")).contains("isn't a rectangle")
+  expect complaint(file_with(each("", `""`, `"..","."`, `"x"`, `"V"`), ""))
+    .contains("isn't a rectangle")
   expect complaint(file_with(`".."`, press.replace("2", "0"))).contains("width")
   expect complaint("shopping list") != "accepted"
 
   empty = `{"name":"Now","floor":["."],"stations":[]}`
   expect complaint("\{\"layouts\":[{empty},{empty}]}") == "two layouts are named Now"
+}
+
+test "arrows are saved as ^ > v and <, and # is still two-way" {
+  archive = from_json(file_with(`".#^",">v<"`, ""))
+  expect archive.layouts[0].layout.aisles == aisles_of([".#^", ">v<"])
+  expect archive.to_json().contains(`".#^"`) and archive.to_json().contains(`">v<"`)
+  expect complaint(file_with(`".>"`, press)).contains("Press doesn't fit")
 }

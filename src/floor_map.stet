@@ -78,7 +78,7 @@ fn draw_squares(edit frame: Frame, origin: Point, plan: Plan) {
     for x in origin.x..origin.x + frame.columns / 2 {
       square = Point { x, y }
       if not plan.layout.aisles.has(square) { continue }
-      if plan.layout.aisles.at(square) {
+      if plan.layout.aisles.at(square) is not none {
         (glyph, color) = shading(heat(plan.traffic.carts.at(square), plan.traffic.peak))
         put(edit frame, origin, square, glyph, Style { color })
       } else {

@@ -1,6 +1,6 @@
 // A layout: the floor, its aisles and its stations. A change that's refused changes nothing.
 import ./grid { Extent, Grid, Point }
-import ./routes { Aisles, is_aisle }
+import ./routes { Aisle, Aisles, aisle_at, is_aisle }
 import ./spot { Spot }
 
 pub data Station { name: Text, spot: Spot, is_bolted: Bool = false }
@@ -23,7 +23,7 @@ pub type Layout { pub readonly aisles: Aisles, pub readonly stations: List<Stati
 
 spec fn stands_clear(aisles: Aisles, spot: Spot) -> Bool {
   every point: Point {
-    if spot.covers(point) { aisles.has(point) and not aisles.at(point) }
+    if spot.covers(point) { aisles.has(point) and aisles.at(point) is none }
   }
 }
 
@@ -41,7 +41,7 @@ pub fn Layout.new(columns: Extent, rows: Extent) -> Layout {
   claim result.aisles.columns == columns and result.aisles.rows == rows
   claim result.stations.is_empty() and every point: Point { not is_aisle(result.aisles, point) }
 
-  Layout { aisles: Grid.filled(columns, rows, false), stations: [] }
+  Layout { aisles: Grid.filled<Aisle?>(columns, rows, none), stations: [] }
 }
 
 pub fn Layout.find(self, name: Str) -> Size? {
@@ -52,11 +52,11 @@ pub fn Layout.find_at(self, point: Point) -> Size? {
   @stations.find_where(station => station.spot.covers(point))
 }
 
-// Paints an aisle on a square, or erases it.
-pub fn Layout.set_aisle(edit self, point: Point, is_painted: Bool) {
+// Paints an aisle on a square, in place of any that's there, or erases it.
+pub fn Layout.set_aisle(edit self, point: Point, aisle: Aisle?) {
   claim fails
     == (not (old @aisles).has(point)
-      or (is_painted and (old @stations).any(station => station.spot.covers(point))))
+      or (aisle is not none and (old @stations).any(station => station.spot.covers(point))))
   claim if fails { identical(self, old self) }
 
   // Only that square changes.
@@ -64,14 +64,17 @@ pub fn Layout.set_aisle(edit self, point: Point, is_painted: Bool) {
   claim @aisles.columns == old @aisles.columns and @aisles.rows == old @aisles.rows
   claim if succeeds {
     every square: Point {
-      is_aisle(@aisles, square)
-        == if square == point { is_painted } else { is_aisle(old @aisles, square) }
+      aisle_at(@aisles, square)
+        == if square == point { aisle } else { aisle_at(old @aisles, square) }
     }
   }
 
   if not @aisles.has(point) { fail Refusal.outside_walls }
-  if is_painted and @find_at(point) is some(index) { fail Refusal.occupied(@stations[index].name) }
-  @aisles.set(point, is_painted)
+  if aisle is not none and @find_at(point) is some(index) {
+    fail Refusal.occupied(@stations[index].name)
+  }
+
+  @aisles.set(point, aisle)
 }
 
 // Adds a station, or moves the one that has its name.
@@ -125,7 +128,7 @@ fn check_clear(aisles: Aisles, spot: Spot) {
   if not fits(spot, aisles.columns, aisles.rows) { fail Refusal.outside_walls }
   for y in spot.top..spot.top + spot.height {
     for x in spot.left..spot.left + spot.width {
-      if aisles.at(Point { x, y }) { fail Refusal.on_aisle }
+      if aisles.at(Point { x, y }) is not none { fail Refusal.on_aisle }
     }
   }
 }
@@ -204,27 +207,31 @@ pub fn Layout.resize(edit self, columns: Extent, rows: Extent) {
   claim if fails { identical(self, old self) }
   claim if succeeds { @aisles.columns == columns and @aisles.rows == rows }
 
-  // Every station and every square of aisle stays where it is, and the new squares are open floor.
+  // Every station, aisle and arrow stays where it is, and the new squares are open floor.
   claim @stations == old @stations
-  claim every point: Point { is_aisle(@aisles, point) == is_aisle(old @aisles, point) }
+  claim every point: Point { aisle_at(@aisles, point) == aisle_at(old @aisles, point) }
 
   if @stations.first_where(station => not fits(station.spot, columns, rows)) is some(station) {
     prove station.spot.covers(far_corner(station.spot))
     fail Refusal.occupied(station.name)
   }
 
-  var resized = Grid.filled(columns, rows, false)
+  var resized = Grid.filled<Aisle?>(columns, rows, none)
   for y in 0..@aisles.rows {
     for x in 0..@aisles.columns {
       invariant every square: Point {
-        is_aisle(resized, square)
-          == (is_aisle(@aisles, square) and (square.y < y or (square.y == y and square.x < x)))
+        aisle_at(resized, square)
+          == if square.y < y or (square.y == y and square.x < x) {
+            aisle_at(@aisles, square)
+          } else {
+            none
+          }
       }
 
       point = Point { x, y }
-      if not is_aisle(@aisles, point) { continue }
+      aisle = @aisles.at(point) else continue
       if not resized.has(point) { fail Refusal.outside_walls }
-      resized.set(point, true)
+      resized.set(point, aisle)
     }
   }
 

@@ -6,7 +6,7 @@ fn station(name: Str, left: spot.Offset, top: spot.Offset) -> Station {
 fn small_plant() -> Layout {
   var layout = Layout.new(6, 4)
   layout.put(station("Press", 0, 0))
-  layout.set_aisle(Point { x: 0, y: 2 }, true)
+  layout.set_aisle(Point { x: 0, y: 2 }, :two_way)
   layout
 }
 
@@ -23,8 +23,8 @@ test "a change that doesn't fit is refused, and changes nothing" {
   expect layout.put(station("Weld", 1, 1)) fails :occupied("Press")
   expect layout.put(station("Weld", 0, 2)) fails :on_aisle
   expect layout.put(station("Press", 5, 0)) fails :outside_walls
-  expect layout.set_aisle(Point { x: 1, y: 1 }, true) fails :occupied("Press")
-  expect layout.set_aisle(Point { x: 6, y: 0 }, true) fails :outside_walls
+  expect layout.set_aisle(Point { x: 1, y: 1 }, :two_way) fails :occupied("Press")
+  expect layout.set_aisle(Point { x: 6, y: 0 }, :two_way) fails :outside_walls
   expect layout.resize(1, 4) fails :occupied("Press")
   expect layout.resize(6, 2) fails :outside_walls
   expect layout == small_plant()
@@ -43,8 +43,18 @@ test "a bolted station stays until it's unbolted" {
 
 test "moving the walls keeps what's on the floor" {
   var layout = small_plant()
+  layout.set_aisle(Point { x: 1, y: 2 }, each(none, :one_way(:east)))
+  before = copy layout
   layout.resize(2, 3)
   layout.resize(9, 9)
   layout.resize(6, 4)
-  expect layout == small_plant()
+  expect layout == before
+}
+
+test "a one-way aisle and a station keep off each other, like any other" {
+  var layout = small_plant()
+  layout.set_aisle(Point { x: 0, y: 2 }, :one_way(:west))
+  expect layout.put(station("Weld", 0, 2)) fails :on_aisle
+  expect layout.set_aisle(Point { x: 1, y: 1 }, :one_way(:west)) fails :occupied("Press")
+  expect layout.resize(6, 2) fails :outside_walls
 }

@@ -1,7 +1,8 @@
 // Plants for the tests, and a slow model of their travel that's written from the spec alone.
-import ./grid { Point, Side }
+import ./grid { Grid, Point, Side }
 import ./layout { Layout, Station }
 import ./mix { Leg, Mix, Product }
+import ./routes { Aisle, Aisles }
 import ./spot { Spot }
 
 pub fn mix_of(rows: Str) -> Mix { mix.parse("product,daily_quantity,cart_size,route\n{rows}") }
@@ -9,7 +10,7 @@ pub fn mix_of(rows: Str) -> Mix { mix.parse("product,daily_quantity,cart_size,ro
 // A row of one-square stations, two squares apart, whose doors face an aisle to their south.
 pub fn street(names: [Str]) -> Layout {
   var layout = Layout.new(2 * names.size, 3)
-  for x in 0..2 * names.size { layout.set_aisle(Point { x, y: 1 }, true) }
+  for x in 0..2 * names.size { layout.set_aisle(Point { x, y: 1 }, :two_way) }
   for i, name in names {
     spot = Spot { left: 2 * i, top: 0, width: 1, height: 1, pickup: :south, drop_off: :south }
     layout.put(Station { name, spot })
@@ -18,12 +19,52 @@ pub fn street(names: [Str]) -> Layout {
   layout
 }
 
+// The aisles in a picture like that of a saved floor.
+pub fn aisles_of(picture: [Str]) -> Aisles {
+  var aisles = Grid.filled<Aisle?>(picture[0].size, picture.size, none)
+  for y, row in picture {
+    for x, mark in row.bytes {
+      aisles.set(Point { x, y }, match mark {
+        '#' => :two_way
+        '^' => :one_way(:north)
+        '>' => :one_way(:east)
+        'v' => :one_way(:south)
+        '<' => :one_way(:west)
+        else => none
+      })
+    }
+  }
+
+  aisles
+}
+
+// Press and Pack are in the top corners of a 5 by 4 floor, and their doors face the upper aisle.
+// That's joined to the lower one at both ends.
+pub fn ring(upper: Str, lower: Str = "#####") -> Layout {
+  aisles = aisles_of([".....", upper, "#...#", lower])
+  var layout = Layout.new(5, 4)
+  for y in 0..4 {
+    for x in 0..5 { layout.set_aisle(Point { x, y }, aisles.at(Point { x, y })) }
+  }
+
+  spot = Spot { left: 0, top: 0, width: 1, height: 1, pickup: :south, drop_off: :south }
+  layout.put(Station { name: "Press", spot })
+  layout.put(Station { name: "Pack", spot: Spot { ..spot, left: 4 } })
+  layout
+}
+
 pub type Shape = small | wide | tall
 pub data Machine { shape: Shape, pickup: Side, drop_off: Side, is_bolted: Bool }
 pub data Model { quantity: u8, cart_size: u8, first: u8, second: u8, others: List<u8> }
 
 // A 10 by 7 floor with stations A to F, which is all aisle apart from them and a few `gaps`.
-pub data Plant { machines: [Machine; 6], gaps: List<u8>, models: [Model; 3] }
+// Some of its squares have `arrows`.
+pub data Plant {
+  machines: [Machine; 6],
+  gaps: List<u8>,
+  arrows: List<(u8, Side)>,
+  models: [Model; 3],
+}
 
 const station_names: List<Text> = ["A", "B", "C", "D", "E", "F"]
 
@@ -46,10 +87,14 @@ pub fn Plant.layout(self) -> Layout {
 
   for number in 0..70 {
     point = square(u8(number))
-    layout.set_aisle(point, layout.find_at(point) is none)
+    if layout.find_at(point) is none { layout.set_aisle(point, :two_way) }
   }
 
-  for gap in @gaps.first_items(6) { layout.set_aisle(square(gap), false) }
+  for (number, arrow) in @arrows {
+    if layout.find_at(square(number)) is none { layout.set_aisle(square(number), :one_way(arrow)) }
+  }
+
+  for gap in @gaps.first_items(6) { layout.set_aisle(square(gap), none) }
   layout
 }
 
@@ -76,11 +121,21 @@ fn model_stop(spot: Spot, side: Side) -> (Int, Int) {
   }
 }
 
-fn model_aisles(layout: Layout) -> Set<(Int, Int)> {
-  var squares = Set<(Int, Int)>()
+// Each square of aisle, and the move that may not enter it. A move is a change in x and y.
+type ModelAisles = Map<(Int, Int), (Int, Int)?>
+
+fn model_aisles(layout: Layout) -> ModelAisles {
+  var squares = Map<(Int, Int), (Int, Int)?>()
   for x in 0..layout.aisles.columns {
     for y in 0..layout.aisles.rows {
-      if layout.aisles.at(Point { x, y }) { squares.add((x, y)) }
+      aisle = layout.aisles.at(Point { x, y }) else continue
+      squares[(x, y)] = match aisle {
+        :two_way => none
+        :one_way(:north) => (0, 1)
+        :one_way(:east) => (-1, 0)
+        :one_way(:south) => (0, -1)
+        :one_way(:west) => (1, 0)
+      }
     }
   }
 
@@ -88,13 +143,14 @@ fn model_aisles(layout: Layout) -> Set<(Int, Int)> {
 }
 
 // Floods the aisles a step at a time, until the flood reaches `end`.
-fn model_steps(aisles: Set<(Int, Int)>, start: (Int, Int), end: (Int, Int)) -> Int? {
+fn model_steps(aisles: ModelAisles, start: (Int, Int), end: (Int, Int)) -> Int? {
   var flooded = Set.of([start])
   for steps in 0..aisles.size {
     if flooded.has(end) { return steps }
     for (x, y) in flooded.keys() {
-      for next in [(x + 1, y), (x - 1, y), (x, y + 1), (x, y - 1)] {
-        if aisles.has(next) { flooded.add(next) }
+      for (dx, dy) in [(1, 0), (-1, 0), (0, 1), (0, -1)] {
+        next = (x + dx, y + dy)
+        if aisles.get(next) is some(barred) and barred != (dx, dy) { flooded.add(next) }
       }
     }
   }

@@ -3,22 +3,54 @@ import ./grid { Grid, Point, Side }
 
 part routes_proof
 
-// Which of the floor's squares are aisle.
-pub type Aisles = Grid<Bool>
+pub type Aisle = two_way | one_way(arrow: Side)
 
-pub fn is_aisle(aisles: Aisles, point: Point) -> Bool { aisles.has(point) and aisles.at(point) }
+// The aisle on each of the floor's squares, if it has one.
+pub type Aisles = Grid<Aisle?>
+
+pub fn aisle_at(aisles: Aisles, point: Point) -> Aisle? {
+  if aisles.has(point) { aisles.at(point) } else { none }
+}
+
+pub fn is_aisle(aisles: Aisles, point: Point) -> Bool { aisle_at(aisles, point) is not none }
+
+// Whether a cart may enter this square from the one on that side of it. An arrow only bars the
+// carts that come from where it points.
+fn can_enter(aisles: Aisles, point: Point, from: Side) -> Bool {
+  claim result == is_open(aisles, point.toward(from), point)
+
+  match aisle_at(aisles, point) else return false {
+    :two_way => true
+    :one_way(arrow) => arrow != from
+  }
+}
+
+// A cart that moves between these neighbors enters an aisle, and not in the direction opposite to
+// its arrow.
+pub spec fn is_open(aisles: Aisles, from: Point, to: Point) -> Bool {
+  match aisle_at(aisles, to) {
+    none => false
+    some(:two_way) => true
+    some(:one_way(:north)) => to.y <= from.y
+    some(:one_way(:east)) => to.x >= from.x
+    some(:one_way(:south)) => to.y >= from.y
+    some(:one_way(:west)) => to.x <= from.x
+  }
+}
 
 // Whether a cart can get from `start` to `end` in at most this many steps, without leaving the
-// aisles.
+// aisles or driving against an arrow.
 pub spec fn can_drive(aisles: Aisles, start: Point, end: Point, steps: Int) -> Bool {
   decreases steps + 1
 
   if steps < 0 or not is_aisle(aisles, end) { return false }
+  (north, south) = (Point { x: end.x, y: end.y - 1 }, Point { x: end.x, y: end.y + 1 })
+  (west, east) = (Point { x: end.x - 1, y: end.y }, Point { x: end.x + 1, y: end.y })
   end == start
-    or can_drive(aisles, start, Point { x: end.x, y: end.y - 1 }, steps - 1)
-    or can_drive(aisles, start, Point { x: end.x + 1, y: end.y }, steps - 1)
-    or can_drive(aisles, start, Point { x: end.x, y: end.y + 1 }, steps - 1)
-    or can_drive(aisles, start, Point { x: end.x - 1, y: end.y }, steps - 1)
+    or (is_open(aisles, north, end) and can_drive(aisles, start, north, steps - 1))
+    or (is_open(aisles, east, end) and can_drive(aisles, start, east, steps - 1))
+    or (is_open(aisles, south, end) and can_drive(aisles, start, south, steps - 1))
+    or (is_open(aisles, west, end) and can_drive(aisles, start, west, steps - 1))
 }
 
 // Whether `length` is that of the shortest route, or is none because there's no route at all.
@@ -67,10 +99,10 @@ pub fn distances_from(aisles: Aisles, start: Point) -> Distances {
         frontier[done..].has(each) or next.has(each) or is_settled(aisles, found, each)
       }
 
-      found.reach(aisles, point.toward(:north), length + 1, edit next)
-      found.reach(aisles, point.toward(:east), length + 1, edit next)
-      found.reach(aisles, point.toward(:south), length + 1, edit next)
-      found.reach(aisles, point.toward(:west), length + 1, edit next)
+      found.reach(aisles, point.toward(:north), :south, length + 1, edit next)
+      found.reach(aisles, point.toward(:east), :west, length + 1, edit next)
+      found.reach(aisles, point.toward(:south), :north, length + 1, edit next)
+      found.reach(aisles, point.toward(:west), :east, length + 1, edit next)
     }
 
     frontier = next
@@ -80,27 +112,34 @@ pub fn distances_from(aisles: Aisles, start: Point) -> Distances {
   found
 }
 
-// Records a route of this length to `point`, if it's an aisle square that has none yet.
-fn Distances.reach(edit self, aisles: Aisles, point: Point, length: Size, edit next: List<Point>) {
+// Records a route of this length to `point`, if it has none yet and can be entered from that side.
+fn Distances.reach(
+  edit self,
+  aisles: Aisles,
+  point: Point,
+  from: Side,
+  length: Size,
+  edit next: List<Point>,
+) {
   proved require @steps.columns == aisles.columns and @steps.rows == aisles.rows
-  spec is_new = is_aisle(aisles, point) and (old self).to(point) is none
+  spec is_new = can_enter(aisles, point, from) and (old self).to(point) is none
   claim @steps.columns == aisles.columns and @steps.rows == aisles.rows
   claim next == if is_new { old next + [point] } else { old next }
   claim every other: Point {
     @to(other) == if is_new and other == point { length } else { (old self).to(other) }
   }
 
-  if is_aisle(aisles, point) and @to(point) is none {
+  if can_enter(aisles, point, from) and @to(point) is none {
     @steps.set(point, length)
     next.push(point)
   }
 }
 
 // The squares of a shortest route, from `end` back to the start, or none if there's no route.
-pub fn Distances.route_to(self, end: Point) -> List<Point>? {
+pub fn Distances.route_to(self, aisles: Aisles, end: Point) -> List<Point>? {
   claim (result is none) == (@to(end) is none)
   claim if result is some(route) {
-    route.first() == end and @leads_back(route) and @to(end) == route.size - 1
+    route.first() == end and @leads_back(aisles, route) and @to(end) == route.size - 1
   }
 
   var squares: List<Point> = [end], here = end
@@ -110,8 +149,9 @@ pub fn Distances.route_to(self, end: Point) -> List<Point>? {
       and squares.last() == here
       and squares.first() == end
 
-    side = Side.all.first_where(side => @to(here.toward(side)) == remaining)
-      else panic("the search reached each square from one that's a step closer")
+    side = Side.all.first_where(
+      side => @to(here.toward(side)) == remaining and can_enter(aisles, here, side)
+    ) else panic("the search reached each square from one that's a step closer")
     here = here.toward(side)
     squares.push(here)
   }
@@ -119,11 +159,13 @@ pub fn Distances.route_to(self, end: Point) -> List<Point>? {
   squares
 }
 
-// Each square is beside the one before it, and a step closer to the start.
-pub spec fn Distances.leads_back(self, squares: [Point]) -> Bool {
+// Each square is beside the one before it, and a step closer to the start, and no arrow bars the
+// move between them.
+pub spec fn Distances.leads_back(self, aisles: Aisles, squares: [Point]) -> Bool {
   every i, square in squares {
     @to(square) is some(length)
       and @to(squares[0]) == length + i
       and (i == 0 or (square.x - squares[i - 1].x).abs() + (square.y - squares[i - 1].y).abs() == 1)
+      and (i == 0 or is_open(aisles, square, squares[i - 1]))
   }
 }

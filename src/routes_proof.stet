@@ -1,5 +1,5 @@
 // Why the search finds shortest routes. Every length that it records can be driven, and when it
-// ends, no aisle square is more than one step further away than its neighbor.
+// ends, no aisle square is more than one step further away than a neighbor that leads into it.
 part of routes
 
 spec fn is_sound(aisles: Aisles, start: Point, found: Distances, longest: Int) -> Bool {
@@ -16,10 +16,23 @@ spec fn is_within(aisles: Aisles, found: Distances, point: Point, limit: Int) ->
 
 spec fn is_settled(aisles: Aisles, found: Distances, point: Point) -> Bool {
   length = found.to(point) else return true
-  is_within(aisles, found, Point { x: point.x, y: point.y - 1 }, length + 1)
-    and is_within(aisles, found, Point { x: point.x + 1, y: point.y }, length + 1)
-    and is_within(aisles, found, Point { x: point.x, y: point.y + 1 }, length + 1)
-    and is_within(aisles, found, Point { x: point.x - 1, y: point.y }, length + 1)
+  is_reached(aisles, found, point, Point { x: point.x, y: point.y - 1 }, length + 1)
+    and is_reached(aisles, found, point, Point { x: point.x + 1, y: point.y }, length + 1)
+    and is_reached(aisles, found, point, Point { x: point.x, y: point.y + 1 }, length + 1)
+    and is_reached(aisles, found, point, Point { x: point.x - 1, y: point.y }, length + 1)
+}
+
+spec fn is_reached(aisles: Aisles, found: Distances, from: Point, to: Point, limit: Int) -> Bool {
+  not is_open(aisles, from, to) or is_within(aisles, found, to, limit)
+}
+
+// Each square that's an aisle in `fewer` is the same in `more`, or is two-way there.
+pub spec fn allows_no_more(fewer: Aisles, more: Aisles) -> Bool {
+  every point: Point {
+    aisle_at(fewer, point) is none
+      or aisle_at(more, point) is some(:two_way)
+      or aisle_at(more, point) == aisle_at(fewer, point)
+  }
 }
 
 proof fn spare_steps_do_no_harm(aisles: Aisles, start: Point, end: Point, steps: Int, more: Int) {
@@ -81,10 +94,7 @@ pub proof fn more_aisle_does_no_harm(
   end: Point,
   steps: Int,
 ) {
-  require every point: Point {
-    if is_aisle(fewer, point) { is_aisle(more, point) }
-  }
-
+  require allows_no_more(fewer, more)
   claim if can_drive(fewer, start, end, steps) { can_drive(more, start, end, steps) }
   decreases steps + 1
 

@@ -27,7 +27,7 @@ test "a bolted station is left alone" {
 
 test "a swap never saves travel by moving a station to an aisle that's cut off" {
   var layout = street(["A", "B", "C", "D"])
-  layout.set_aisle(Point { x: 5, y: 1 }, false)
+  layout.set_aisle(Point { x: 5, y: 1 }, none)
   expect summary(layout, "Washer,1,1,A>C") == [(0, 1, 20), (1, 2, 20)]
   expect summary(layout, "Washer,1,1,A>D").is_empty()
 }
@@ -36,9 +36,9 @@ test "a billion trips along an aisle that winds over the largest floor don't ove
   // Every other row is aisle, and they're joined at the east and west ends in turn.
   var layout = Layout.new(250, 250)
   for y in 1..248 by 2 {
-    for x in 0..250 { layout.set_aisle(Point { x, y }, true) }
+    for x in 0..250 { layout.set_aisle(Point { x, y }, :two_way) }
     if y > 1 {
-      layout.set_aisle(Point { x: if y % 4 == 3 { 249 } else { 0 }, y: y - 1 }, true)
+      layout.set_aisle(Point { x: if y % 4 == 3 { 249 } else { 0 }, y: y - 1 }, :two_way)
     }
   }
 

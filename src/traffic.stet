@@ -67,7 +67,8 @@ pub fn count_traffic(layout: Layout, mix: Mix) -> Traffic {
     if sent.is_empty() { continue }
     distances = distances_from(layout.aisles, layout.stations[from].spot.pickup_stop())
     for to, count in sent {
-      route = distances.route_to(layout.stations[to].spot.drop_off_stop()) else continue
+      route =
+        distances.route_to(layout.aisles, layout.stations[to].spot.drop_off_stop()) else continue
       for square in route {
         invariant is_tally(layout.aisles, carts, peak)
 
@@ -87,7 +88,7 @@ spec fn is_tally(aisles: Aisles, carts: Grid<Int>, peak: Int) -> Bool {
     and (peak == 0 or any square: Point { carts.has(square) and carts.at(square) == peak })
     and every square: Point {
       if carts.has(square) {
-        0 <= carts.at(square) <= peak and (carts.at(square) == 0 or aisles.at(square))
+        0 <= carts.at(square) <= peak and (carts.at(square) == 0 or aisles.at(square) is not none)
       }
     }
 }

@@ -18,7 +18,7 @@ test "a leg counts each time that a product travels it, up to the limit on trips
 
 test "an incomplete layout shows the trips that can be driven" {
   var layout = street(["A", "B", "C"])
-  layout.set_aisle(Point { x: 3, y: 1 }, false)
+  layout.set_aisle(Point { x: 3, y: 1 }, none)
   expect along_street(count_traffic(layout, mix_of("Washer,2,1,A>B>C>D"))) == [2, 2, 2, 0, 0, 0]
 }
 

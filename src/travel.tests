@@ -1,6 +1,6 @@
-import ./grid { Point }
+import ./grid { Point, Side }
 import ./layout { Station }
-import ./plants { Plant, mix_of, model_feet, square, street }
+import ./plants { Plant, mix_of, model_feet, ring, square, street }
 
 fn messages(layout: Layout, mix: Mix) -> List<Text> {
   find_gaps(layout, mix, measure(layout, mix).lengths).map(gap => gap.message())
@@ -20,13 +20,13 @@ test "a long station is measured from the middle of its side, and has no access 
     == [:complete(40), :complete(20)]
 
   layout.remove(2)
-  layout.set_aisle(Point { x: 4, y: 1 }, false)
+  layout.set_aisle(Point { x: 4, y: 1 }, none)
   expect messages(layout, mix_of("Washer,1,1,A>Oven")) == ["Oven has no aisle at its pickup door."]
 }
 
 test "a station with no access makes the layout incomplete, even if no product visits it" {
   var layout = street(["A", "B", "C"])
-  layout.set_aisle(Point { x: 4, y: 1 }, false)
+  layout.set_aisle(Point { x: 4, y: 1 }, none)
   mix = mix_of(each("Washer,5,1,A>B", "Washer,5,1,A>C", "Washer,0,1,A>C"))
   expect measure(layout, mix).total is :incomplete
   expect messages(layout, mix) == ["C has no aisle at its pickup door."]
@@ -34,7 +34,7 @@ test "a station with no access makes the layout incomplete, even if no product v
 
 test "so does a broken aisle, or a station that isn't placed" {
   var layout = street(["A", "B", "C"])
-  layout.set_aisle(Point { x: 3, y: 1 }, false)
+  layout.set_aisle(Point { x: 3, y: 1 }, none)
   mix = mix_of("Washer,1,1,A>B\nDryer,1,1,B>C\nCombo,1,1,B>C>D")
   expect measure(layout, mix).products == [:complete(20), :incomplete, :incomplete]
   expect measure(layout, mix).total is :incomplete
@@ -58,6 +58,21 @@ test "the total agrees with the model, and an incomplete one is explained" (plan
 test "erasing an aisle never lowers the score" (plant: Plant, erased: u8) {
   var layout = plant.layout()
   before = measure(layout, plant.mix()).total
-  layout.set_aisle(square(erased), false)
+  layout.set_aisle(square(erased), none)
+  expect not measure(layout, plant.mix()).total.beats(before)
+}
+
+test "a cart goes round an arrow that's against it, and is cut off if it can't" {
+  mix = mix_of("Washer,25,10,Press>Pack")
+  expect measure(ring(each("#####", "##v##", ">>>>#", "<####")), mix).total == :complete(120)
+  expect measure(ring("##<##"), mix).total == :complete(240)
+  expect messages(ring("#<<<<", "##.##"), mix) == ["No aisle leads from Press to Pack."]
+}
+
+test "giving a two-way square an arrow never lowers the score" (plant: Plant, at: u8, arrow: Side) {
+  var layout = plant.layout()
+  if layout.aisles.at(square(at)) is not some(:two_way) { return }
+  before = measure(layout, plant.mix()).total
+  layout.set_aisle(square(at), :one_way(arrow))
   expect not measure(layout, plant.mix()).total.beats(before)
 }

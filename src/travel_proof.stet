@@ -1,9 +1,10 @@
-// The harm that the score must never do: reward a planner for cutting a station off.
+// The harm that the score must never do: reward a planner for making the carts' work harder.
 part of travel
 
-// Erasing aisles, anywhere and in any number, never gives a better score.
-pub proof fn erasing_never_helps(before: Layout, after: Layout, mix: Mix) {
-  require has_lost_aisles(before, after)
+// Erasing aisles or giving two-way squares an arrow, anywhere and in any number, never gives a
+// better score.
+pub proof fn restricting_never_helps(before: Layout, after: Layout, mix: Mix) {
+  require is_restricted(before, after)
   claim if measure(before, mix) returns first and measure(after, mix) returns second {
     not second.total.beats(first.total)
   }
@@ -13,10 +14,8 @@ pub proof fn erasing_never_helps(before: Layout, after: Layout, mix: Mix) {
   }
 }
 
-pub spec fn has_lost_aisles(before: Layout, after: Layout) -> Bool {
-  after.stations == before.stations and every point: Point {
-    if is_aisle(after.aisles, point) { is_aisle(before.aisles, point) }
-  }
+pub spec fn is_restricted(before: Layout, after: Layout) -> Bool {
+  after.stations == before.stations and routes.allows_no_more(after.aisles, before.aisles)
 }
 
 proof fn mix_goes_no_less_far(
@@ -26,7 +25,7 @@ proof fn mix_goes_no_less_far(
   far: [List<Size?>],
   mix: Mix,
 ) {
-  require has_lost_aisles(before, after), are_shortest(before, near), are_shortest(after, far)
+  require is_restricted(before, after), are_shortest(before, near), are_shortest(after, far)
   claim if mix.products.all(product => can_make(after, far, product)) {
     mix.products.all(product => can_make(before, near, product))
       and mix.products.sum(product => product_feet(before, near, product))
@@ -50,7 +49,7 @@ proof fn product_goes_no_less_far(
   far: [List<Size?>],
   product: Product,
 ) {
-  require has_lost_aisles(before, after), are_shortest(before, near), are_shortest(after, far)
+  require is_restricted(before, after), are_shortest(before, near), are_shortest(after, far)
   require can_make(after, far, product)
   claim can_make(before, near, product)
   claim product_feet(before, near, product) <= product_feet(after, far, product)
@@ -69,7 +68,7 @@ proof fn leg_is_no_shorter(
   far: [List<Size?>],
   leg: Leg,
 ) {
-  require has_lost_aisles(before, after), are_shortest(before, near), are_shortest(after, far)
+  require is_restricted(before, after), are_shortest(before, near), are_shortest(after, far)
   claim if leg_length(after, far, leg) is some(longer) {
     leg_length(before, near, leg) is some(length) and length <= longer
   }
