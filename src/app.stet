@@ -7,12 +7,12 @@ import ./grid { Extent, Point, Side, max_extent }
 import ./layout { Layout, Refusal, Station, is_put }
 import ./mix { Mix }
 import ./plan { Plan, work_out }
-import ./routes { Aisle }
+import ./routes { Aisle, aisle_at, is_aisle }
 import ./spot { Adjustment, Spot }
 import ./swaps { Swap, suggest }
 
 // What moving the cursor does.
-pub type Tool = look | paint | erase | carry(Carried)
+pub type Tool = look | paint | one_way | erase | carry(Carried)
 
 // A station that has been picked up. The layout doesn't change until it's put down.
 pub data Carried { station: Station, landing: Landing }
@@ -79,7 +79,7 @@ fn App.adopt(edit self, take layout: Layout) {
   claim @plan.layout.value == layout
 
   if layout == @plan.layout.value { return }
-  is_brushing = @tool is :paint | :erase
+  is_brushing = @tool is :paint | :one_way | :erase
   if not (is_brushing and @is_mid_stroke) { @past.push(@plan.layout) }
   @is_mid_stroke = is_brushing
   @future.clear()
@@ -130,24 +130,38 @@ pub fn App.step(edit self, side: Side) {
   if @tool is :carry(_) { return @adjust(:slide(side)) }
   next = @cursor.toward(side)
   if not @plan.layout.aisles.has(next) { return }
+  left = @cursor
   @cursor = next
-  @use_brush()
+  @use_brush(step: (left, side))
 }
 
 // Starts painting or erasing at the cursor, or stops if that tool is already in use.
 pub fn App.toggle_brush(edit self, take brush: Tool) {
-  require brush is :paint | :erase
+  require brush is :paint | :one_way | :erase
 
   @tool = if @tool == brush { :look } else { brush }
   @is_mid_stroke = false
   @use_brush()
 }
 
-fn App.use_brush(edit self) {
-  if @tool is not :paint | :erase { return }
-  square = @cursor
-  aisle: Aisle? = if @tool is :paint { :two_way } else { none }
-  @change((edit layout) => layout.set_aisle(square, aisle))
+// `step` is the square that the cursor has just left, and the way that it went.
+fn App.use_brush(edit self, step: (Point, Side)? = none) {
+  aisle: Aisle? = match @tool {
+    :paint => :two_way
+    :one_way => aisle_at(@plan.layout.aisles, @cursor) else :two_way
+    :erase => none
+    :look | :carry(_) => return
+  }
+
+  // Both squares are one change, so that a step is measured only once. A station on either doesn't
+  // keep the other from being painted.
+  var changed = copy @plan.layout.value
+  if @tool is :one_way and step is some((left, side)) and is_aisle(changed.aisles, left) {
+    changed.set_aisle(left, :one_way(side)) catch _ { panic("no station stands on an aisle") }
+  }
+
+  changed.set_aisle(@cursor, aisle) catch refusal { @notice = refusal.message() }
+  @adopt(changed)
 }
 
 // The stations that the mix needs and the layout lacks.

@@ -13,6 +13,7 @@ import ./wording
 const help = """
   Arrows, h j k l  move, or five squares with Shift
   a  paint aisle as you move      e  erase aisle as you move
+  o  paint one-way aisle, pointing the way you move
   n  new station                  x  remove the station
   b  bolt it down, or unbolt it   Enter  pick it up, or put it down
   s  suggest swaps                u U  undo, redo

@@ -78,9 +78,14 @@ fn draw_squares(edit frame: Frame, origin: Point, plan: Plan) {
     for x in origin.x..origin.x + frame.columns / 2 {
       square = Point { x, y }
       if not plan.layout.aisles.has(square) { continue }
-      if plan.layout.aisles.at(square) is not none {
+      if plan.layout.aisles.at(square) is some(aisle) {
         (glyph, color) = shading(heat(plan.traffic.carts.at(square), plan.traffic.peak))
-        put(edit frame, origin, square, glyph, Style { color })
+        text = match aisle {
+          :two_way => "{glyph}"
+          :one_way(heading) => "{glyph.char_list()[0]}{arrow(heading)}"
+        }
+
+        put(edit frame, origin, square, text, Style { color })
       } else {
         put(edit frame, origin, square, "· ", Style { dim: true })
       }

@@ -9,7 +9,7 @@ import ./floor_map
 import ./grid { Side }
 import ./layout { Station }
 import ./plan { Plan }
-import ./routes { is_aisle }
+import ./routes { aisle_at }
 import ./saving
 import ./travel { Score }
 import ./wording
@@ -107,8 +107,9 @@ fn status(app: App) {
     }
   } else if plan.layout.find_at(app.cursor) is some(index) {
     ui.label(describe(plan.layout.stations[index]))
-  } else if is_aisle(plan.layout.aisles, app.cursor) {
-    ui.label("Aisle: {plan.traffic.carts.at(app.cursor).with_noun("cart", "carts")} a day")
+  } else if aisle_at(plan.layout.aisles, app.cursor) is some(aisle) {
+    way = if aisle is :one_way(arrow) { ", one-way {arrow.name}" } else { "" }
+    ui.label("Aisle: {plan.traffic.carts.at(app.cursor).with_noun("cart", "carts")} a day{way}")
   } else {
     ui.label("Open floor")
   }
@@ -122,10 +123,11 @@ fn describe(station: Station) -> Text {
 }
 
 table hints(tool: app.Tool) -> Str {
-  :look     => "n new  Enter move  a aisle  e erase  s swaps  w save  c compare  ? help  q quit"
+  :look     => "n new  Enter move  a aisle  o one-way  s swap  w save  c compare  ? help  q quit"
   :carry(_) => "Enter put down  p pickup  d drop-off  r turn  [ ] width  - + depth  Esc cancel"
-  :paint    => "PAINTING  arrows lay the aisle  e erase  Esc stop"
-  :erase    => "ERASING  arrows clear the aisle  a paint  Esc stop"
+  :paint    => "PAINTING  arrows lay the aisle  o one-way  e erase  Esc stop"
+  :one_way  => "ONE-WAY  arrows lay the aisle the way you move  a two-way  e erase  Esc stop"
+  :erase    => "ERASING  arrows clear the aisle  a paint  o one-way  Esc stop"
 }
 
 table direction_keys(side: Side) -> (tui.Key, Char, Char) {
@@ -168,6 +170,7 @@ fn carrying_keys(edit app: App) {
 
 fn editing_keys(edit app: App, files: Files) {
   if ui.is_pressed(:char('a')) { app.toggle_brush(:paint) }
+  if ui.is_pressed(:char('o')) { app.toggle_brush(:one_way) }
   if ui.is_pressed(:char('e')) { app.toggle_brush(:erase) }
   if is_command(edit app, :enter) or is_command(edit app, :char(' ')) { app.pick_up() }
   if is_command(edit app, :char('n')) { app.ask_for_station() }

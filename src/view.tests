@@ -4,7 +4,8 @@ import system { FakeDisk }
 import tasks
 import ./grid { Point }
 import ./layout { Layout }
-import ./plants { Plant, mix_of, model_feet, street }
+import ./plants { Plant, mix_of, aisles_of, model_feet, ring, street }
+import ./routes { is_aisle }
 
 with Fs, Disk, FileInfo, FileControl = FakeDisk.new()
 
@@ -393,6 +394,12 @@ test "a product's saving isn't green while a station has no aisle access" {
   expect colors_of(desk.frame_after("c"), "-300 ft").last() == :usual
 }
 
+fn is_quiet_aisle(text: Str) -> Bool {
+  var rest = "{text}"
+  for arrow in ["↑", "→", "↓", "←"] { rest = rest.replace("░{arrow}", "") }
+  rest.replace("░", "").is_blank()
+}
+
 test "whatever it's compared with, only the quiet aisles of an incomplete layout are green" (
   saved: Plant,
   changed: Plant,
@@ -411,7 +418,7 @@ test "whatever it's compared with, only the quiet aisles of an incomplete layout
   if not frame.text().starts_with("Incomplete") { return }
   for row in frame.runs() {
     for run in row {
-      if run.style.color == :green { expect run.text.replace("░", "").is_blank() }
+      if run.style.color == :green { expect is_quiet_aisle(run.text) }
     }
   }
 }
@@ -424,7 +431,7 @@ test "a station's color says if it's bolted down, or if it fits where it's held"
   expect squares(desk.frame_after("l"), 0, 5)[4].1 == :magenta
 }
 
-const all_keys = "hjklHJKLaenxb\r\rrpd[]-+uUsswcmfy?1\t\x1b\x1b"
+const all_keys = "hjklHJKLaoenxb\r\rrpd[]-+uUsswcmfy?1\t\x1b\x1b"
 
 test "whatever is typed, the figures are the model's" (keys: List<u8>, columns: u8, rows: u8) {
   var desk = desk()
@@ -462,7 +469,7 @@ test "unsaved work stays until it's saved, or the planner agrees to drop it" (ch
 }
 
 // Whole actions, since single keys at random seldom keep a layout complete.
-type Edit = shift(Side) | paint(Side) | erase | bolt | remove | swap
+type Edit = shift(Side) | paint(Side) | one_way(Side) | erase | bolt | remove | swap
 type Action = walk(Side) | change(Edit) | undo | redo | save | open | load(Week)
 type Actions = List<Action> where it.size <= 20
 
@@ -479,6 +486,7 @@ fn keys_for(action: Action) -> Text {
     :walk(side) => "{letter(side)}{letter(side)}"
     :change(:shift(side)) => "\r{letter(side)}\r"
     :change(:paint(side)) => "a{letter(side)}{letter(side)}"
+    :change(:one_way(side)) => "jo{letter(side)}{letter(side)}{escape}k"
     :change(:erase) => "jek"
     :change(:bolt) => "b"
     :change(:remove) => "x"
@@ -544,4 +552,67 @@ test "over a day's work, the headline, undo and the saved layout follow a model"
 
     expect desk.app.has_unsaved_changes() == (saved != after)
   }
+}
+
+// The ticket's small floor, with the cursor below Press.
+fn ring_desk(upper: Str, lower: Str = "#####") -> Desk {
+  var desk = desk()
+  desk.app = App.new(mix_of("Washer,25,10,Press>Pack"), ring(upper, lower))
+  _ = desk.press("j")
+  desk
+}
+
+test "o gives each square that it leaves an arrow, and one u takes them all away" {
+  var desk = ring_desk("#####")
+  expect desk.press("wNow\rollll{escape}").contains("(unsaved)")
+  expect desk.app.plan.layout.value == ring(">>>>#")
+  expect desk.press("").contains("Aisle: 3 carts a day\n")
+  expect desk.press("hh").contains("Aisle: 3 carts a day, one-way east")
+  expect not desk.press("u").contains("unsaved") and desk.app.plan.layout.value == ring("#####")
+}
+
+test "what the brushes leave on a floor" {
+  (keys, upper, lower) = each(
+    ("o", "v#<#^", "#.#.#"),    // The arrow under the cursor stays,
+    ("oll", ">><#^", "#.#.#"),  // and so does one that's stepped onto.
+    ("ohH", "v#<#^", "#.#.#"),  // A wall stops the step.
+    ("oL", ">>>>^", "#.#.#"),
+    ("ollh", ">><#^", "#.#.#"),
+    ("olh", "><<#^", "#.#.#"),
+    ("jjlo", "v#<#^", "###.#"),  // Open floor becomes aisle.
+    ("jjolll", "v#<#^", ">>>##"),
+    ("oolllo{escape}l", "v#<#^", "#.#.#"),  // The brush is lifted by o and by Esc.
+    ("all", "####^", "#.#.#"),
+    ("ello", "..##^", "#.#.#"),
+  )
+
+  var desk = ring_desk("v#<#^", "#.#.#")
+  _ = desk.press(keys)
+  expect desk.app.plan.layout.value == ring(upper, lower)
+}
+
+test "the one-way brush skips a station, and says so" {
+  var desk = ring_desk("#####")
+  expect desk.press("ok").contains("Press is in the way.")
+  expect not desk.press("l").contains("in the way")
+  expect desk.press("L").contains("Pack is in the way.")
+  expect desk.app.plan.layout.aisles == aisles_of([".>>>.", "^####", "#...#", "#####"])
+  _ = desk.press("u")
+  expect desk.app.plan.layout.value == ring("#####")
+}
+
+test "an arrow is drawn beside its square's shading, and in its color" {
+  var desk = ring_desk("#>v^#", "#<###")
+  frame = desk.frame_after("k")
+  expect frame.text().contains("│███→█↓█↑██") and frame.text().contains("│:::←::::::")
+  expect colors_of(frame, "█→█↓█↑") == [:red] and colors_of(frame, ":←") == [:usual]
+}
+
+test "the hints and the help give the one-way key, and fit" {
+  var desk = desk()
+  for keys in ["", "a", "e"] { expect desk.press(keys).lines()[23].contains("o one-way") }
+  expect desk.press("o").lines()[23].trim().ends_with("Esc stop")
+  expect desk.press(escape).lines()[23].trim().ends_with("q quit")
+  help = desk.press("?")
+  expect help.contains("o  paint one-way") and help.contains("Keys") and help.contains("Esc close")
 }
