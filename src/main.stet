@@ -26,7 +26,7 @@ claim never uses files except [
 
 // Plans a factory floor, and shows how far its carts travel in a day.
 data Options {
-  mix: cli.File,     // a CSV file with the columns product, daily_quantity, cart_size and route
+  mix: cli.File,     // a CSV file: product, daily_quantity, cart_size, route and maybe carts_return
   folder: cli.File,  // where the layouts and their comparison are saved
 }
 

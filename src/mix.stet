@@ -11,9 +11,18 @@ pub type CartSize = Int where it >= 1, "must be at least 1"
 // One stretch of a product's route, between two stations that it visits in a row.
 pub data Leg { from: Text, to: Text }
 
-pub data Product { name: Text, daily_quantity: Quantity, cart_size: CartSize, legs: List<Leg> }
+// If `carts_return`, each cart drives back empty after each leg.
+pub data Product {
+  name: Text,
+  daily_quantity: Quantity,
+  cart_size: CartSize,
+  legs: List<Leg>,
+  carts_return: Bool = false,
+}
 
 pub data Mix { products: List<Product> }
+
+pub fn Mix.has_returns(self) -> Bool { @products.any(product => product.carts_return) }
 
 // The number of carts that travel each leg in a day. Products never share a cart.
 pub fn Product.carts(self) -> Quantity {
@@ -51,7 +60,13 @@ pub fn Mix.station_names(self) -> List<Text> {
   names.keys()
 }
 
-data Row is csv.Csv { product: Text, daily_quantity: Quantity, cart_size: CartSize, route: Text }
+data Row is csv.Csv {
+  product: Text,
+  daily_quantity: Quantity,
+  cart_size: CartSize,
+  route: Text,
+  carts_return: Text?,
+}
 
 pub data InvalidMix { message: Text }
 
@@ -65,7 +80,7 @@ pub fn parse(text: Str) -> Mix {
       fail InvalidMix { message: "line {line}: {product.name} is listed twice" }
     }
 
-    trips += i128(product.carts()) * product.legs.size
+    trips += i128(product.carts()) * product.legs.size * if product.carts_return { 2 } else { 1 }
     if trips > max_daily_trips {
       fail InvalidMix { message: "line {line}: that makes over a billion cart trips a day" }
     }
@@ -86,7 +101,8 @@ fn read_rows(text: Str) -> List<(Int, Row)> {
     reader.rename_columns(name => name.trim().lower_ascii().replace(" ", "_"))
     while reader.next() {
       if reader.row.all(cell => cell.is_blank()) { continue }
-      rows.push((reader.line, reader.decode<Row>(csv.RecordOptions { trim_cells: true })))
+      options = csv.RecordOptions { trim_cells: true, allow_missing: ["carts_return"] }
+      rows.push((reader.line, reader.decode<Row>(options)))
     }
   } catch e {
     fail InvalidMix { message: "{e}" }
@@ -104,6 +120,12 @@ fn Row.to_product(self) -> Product {
     fail InvalidMix { message: "a route needs two or more named stations, as in Press > Weld" }
   }
 
+  carts_return = match unicode.trim(@carts_return else "").lower_ascii() {
+    "yes" => true
+    "no" | "" => false
+    else => fail InvalidMix { message: "carts_return must be yes, no or blank" }
+  }
+
   legs = List.filled_by(stops.size - 1, i => Leg { from: stops[i], to: stops[i + 1] })
-  Product { name, daily_quantity: @daily_quantity, cart_size: @cart_size, legs }
+  Product { name, daily_quantity: @daily_quantity, cart_size: @cart_size, legs, carts_return }
 }

@@ -80,3 +80,28 @@ test "the limit on trips is for all the products together" {
 }
 
 test "no text makes the reader panic" (rows: Text) { _ = complaint(header + rows) }
+
+const returns_header = "product,daily_quantity,cart_size,route,carts_return\n"
+
+test "carts return if the mix says yes, in either case" {
+  mix = parse(
+    "{returns_header}W,1,1,A>B,{each("yes", "YES", " Yes ")}\nD,1,1,A>B,{each("no", "NO", "", " ")}"
+  )
+  expect mix.products.map(product => product.carts_return) == [true, false]
+  expect not parse("{header}W,1,1,A>B").has_returns()
+  expect parse("Carts Return,{header}yes,W,1,1,A>B").has_returns()
+}
+
+test "any other answer is refused with its line" {
+  expect complaint("{returns_header}W,1,1,A>B,{each("maybe", "y", "true", "1", "yes no")}")
+    == "line 2: carts_return must be yes, no or blank"
+}
+
+test "empty trips count toward the limit" {
+  expect complaint("{returns_header}W,250000000,1,A>B>C,yes") == "accepted"
+  expect complaint("{returns_header}W,250000001,1,A>B>C,yes").contains("over a billion")
+  expect complaint("{returns_header}W,{Int.max_value()},1,A>B>C,yes").contains("over a billion")
+  expect complaint("{returns_header}W,400000000,1,A>B,yes\nD,200000000,1,A>B,no") == "accepted"
+  expect complaint("{returns_header}W,400000000,1,A>B,yes\nD,200000001,1,A>B,no")
+    .starts_with("line 3")
+}
