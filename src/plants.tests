@@ -5,6 +5,11 @@ import ./mix { Leg, Mix, Product }
 import ./routes { Aisle, Aisles }
 import ./spot { Spot }
 
+// Each row ends with `carts_return`.
+pub fn mix_with_returns(rows: Str) -> Mix {
+  mix.parse("product,daily_quantity,cart_size,route,carts_return\n{rows}")
+}
+
 pub fn mix_of(rows: Str) -> Mix { mix.parse("product,daily_quantity,cart_size,route\n{rows}") }
 
 // A row of one-square stations, two squares apart, whose doors face an aisle to their south.
@@ -55,7 +60,15 @@ pub fn ring(upper: Str, lower: Str = "#####") -> Layout {
 
 pub type Shape = small | wide | tall
 pub data Machine { shape: Shape, pickup: Side, drop_off: Side, is_bolted: Bool }
-pub data Model { quantity: u8, cart_size: u8, first: u8, second: u8, others: List<u8> }
+
+pub data Model {
+  quantity: u8,
+  cart_size: u8,
+  first: u8,
+  second: u8,
+  others: List<u8>,
+  carts_return: Bool,
+}
 
 // A 10 by 7 floor with stations A to F, which is all aisle apart from them and a few `gaps`.
 // Some of its squares have `arrows`.
@@ -104,10 +117,11 @@ pub fn Plant.mix(self) -> Mix {
     var stops: List<u8> = [model.first, model.second]
     stops.extend(model.others.first_items(5))
     route = stops.map(stop => station_names[stop % 6]).join(">")
-    rows.add("Model {i},{model.quantity},{1 + model.cart_size % 12},{route}\n")
+    returns = if model.carts_return { "yes" } else { "no" }
+    rows.add("Model {i},{model.quantity},{1 + model.cart_size % 12},{route},{returns}\n")
   }
 
-  mix_of(rows)
+  mix_with_returns(rows)
 }
 
 fn model_stop(spot: Spot, side: Side) -> (Int, Int) {
@@ -168,10 +182,35 @@ pub fn model_feet(stations: [Station], floor: Layout, mix: Mix) -> Int? {
   var feet = 0
   for product in mix.products {
     for leg in product.legs {
-      steps = try model_steps(aisles, try pickups.get(leg.from), try drop_offs.get(leg.to))
+      (loads_at, unloads_at) = (try pickups.get(leg.from), try drop_offs.get(leg.to))
+      var steps = try model_steps(aisles, loads_at, unloads_at)
+      if product.carts_return { steps += try model_steps(aisles, unloads_at, loads_at) }
       for _ in 0..product.daily_quantity by product.cart_size { feet += steps * 10 }
     }
   }
 
   feet
+}
+
+// The squares that carts stand on in a day, over all the trips that can be driven. A trip of n
+// steps touches n + 1 squares.
+pub fn model_visits(layout: Layout, mix: Mix) -> Int {
+  aisles = model_aisles(layout)
+  spots = Map.of(layout.stations, each => (each.name, each.spot))
+  var visits = 0
+  for product in mix.products {
+    for leg in product.legs {
+      (from, to) = (spots.get(leg.from) else continue, spots.get(leg.to) else continue)
+      (loads_at, unloads_at) = (model_stop(from, from.pickup), model_stop(to, to.drop_off))
+      if not aisles.has(loads_at) { continue }
+      var squares = 1 + (model_steps(aisles, loads_at, unloads_at) else continue)
+      if product.carts_return and model_steps(aisles, unloads_at, loads_at) is some(back) {
+        squares += 1 + back
+      }
+
+      for _ in 0..product.daily_quantity by product.cart_size { visits += squares }
+    }
+  }
+
+  visits
 }

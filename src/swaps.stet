@@ -3,7 +3,8 @@ import ./layout { Layout, is_swap_of }
 import ./mix { Leg, Mix, Product }
 import ./routes
 import ./travel {
-  Lengths, are_shortest, can_make, feet_per_square, is_complete, leg_length, measure, product_feet,
+  Lengths, are_shortest, can_make, feet_per_square, is_complete, leg_length, length_between,
+  measure, product_feet,
 }
 
 part swaps_proof
@@ -88,8 +89,9 @@ pub fn suggest(layout: Layout, mix: Mix) -> List<Swap> {
   swaps
 }
 
-// The carts that travel one leg of one product's route. The stations are given by their indexes.
-data Flow { from: Size, to: Size, carts: Int }
+// The carts that travel one leg of one product's route, and back if they return. The stations are
+// given by their indexes.
+data Flow { from: Size, to: Size, carts: Int, carts_return: Bool }
 
 fn Flow.touches(self, station: Size) -> Bool { @from == station or @to == station }
 
@@ -111,14 +113,14 @@ fn list_flows(layout: Layout, mix: Mix) -> List<Flow> {
 fn product_flows(layout: Layout, product: Product) -> List<Flow> {
   proved require is_placed(layout, product)
   spec carts = product.daily_quantity.ceil_div(product.cart_size)
-  claim stand_for_legs(result, layout, product.legs, carts)
+  claim stand_for_legs(result, layout, product.legs, carts, product.carts_return)
 
   var flows = List<Flow>()
   for done, leg in product.legs {
-    invariant stand_for_legs(flows, layout, product.legs[..done], carts)
+    invariant stand_for_legs(flows, layout, product.legs[..done], carts, product.carts_return)
 
     (from, to) = (layout.find(leg.from) else never, layout.find(leg.to) else never)
-    flows.push(Flow { from, to, carts: product.carts() })
+    flows.push(Flow { from, to, carts: product.carts(), carts_return: product.carts_return })
   }
 
   flows
@@ -126,7 +128,8 @@ fn product_flows(layout: Layout, product: Product) -> List<Flow> {
 
 // Returns each pair whose swap would save travel, and the feet that it saves, best first.
 fn rank(layout: Layout, flows: [Flow], lengths: Lengths) -> List<(Size, Size, Int)> {
-  proved require is_square(lengths, layout.stations.size) and can_drive_all(flows, lengths)
+  proved require has_all_pairs(lengths, layout.stations.size, flows)
+    and can_drive_all(flows, lengths)
   claim every entry in result { is_saving(entry, layout, flows, lengths) }
   claim every first: Size, second: Size {
     is_listed_if_it_saves(result, layout, flows, lengths, first, second)
@@ -180,7 +183,7 @@ fn feet_saved(
   second: Size,
 ) -> Int? {
   proved require first < second < touching.size
-  proved require is_square(lengths, touching.size) and can_drive_all(flows, lengths)
+  proved require has_all_pairs(lengths, touching.size, flows) and can_drive_all(flows, lengths)
   proved require touching[first] == flows.filter(flow => flow.touches(first))
   proved require touching[second] == flows.filter(flow => flow.touches(second))
   claim result == saving(flows, lengths, first, second)
@@ -209,8 +212,12 @@ fn feet_saved(
 }
 
 fn Flow.squares_saved(self, lengths: Lengths, first: Size, second: Size) -> Int? {
-  before = lengths[@from][@to] else never
-  before - try lengths[spot_after(@from, first, second)][spot_after(@to, first, second)]
+  before = lengths.driven(@from, @to, @carts_return) else never
+  before - try lengths.driven(
+    spot_after(@from, first, second),
+    spot_after(@to, first, second),
+    @carts_return,
+  )
 }
 
 // This could overflow but for the limits on the floor and on a day's trips.

@@ -1,7 +1,7 @@
 import ./grid { Point }
 import ./layout { Station }
 import ./spot { Spot }
-import ./plants { Plant, mix_of, model_feet, street }
+import ./plants { Plant, mix_of, mix_with_returns, model_feet, ring, street }
 
 fn summary(layout: Layout, rows: Str) -> List<(Size, Size, Int)> {
   suggest(layout, mix_of(rows)).map(swap => (swap.first, swap.second, swap.saved_feet))
@@ -32,6 +32,24 @@ test "a swap never saves travel by moving a station to an aisle that's cut off" 
   expect summary(layout, "Washer,1,1,A>D").is_empty()
 }
 
+test "a swap can turn a leg the way that the arrows run, which saves nothing if its carts return" {
+  expect summary(ring("##<##"), "Washer,25,10,Press>Pack") == [(0, 1, 120)]
+  expect suggest(ring("##<##"), mix_with_returns("Washer,25,10,Press>Pack,yes")).is_empty()
+}
+
+test "a swap never strands a cart, loaded or empty" {
+  expect summary(ring(">>>>#", "##.##"), "Washer,25,10,Press>Pack").is_empty()
+
+  // D's spot is nearer to C than A's is, but no cart that goes there gets back.
+  var layout = street(["A", "B", "C", "D"])
+  layout.toggle_bolts(1)
+  layout.toggle_bolts(2)
+  layout.set_aisle(Point { x: 5, y: 1 }, :one_way(:east))
+  expect summary(layout, "Washer,1,1,C>A") == [(0, 3, 20)]
+  expect suggest(layout, mix_with_returns("Washer,{each(0, 1)},1,C>A,yes\nDryer,9,1,C>A,no"))
+    .is_empty()
+}
+
 test "a billion trips along an aisle that winds over the largest floor don't overflow" {
   // Every other row is aisle, and they're joined at the east and west ends in turn.
   var layout = Layout.new(250, 250)
@@ -52,6 +70,9 @@ test "a billion trips along an aisle that winds over the largest floor don't ove
 
   squares = 124 * 249 + 123 * 2
   expect summary(layout, "Washer,1000000000,1,A>C") == [(1, 2, (squares - 1) * 10_000_000_000)]
+  expect suggest(layout, mix_with_returns("Washer,500000000,1,A>C,yes"))
+      .map(swap => swap.saved_feet)
+    == [(squares - 1) * 10_000_000_000]
 }
 
 test "the suggestions are the best that trying every pair in the model finds" (plant: Plant) {

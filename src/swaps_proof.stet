@@ -8,67 +8,86 @@ spec fn is_placed(layout: Layout, product: Product) -> Bool {
   }
 }
 
-spec fn is_square(lengths: [List<Size?>], stations: Int) -> Bool {
-  lengths.size == stations and lengths.all(row => row.size == stations)
+spec fn is_square(rows: [List<Size?>], stations: Int) -> Bool {
+  rows.size == stations and rows.all(row => row.size == stations)
 }
 
-spec fn length_between(lengths: [List<Size?>], from: Size, to: Size) -> Size? {
-  try (try lengths.get(from)).get(to)
+// These flows can be looked up, whichever spots their stations have.
+spec fn has_all_pairs(lengths: Lengths, stations: Int, flows: [Flow]) -> Bool {
+  is_square(lengths.loaded, stations)
+    and (flows.all(flow => not flow.carts_return) or is_square(lengths.empty, stations))
 }
 
-spec fn can_drive_all(flows: [Flow], lengths: [List<Size?>]) -> Bool {
-  flows.all(flow => length_between(lengths, flow.from, flow.to) is not none)
+spec fn can_drive_all(flows: [Flow], lengths: Lengths) -> Bool {
+  flows.all(flow => length_between(lengths, flow.from, flow.to, flow.carts_return) is not none)
 }
 
-spec fn flow_feet(lengths: [List<Size?>], flow: Flow) -> Int {
-  flow.carts * (length_between(lengths, flow.from, flow.to) else 0) * 10
+spec fn flow_feet(lengths: Lengths, flow: Flow) -> Int {
+  flow.carts * (length_between(lengths, flow.from, flow.to, flow.carts_return) else 0) * 10
 }
 
-spec fn total_feet(flows: [Flow], lengths: [List<Size?>]) -> Int {
+spec fn total_feet(flows: [Flow], lengths: Lengths) -> Int {
   flows.sum(flow => flow_feet(lengths, flow))
 }
 
-spec fn join_stations(flows: [Flow], layout: Layout) -> Bool {
-  flows.all(flow => flow.from < layout.stations.size and flow.to < layout.stations.size)
+// The flows join the layout's stations, and none of them returns unless `may_return`.
+spec fn join_stations(flows: [Flow], layout: Layout, may_return: Bool) -> Bool {
+  flows.all(
+    flow => flow.from < layout.stations.size
+      and flow.to < layout.stations.size
+      and (may_return or not flow.carts_return)
+  )
 }
 
 // The flows travel as far as the products do, however far apart the stations are.
 spec fn stand_for_products(flows: [Flow], layout: Layout, products: [Product]) -> Bool {
-  join_stations(flows, layout) and every lengths: List<List<Size?>> {
-    total_feet(flows, lengths) == products.sum(product => product_feet(layout, lengths, product))
-      and can_drive_all(flows, lengths)
-        == products.all(product => can_make(layout, lengths, product))
-  }
+  join_stations(flows, layout, products.any(product => product.carts_return))
+    and every lengths: Lengths {
+      total_feet(flows, lengths) == products.sum(product => product_feet(layout, lengths, product))
+        and can_drive_all(flows, lengths)
+          == products.all(product => can_make(layout, lengths, product))
+    }
 }
 
-spec fn stand_for_legs(flows: [Flow], layout: Layout, legs: [Leg], carts: Int) -> Bool {
-  join_stations(flows, layout) and every lengths: List<List<Size?>> {
+spec fn stand_for_legs(
+  flows: [Flow],
+  layout: Layout,
+  legs: [Leg],
+  carts: Int,
+  carts_return: Bool,
+) -> Bool {
+  join_stations(flows, layout, carts_return) and every lengths: Lengths {
     total_feet(flows, lengths)
-        == carts * legs.sum(leg => leg_length(layout, lengths, leg) else 0) * 10
+        == carts * legs.sum(leg => leg_length(layout, lengths, leg, carts_return) else 0) * 10
       and can_drive_all(flows, lengths)
-        == legs.all(leg => leg_length(layout, lengths, leg) is not none)
+        == legs.all(leg => leg_length(layout, lengths, leg, carts_return) is not none)
   }
 }
 
-spec fn length_after(lengths: [List<Size?>], flow: Flow, first: Size, second: Size) -> Size? {
-  length_between(lengths, spot_after(flow.from, first, second), spot_after(flow.to, first, second))
+spec fn length_after(lengths: Lengths, flow: Flow, first: Size, second: Size) -> Size? {
+  length_between(
+    lengths,
+    spot_after(flow.from, first, second),
+    spot_after(flow.to, first, second),
+    flow.carts_return,
+  )
 }
 
-spec fn flow_saving(lengths: [List<Size?>], flow: Flow, first: Size, second: Size) -> Int {
+spec fn flow_saving(lengths: Lengths, flow: Flow, first: Size, second: Size) -> Int {
   flow_feet(lengths, flow) - flow.carts * (length_after(lengths, flow, first, second) else 0) * 10
 }
 
 // A flow between the two stations is counted with the first one's.
-spec fn further_saving(lengths: [List<Size?>], flow: Flow, first: Size, second: Size) -> Int {
+spec fn further_saving(lengths: Lengths, flow: Flow, first: Size, second: Size) -> Int {
   if flow.touches(first) { 0 } else { flow_saving(lengths, flow, first, second) }
 }
 
-spec fn can_drive_after(flows: [Flow], lengths: [List<Size?>], first: Size, second: Size) -> Bool {
+spec fn can_drive_after(flows: [Flow], lengths: Lengths, first: Size, second: Size) -> Bool {
   flows.all(flow => length_after(lengths, flow, first, second) is not none)
 }
 
 // The feet that a swap saves over all the flows, or none if it cuts one of them off.
-spec fn saving(flows: [Flow], lengths: [List<Size?>], first: Size, second: Size) -> Int? {
+spec fn saving(flows: [Flow], lengths: Lengths, first: Size, second: Size) -> Int? {
   if not can_drive_after(flows, lengths, first, second) { return none }
   flows.sum(flow => flow_saving(lengths, flow, first, second))
 }
@@ -77,7 +96,7 @@ spec fn is_saving(
   entry: (Size, Size, Int),
   layout: Layout,
   flows: [Flow],
-  lengths: [List<Size?>],
+  lengths: Lengths,
 ) -> Bool {
   (first, second, feet) = entry
   layout.can_swap(first, second) and feet > 0 and saving(flows, lengths, first, second) == feet
@@ -87,7 +106,7 @@ spec fn is_listed_if_it_saves(
   ranked: [(Size, Size, Int)],
   layout: Layout,
   flows: [Flow],
-  lengths: [List<Size?>],
+  lengths: Lengths,
   first: Size,
   second: Size,
 ) -> Bool {
@@ -108,7 +127,7 @@ spec fn has_no_repeats(ranked: [(Size, Size, Int)]) -> Bool {
 
 proof fn saving_is_exact(
   before: Layout,
-  near: [List<Size?>],
+  near: Lengths,
   after: Layout,
   mix: Mix,
   flows: [Flow],
@@ -116,7 +135,7 @@ proof fn saving_is_exact(
   second: Size,
 ) {
   require is_swap_of(before, after, first, second), stand_for_products(flows, before, mix.products)
-  require are_shortest(before, near), is_complete(before, near, mix)
+  require are_shortest(before, near, mix.has_returns()), is_complete(before, near, mix)
   claim if measure(after, mix) returns travel {
     match saving(flows, near, first, second) {
       some(saved) => travel.total is :complete(feet) and feet == total_feet(flows, near) - saved
@@ -125,32 +144,41 @@ proof fn saving_is_exact(
   }
 
   if measure(after, mix) returns travel {
-    flows_agree(before, near, after, travel.lengths, flows, first, second)
+    flows_agree(before, near, after, travel.lengths, flows, mix.has_returns(), first, second)
     names_stay(before, after, travel.lengths, mix, first, second)
   }
 }
 
 proof fn flows_agree(
   before: Layout,
-  near: [List<Size?>],
+  near: Lengths,
   after: Layout,
-  far: [List<Size?>],
+  far: Lengths,
   flows: [Flow],
+  may_return: Bool,
   first: Size,
   second: Size,
 ) {
   require is_swap_of(before, after, first, second),
-    are_shortest(before, near),
-    are_shortest(after, far)
-  require join_stations(flows, before)
+    are_shortest(before, near, may_return),
+    are_shortest(after, far, may_return)
+  require join_stations(flows, before, may_return)
   claim can_drive_all(flows, far) == can_drive_after(flows, near, first, second)
   claim total_feet(flows, far)
     == total_feet(flows, near) - flows.sum(flow => flow_saving(near, flow, first, second))
 
   prove every flow in flows {
-    length_between(far, flow.from, flow.to) == length_after(near, flow, first, second)
+    length_between(far, flow.from, flow.to, flow.carts_return)
+      == length_after(near, flow, first, second)
   } by {
-    lengths_follow_spots(before, near, after, far, first, second, flow.from, flow.to)
+    lengths_follow_spots(
+      before, near.loaded, after, far.loaded, :pickup, :drop_off, first, second, flow.from, flow.to,
+    )
+    if flow.carts_return {
+      lengths_follow_spots(
+        before, near.empty, after, far.empty, :drop_off, :pickup, first, second, flow.to, flow.from,
+      )
+    }
   }
 }
 
@@ -159,21 +187,23 @@ proof fn lengths_follow_spots(
   near: [List<Size?>],
   after: Layout,
   far: [List<Size?>],
+  start: travel.Door,
+  end: travel.Door,
   first: Size,
   second: Size,
   from: Size,
   to: Size,
 ) {
   require is_swap_of(before, after, first, second),
-    are_shortest(before, near),
-    are_shortest(after, far)
+    travel.is_length_table(before, near, start, end),
+    travel.is_length_table(after, far, start, end)
   require from < before.stations.size, to < before.stations.size
   claim far[from][to] == near[spot_after(from, first, second)][spot_after(to, first, second)]
 
   routes.shortest_is_unique(
     before.aisles,
-    after.stations[from].spot.pickup_stop(),
-    after.stations[to].spot.drop_off_stop(),
+    start.stop(after.stations[from].spot),
+    end.stop(after.stations[to].spot),
     far[from][to],
     near[spot_after(from, first, second)][spot_after(to, first, second)],
   )
@@ -182,7 +212,7 @@ proof fn lengths_follow_spots(
 proof fn names_stay(
   before: Layout,
   after: Layout,
-  lengths: [List<Size?>],
+  lengths: Lengths,
   mix: Mix,
   first: Size,
   second: Size,
@@ -193,18 +223,13 @@ proof fn names_stay(
   claim mix.products.sum(product => product_feet(after, lengths, product))
     == mix.products.sum(product => product_feet(before, lengths, product))
 
-  prove every leg: Leg {
-    leg_length(after, lengths, leg) == leg_length(before, lengths, leg)
+  prove every leg: Leg, carts_return: Bool {
+    leg_length(after, lengths, leg, carts_return) == leg_length(before, lengths, leg, carts_return)
   }
 }
 
 // The flows that touch neither station save nothing, so they can be left out.
-proof fn only_touching_flows_count(
-  flows: [Flow],
-  lengths: [List<Size?>],
-  first: Size,
-  second: Size,
-) {
+proof fn only_touching_flows_count(flows: [Flow], lengths: Lengths, first: Size, second: Size) {
   spec firsts = flows.filter(flow => flow.touches(first))
   spec seconds = flows.filter(flow => flow.touches(second))
   claim flows.sum(flow => flow_saving(lengths, flow, first, second))

@@ -2,26 +2,26 @@
 import ./grid { Grid, Point }
 import ./layout { Layout }
 import ./mix { Leg, Mix, Product }
-import ./routes { Aisles, distances_from }
+import ./routes { Aisles, distances_from, is_aisle }
 
 // For each of the layout's stations, the carts that it sends to each other station in a day. Both
 // are given by their indexes.
 pub type Flows = List<Map<Size, Int>>
 
 // Legs whose stations aren't placed yet are left out.
-pub fn flows(layout: Layout, mix: Mix) -> Flows {
+pub fn flows(layout: Layout, products: [Product]) -> Flows {
   claim every sent in result, _, carts in sent { carts >= 0 }
-  claim are_counted(result, layout, mix.products)
+  claim are_counted(result, layout, products)
 
   var sent = List.filled(layout.stations.size, Map<Size, Int>())
-  for done, product in mix.products {
-    invariant are_counted(sent, layout, mix.products[..done])
+  for done, product in products {
+    invariant are_counted(sent, layout, products[..done])
 
     for legs_done, leg in product.legs {
       invariant sent.size == layout.stations.size
         and every from in 0..sent.size, to in 0..sent.size {
           (sent[from].get(to) else 0)
-            == carts_between(layout, mix.products[..done], from, to)
+            == carts_between(layout, products[..done], from, to)
               + trips_between(layout, product, product.legs[..legs_done], from, to)
         }
 
@@ -53,32 +53,57 @@ spec fn trips_between(layout: Layout, product: Product, legs: [Leg], from: Int, 
   })
 }
 
-// The number of carts that use each square in a day, and the highest of those numbers.
+// The number of carts that use each square in a day, loaded or empty, and the highest of those
+// numbers.
 pub data Traffic { carts: Grid<Int>, peak: Int }
 
 // In an incomplete layout, this shows the trips that can be driven so far.
 pub fn count_traffic(layout: Layout, mix: Mix) -> Traffic {
   claim is_tally(layout.aisles, result.carts, result.peak)
 
-  var carts = Grid.filled(layout.aisles.columns, layout.aisles.rows, 0), peak = 0
-  for from, sent in flows(layout, mix) {
-    invariant is_tally(layout.aisles, carts, peak)
+  aisles = layout.aisles
+  var traffic = Traffic { carts: Grid.filled(aisles.columns, aisles.rows, 0), peak: 0 }
+  returning = flows(layout, mix.products.filter(product => product.carts_return))
+  var sent_back: Flows = List.filled(layout.stations.size, Map<Size, Int>())
+  for from, sent in flows(layout, mix.products) {
+    invariant is_tally(aisles, traffic.carts, traffic.peak)
 
     if sent.is_empty() { continue }
-    distances = distances_from(layout.aisles, layout.stations[from].spot.pickup_stop())
+    distances = distances_from(aisles, layout.stations[from].spot.pickup_stop())
     for to, count in sent {
-      route =
-        distances.route_to(layout.aisles, layout.stations[to].spot.drop_off_stop()) else continue
-      for square in route {
-        invariant is_tally(layout.aisles, carts, peak)
+      route = distances.route_to(aisles, layout.stations[to].spot.drop_off_stop()) else continue
+      traffic.add(proof_only(aisles), route, count)
 
-        carts.set(square, carts.at(square) + count)
-        peak = max(peak, carts.at(square))
-      }
+      // Only the carts that arrive can go back.
+      if returning[from].get(to) is some(empty) { sent_back[to][from] = empty }
     }
   }
 
-  Traffic { carts, peak }
+  for from, sent in sent_back {
+    invariant is_tally(aisles, traffic.carts, traffic.peak)
+
+    if sent.is_empty() { continue }
+    distances = distances_from(aisles, layout.stations[from].spot.drop_off_stop())
+    for to, count in sent {
+      route = distances.route_to(aisles, layout.stations[to].spot.pickup_stop()) else continue
+      traffic.add(proof_only(aisles), route, count)
+    }
+  }
+
+  traffic
+}
+
+fn Traffic.add(edit self, aisles: ProofOnly<Aisles>, route: [Point], count: Int) {
+  proved require count >= 0 and route.all(square => is_aisle(aisles, square))
+  proved require is_tally(aisles, @carts, @peak)
+  claim is_tally(aisles, @carts, @peak)
+
+  for square in route {
+    invariant is_tally(aisles, @carts, @peak)
+
+    @carts.set(square, @carts.at(square) + count)
+    @peak = max(@peak, @carts.at(square))
+  }
 }
 
 // Carts are only counted on aisles, and `peak` is the count of the busiest square.

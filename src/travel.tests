@@ -1,6 +1,6 @@
 import ./grid { Point, Side }
 import ./layout { Station }
-import ./plants { Plant, mix_of, model_feet, ring, square, street }
+import ./plants { Plant, mix_of, mix_with_returns, model_feet, ring, square, street }
 
 fn messages(layout: Layout, mix: Mix) -> List<Text> {
   find_gaps(layout, mix, measure(layout, mix).lengths).map(gap => gap.message())
@@ -75,4 +75,32 @@ test "giving a two-way square an arrow never lowers the score" (plant: Plant, at
   before = measure(layout, plant.mix()).total
   layout.set_aisle(square(at), :one_way(arrow))
   expect not measure(layout, plant.mix()).total.beats(before)
+}
+
+test "empty carts take the shortest way back that the arrows allow" {
+  mix = mix_with_returns("Washer,25,10,Press>Pack,yes\nDryer,1,1,Press>Pack,no")
+  expect measure(ring(each("#####", "##v##")), mix).products == [:complete(240), :complete(40)]
+  expect measure(ring(">>>>#"), mix).products == [:complete(360), :complete(40)]
+  expect measure(ring("##<##"), mix).products == [:complete(360), :complete(80)]
+}
+
+test "a missing way back makes the layout incomplete, even for a quantity of 0" {
+  layout = ring(">>>>#", "##.##")
+  mix = mix_with_returns("Washer,{each(25, 0)},10,Press>Pack,yes\nDryer,1,1,Press>Pack,no")
+  expect measure(layout, mix).products == [:incomplete, :complete(40)]
+  expect measure(layout, mix).total is :incomplete
+  expect messages(layout, mix) == ["No way back from Pack to Press for empty carts."]
+}
+
+test "a leg that can't be driven has no second reason" {
+  layout = ring(each("#<<<<", "##.##"), "##.##")
+  mix = mix_with_returns("Washer,25,10,Press>Pack,yes")
+  expect messages(layout, mix) == ["No aisle leads from Press to Pack."]
+}
+
+test "having a product's carts return never lowers the score" (plant: Plant) {
+  var mix = plant.mix()
+  before = measure(plant.layout(), mix).total
+  mix.products[each(0..3)].carts_return = true
+  expect not measure(plant.layout(), mix).total.beats(before)
 }

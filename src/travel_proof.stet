@@ -20,12 +20,14 @@ pub spec fn is_restricted(before: Layout, after: Layout) -> Bool {
 
 proof fn mix_goes_no_less_far(
   before: Layout,
-  near: [List<Size?>],
+  near: Lengths,
   after: Layout,
-  far: [List<Size?>],
+  far: Lengths,
   mix: Mix,
 ) {
-  require is_restricted(before, after), are_shortest(before, near), are_shortest(after, far)
+  require is_restricted(before, after),
+    are_shortest(before, near, mix.has_returns()),
+    are_shortest(after, far, mix.has_returns())
   claim if mix.products.all(product => can_make(after, far, product)) {
     mix.products.all(product => can_make(before, near, product))
       and mix.products.sum(product => product_feet(before, near, product))
@@ -44,40 +46,51 @@ proof fn mix_goes_no_less_far(
 
 proof fn product_goes_no_less_far(
   before: Layout,
-  near: [List<Size?>],
+  near: Lengths,
   after: Layout,
-  far: [List<Size?>],
+  far: Lengths,
   product: Product,
 ) {
-  require is_restricted(before, after), are_shortest(before, near), are_shortest(after, far)
+  require is_restricted(before, after),
+    are_shortest(before, near, product.carts_return),
+    are_shortest(after, far, product.carts_return)
   require can_make(after, far, product)
   claim can_make(before, near, product)
   claim product_feet(before, near, product) <= product_feet(after, far, product)
 
   prove every leg in product.legs {
-    leg_length(before, near, leg) is some(length) and length <= (leg_length(after, far, leg) else 0)
+    leg_length(before, near, leg, product.carts_return) is some(length)
+      and length <= (leg_length(after, far, leg, product.carts_return) else 0)
   } by {
-    leg_is_no_shorter(before, near, after, far, leg)
+    leg_is_no_shorter(before, near, after, far, leg, product.carts_return)
   }
 }
 
 proof fn leg_is_no_shorter(
   before: Layout,
-  near: [List<Size?>],
+  near: Lengths,
   after: Layout,
-  far: [List<Size?>],
+  far: Lengths,
   leg: Leg,
+  carts_return: Bool,
 ) {
-  require is_restricted(before, after), are_shortest(before, near), are_shortest(after, far)
-  claim if leg_length(after, far, leg) is some(longer) {
-    leg_length(before, near, leg) is some(length) and length <= longer
+  require is_restricted(before, after),
+    are_shortest(before, near, carts_return),
+    are_shortest(after, far, carts_return)
+  claim if leg_length(after, far, leg, carts_return) is some(longer) {
+    leg_length(before, near, leg, carts_return) is some(length) and length <= longer
   }
 
   if after.stations.find_where(station => station.name == leg.from) is some(from)
-      and after.stations.find_where(station => station.name == leg.to) is some(to)
-      and far[from][to] is some(longer) {
+      and after.stations.find_where(station => station.name == leg.to) is some(to) {
     start = after.stations[from].spot.pickup_stop()
     end = after.stations[to].spot.drop_off_stop()
-    routes.more_aisle_does_no_harm(after.aisles, before.aisles, start, end, longer)
+    if far.loaded[from][to] is some(longer) {
+      routes.more_aisle_does_no_harm(after.aisles, before.aisles, start, end, longer)
+    }
+
+    if carts_return and far.empty[to][from] is some(longer) {
+      routes.more_aisle_does_no_harm(after.aisles, before.aisles, end, start, longer)
+    }
   }
 }
