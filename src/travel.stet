@@ -129,6 +129,31 @@ fn score_product(layout: Layout, lengths: Lengths, product: Product) -> Score {
   :complete(product.carts() * squares * feet_per_square)
 }
 
+// The part of a day's travel, in feet, that carts drive empty.
+pub fn empty_feet(layout: Layout, lengths: Lengths, mix: Mix) -> Int {
+  proved require are_shortest(layout, lengths, mix.has_returns())
+  proved require is_complete(layout, lengths, mix)
+  claim result == mix.products.sum(product => product_empty_feet(layout, lengths, product))
+
+  var feet = 0
+  for done, product in mix.products {
+    invariant feet == mix.products[..done].sum(each => product_empty_feet(layout, lengths, each))
+
+    if not product.carts_return { continue }
+    var squares = 0
+    for legs_done, leg in product.legs {
+      invariant squares == product.legs[..legs_done].sum(each => way_back(layout, lengths, each))
+
+      (from, to) = (layout.find(leg.from) else never, layout.find(leg.to) else never)
+      squares += lengths.empty[to][from] else never
+    }
+
+    feet += product.carts() * squares * feet_per_square
+  }
+
+  feet
+}
+
 pub table Door | title: Str {
   pickup       | "pickup"
   drop_off     | "drop-off"
@@ -279,6 +304,17 @@ pub spec fn is_real(gap: Gap, layout: Layout, lengths: Lengths, mix: Mix) -> Boo
 
 pub spec fn product_feet(layout: Layout, lengths: Lengths, product: Product) -> Int {
   squares = product.legs.sum(leg => leg_length(layout, lengths, leg, product.carts_return) else 0)
+  product.daily_quantity.ceil_div(product.cart_size) * squares * 10
+}
+
+// What the empty trip adds to a leg.
+pub spec fn way_back(layout: Layout, lengths: Lengths, leg: Leg) -> Int {
+  (leg_length(layout, lengths, leg, true) else 0) - (leg_length(layout, lengths, leg, false) else 0)
+}
+
+pub spec fn product_empty_feet(layout: Layout, lengths: Lengths, product: Product) -> Int {
+  if not product.carts_return { return 0 }
+  squares = product.legs.sum(leg => way_back(layout, lengths, leg))
   product.daily_quantity.ceil_div(product.cart_size) * squares * 10
 }
 

@@ -58,6 +58,10 @@ fn headline(app: App) {
     runs.push(Run { text: "{gap.message()}{more}" })
   } else {
     runs.push(Run { text: "{wording.score(plan.travel.total)} a day", style: Style { bold: true } })
+    if plan.empty_part is some(feet) {
+      runs.push(Run { text: " ({wording.distance(feet)} empty)" })
+    }
+
     if app.baseline is some(saved)
         and change_run(saved.total, plan.travel.total, plan) is some(change) {
       runs.append([change, Run { text: " from {saved.name}" }])

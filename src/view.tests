@@ -4,7 +4,7 @@ import system { FakeDisk }
 import tasks
 import ./grid { Point }
 import ./layout { Layout }
-import ./plants { Plant, mix_of, aisles_of, model_feet, ring, street }
+import ./plants { Plant, aisles_of, mix_of, mix_with_returns, model_feet, ring, street }
 import ./routes { is_aisle }
 
 with Fs, Disk, FileInfo, FileControl = FakeDisk.new()
@@ -474,9 +474,10 @@ type Action = walk(Side) | change(Edit) | undo | redo | save | open | load(Week)
 type Actions = List<Action> where it.size <= 20
 
 table Week | rows: Str {
-  washers  | "Washer,95,10,A>C"
-  dryers   | "Dryer,7,2,D>A>B"
-  both     | "Washer,1,10,A>D>A\nDryer,30,4,B>D"
+  washers  | "Washer,95,10,A>C,"
+  dryers   | "Dryer,7,2,D>A>B,no"
+  both     | "Washer,1,10,A>D>A,no\nDryer,30,4,B>D,no"
+  returns  | "Washer,3,1,A>D>B,yes\nDryer,30,4,B>D,no"
 }
 
 fn letter(side: Side) -> Char { direction_keys(side).1 }
@@ -500,7 +501,18 @@ fn keys_for(action: Action) -> Text {
 }
 
 fn model_score(layout: Layout, week: Week) -> Score {
-  :complete(model_feet(layout.stations, layout, mix_of(week.rows)) else return :incomplete)
+  :complete(
+    model_feet(layout.stations, layout, mix_with_returns(week.rows)) else return :incomplete
+  )
+}
+
+// What the headline says of empty carts, which is all that the day would lose if none returned.
+fn model_empty_part(layout: Layout, week: Week) -> Text {
+  if not week.rows.contains("yes") { return "" }
+  feet = model_feet(layout.stations, layout, mix_with_returns(week.rows))
+  loaded = model_feet(layout.stations, layout, mix_with_returns(week.rows.replace("yes", "no")))
+  (some(whole), some(part)) = (feet, loaded) else panic("the layout is complete")
+  " ({wording.distance(whole - part)} empty)"
 }
 
 test "over a day's work, the headline, undo and the saved layout follow a model" (
@@ -508,11 +520,11 @@ test "over a day's work, the headline, undo and the saved layout follow a model"
 ) {
   var desk = desk(), week = Week.washers, saved: Layout? = none
   var history: List<Layout> = [street(["A", "B", "C", "D"])], now = 0
-  desk.app = App.new(mix_of(week.rows), history[0])
+  desk.app = App.new(mix_with_returns(week.rows), history[0])
   for action in actions {
     if action is :load(next) {
       week = next
-      io.save("week.csv", "product,daily_quantity,cart_size,route\n{week.rows}")
+      io.save("week.csv", "product,daily_quantity,cart_size,route,carts_return\n{week.rows}")
     }
 
     before = copy history[now]
@@ -546,8 +558,8 @@ test "over a day's work, the headline, undo and the saved layout follow a model"
     if score is :incomplete {
       expect headline.starts_with("Incomplete: ")
     } else {
-      expect headline
-        == "{wording.score(score)} a day{if change.is_empty() { "" } else { "  {change} from Now" }}"
+      since = if change.is_empty() { "" } else { "  {change} from Now" }
+      expect headline == "{wording.score(score)} a day{model_empty_part(after, week)}{since}"
     }
 
     expect desk.app.has_unsaved_changes() == (saved != after)
@@ -615,4 +627,77 @@ test "the hints and the help give the one-way key, and fit" {
   expect desk.press(escape).lines()[23].trim().ends_with("q quit")
   help = desk.press("?")
   expect help.contains("o  paint one-way") and help.contains("Keys") and help.contains("Esc close")
+}
+
+// Loads a mix of one product, Washer, that goes from Press to Pack. Returns the screen.
+fn Desk.load_washer(edit self, carts_return: Str, quantity: Int = 25) -> Text {
+  header = "product,daily_quantity,cart_size,route,carts_return"
+  io.save("week.csv", "{header}\nWasher,{quantity},10,Press > Pack,{carts_return}")
+  @press("m")
+}
+
+fn first_line(screen: Str) -> Text { "{screen.lines()[0].trim()}" }
+
+test "the headline gives the empty part, if any product's carts return" {
+  var desk = ring_desk(each("#####", "##v##"))
+  expect first_line(desk.press("")) == "120 ft a day"
+  expect first_line(desk.load_washer(each("", "no"))) == "120 ft a day"
+  expect first_line(desk.load_washer("YES", quantity: 0)) == "0 ft a day (0 ft empty)"
+  expect first_line(desk.load_washer("YES")) == "240 ft a day (120 ft empty)"
+
+  refused = desk.load_washer("maybe")
+  expect refused.contains("Mix not changed: week.csv: line 2: carts_return")
+  expect first_line(refused) == "240 ft a day (120 ft empty)"
+}
+
+test "empty carts go round a one-way aisle, on the screen and in what's saved" {
+  var desk = ring_desk("#####")
+  _ = desk.load_washer("yes")
+  painted = desk.press("wNow\rollll{escape}")
+  expect first_line(painted) == "360 ft a day (240 ft empty)  +120 ft from Now"
+  expect painted.contains("Aisle: 6 carts a day\n")
+  expect desk.press("hh").contains("Aisle: 3 carts a day, one-way east")
+
+  expect words_beside(desk.press("w\x15Loop\rc"), "│ Washer") == "360 ft 360 ft no change"
+  expect io.read_text("plant/layouts.json").contains(`">>>>#"`)
+  expect io.read_text("plant/comparison.csv").contains("Washer,3,240,360\r\n")
+  expect first_line(desk.press("{escape}u")) == "240 ft a day (120 ft empty)  -120 ft from Loop"
+}
+
+test "a carried station's preview counts the empty carts" {
+  var desk = ring_desk(">>>>#")
+  _ = desk.load_washer("yes")
+  carried = desk.press("k\rl")
+  expect first_line(carried) == "360 ft a day (270 ft empty)"
+    and carried.contains("Here: no change.")
+}
+
+test "a swap that only helps the loaded carts isn't offered once they return" {
+  var desk = ring_desk("##<##")
+  offered = desk.press("s")
+  expect offered.starts_with("240 ft a day")
+    and offered.contains("120 ft less a day: Press and Pack")
+  _ = desk.press(escape)
+  expect first_line(desk.load_washer("yes")) == "360 ft a day (120 ft empty)"
+  expect desk.press("s").contains("No swap would shorten the travel.")
+}
+
+test "with no way back the layout is incomplete, until its aisle is painted two-way" {
+  var desk = ring_desk(">>>>#", "##.##")
+  expect first_line(desk.press("")) == "120 ft a day"
+  for quantity in [0, 25] {
+    expect first_line(desk.load_washer("yes", quantity))
+      == "Incomplete: No way back from Pack to Press for empty carts."
+  }
+
+  stranded = desk.press("h")
+  expect stranded.contains("Aisle: 3 carts a day, one-way east") and not stranded.contains(" ft")
+  expect first_line(desk.press("aL")) == "240 ft a day (120 ft empty)"
+}
+
+test "with no way there, that's the only reason, and no aisle has carts" {
+  var desk = ring_desk("#<<<<", "##.##")
+  expect first_line(desk.load_washer(each("yes", "no")))
+    == "Incomplete: No aisle leads from Press to Pack."
+  expect desk.app.plan.traffic.peak == 0
 }
