@@ -155,3 +155,65 @@ test "it says so if unsaved work can't be kept" with scenarios {
     expect read_file("plant/layouts.json") == "shopping list"
   })
 }
+
+const sample_week: [u8] = embed "../examples/week.csv"
+const sample_plant: [u8] = embed "../examples/plant/layouts.json"
+
+// Whether the comparison has these feet for the sample's four products, in its last column.
+fn compares_as(feet: [Text]) -> Bool {
+  rows = read_file("plant/comparison.csv") else return false
+  rows.lines()[1..5].map(row => "{row.cut_last(',').1 else ""}") == feet
+}
+
+// Starts on the sample plant, and makes its central loop run clockwise.
+fn start_clockwise() -> HostProcess {
+  write_file("week.csv", sample_week)
+  write_file("plant/layouts.json", sample_plant)
+  program = start()
+  press(program, "LljjjjoLLlllJjjjjHHhhhKkkkk\x1b", "40.29 mi a day  +13.97 mi from Today")
+  program
+}
+
+fn floor_of(program: HostProcess) -> List<Text> {
+  screen(program).lines()[2..20].map(line => "{line.cut_text("││").0}")
+}
+
+// The first line of the suggestions.
+fn best_swap(program: HostProcess) -> Text {
+  press(program, "s", "Suggested swaps")
+  shown = screen(program)
+  "{shown.lines().first_where(line => line.contains("less a day")) else ""}"
+}
+
+test "the sample's advice changes when its loop runs clockwise" with scenarios {
+  scenarios.run(main, autostart: false, () => {
+    program = start_clockwise()
+    expect best_swap(program).contains("7.92 mi less a day: Weld and Tub")
+    expect not screen(program).contains("Wet test and Weld")
+    press(program, "\x1bw\x15Loop\r", "Saved Loop")
+    expect compares_as(["95930", "55860", "48640", "12300"])
+  })
+}
+
+test "the sample's carts return round the loop, and a rescue keeps its arrows" with scenarios {
+  scenarios.run(main, autostart: false, () => {
+    program = start_clockwise()
+    week_text = read_file("week.csv") else panic("it was just written")
+    write_file(
+      "week.csv",
+      week_text.replace("route\n", "route,carts_return\n").replace("Shipping\n", "Shipping,yes\n"),
+    )
+    press(program, "m", "97.27 mi a day (56.98 mi empty)  +44.63 mi from Today")
+    floor = floor_of(program)
+    expect best_swap(program).contains("0.95 mi less a day: Drum and Heat test")
+    press(program, "\x1bc", "52.64 mi")
+    program.type_text("\x03")
+    expect program.wait_for_exit(5s) == 130
+    expect compares_as(["203520", "145320", "126920", "37800"])
+
+    again = start()
+    press(again, "", "97.27 mi a day (56.98 mi empty)  no change from Recovered")
+    press(again, "Lljjjj", "one-way east")
+    expect floor_of(again) == floor
+  })
+}
