@@ -83,7 +83,7 @@ os.close(terminal)
 try:
     press(b"", b"Before")
     press(b"e", b"unsaved")
-    press(b"u", b"compare")
+    press(b"u", b"n new")
     press(b"s", b"Suggested")
     press(b"\r", b"Swapped")
     press(b"\x1bw\x15After\r", b"product.")
