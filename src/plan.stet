@@ -16,7 +16,8 @@ pub type Plan {
   pub readonly traffic: Traffic,
 }
   claim @travel == measure(@layout.value, @mix.value)
-  claim (@empty_part is not none) == (@travel.total is :complete(_) and @mix.has_returns())
+  claim (@empty_part is not none)
+    == (@travel.total is :complete(_) and @mix.products.any(product => product.carts_return))
   claim if @empty_part is some(feet) {
     feet
       == @mix.products.sum(product => product_empty_feet(@layout.value, @travel.lengths, product))

@@ -212,6 +212,11 @@ fn feet_saved(
 }
 
 fn Flow.squares_saved(self, lengths: Lengths, first: Size, second: Size) -> Int? {
+  proved require first < second < lengths.loaded.size
+  proved require is_square(lengths.loaded, lengths.loaded.size)
+  proved require not @carts_return or is_square(lengths.empty, lengths.loaded.size)
+  proved require length_between(lengths, @from, @to, @carts_return) is not none
+
   before = lengths.driven(@from, @to, @carts_return) else never
   before - try lengths.driven(
     spot_after(@from, first, second),

@@ -64,7 +64,7 @@ spec fn stand_for_legs(
   }
 }
 
-spec fn length_after(lengths: Lengths, flow: Flow, first: Size, second: Size) -> Size? {
+spec fn length_after(lengths: Lengths, flow: Flow, first: Size, second: Size) -> Int? {
   length_between(
     lengths,
     spot_after(flow.from, first, second),

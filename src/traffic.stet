@@ -67,10 +67,13 @@ pub fn count_traffic(layout: Layout, mix: Mix) -> Traffic {
   var sent_back: Flows = List.filled(layout.stations.size, Map<Size, Int>())
   for from, sent in flows(layout, mix.products) {
     invariant is_tally(aisles, traffic.carts, traffic.peak)
+    invariant every each in sent_back, _, carts in each { carts >= 0 }
 
     if sent.is_empty() { continue }
     distances = distances_from(aisles, layout.stations[from].spot.pickup_stop())
     for to, count in sent {
+      invariant every each in sent_back, _, carts in each { carts >= 0 }
+
       route = distances.route_to(aisles, layout.stations[to].spot.drop_off_stop()) else continue
       traffic.add(proof_only(aisles), route, count)
 

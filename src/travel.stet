@@ -161,6 +161,8 @@ pub table Door | title: Str {
 
 // The square outside this door of a spot.
 pub fn Door.stop(self, spot: Spot) -> Point {
+  claim result == if self is :pickup { spot.pickup_stop() } else { spot.drop_off_stop() }
+
   match self {
     :pickup => spot.pickup_stop()
     :drop_off => spot.drop_off_stop()

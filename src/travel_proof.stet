@@ -10,7 +10,76 @@ pub proof fn restricting_never_helps(before: Layout, after: Layout, mix: Mix) {
   }
 
   if measure(before, mix) returns first and measure(after, mix) returns second {
+    prove every point: Point {
+      if is_aisle(after.aisles, point) { is_aisle(before.aisles, point) }
+    }
+
     mix_goes_no_less_far(before, first.lengths, after, second.lengths, mix)
+  }
+}
+
+// Having the carts of any of the products return never gives a better score.
+pub proof fn returning_never_helps(layout: Layout, before: Mix, after: Mix) {
+  require has_more_returns(before.products, after.products)
+  claim if measure(layout, before) returns first and measure(layout, after) returns second {
+    not second.total.beats(first.total)
+  }
+
+  if measure(layout, before) returns first and measure(layout, after) returns second {
+    returns_add_travel(layout, first.lengths, before.products, second.lengths, after.products)
+  }
+}
+
+pub spec fn has_more_returns(before: [Product], after: [Product]) -> Bool {
+  after.size == before.size and every i, product in before {
+    after[i] == product or after[i] == Product { ..product, carts_return: true }
+  }
+}
+
+proof fn returns_add_travel(
+  layout: Layout,
+  near: Lengths,
+  before: [Product],
+  far: Lengths,
+  after: [Product],
+) {
+  require has_more_returns(before, after)
+  require are_shortest(layout, near, before.any(product => product.carts_return))
+  require are_shortest(layout, far, after.any(product => product.carts_return))
+  claim if after.all(product => can_make(layout, far, product)) {
+    before.all(product => can_make(layout, near, product))
+      and before.sum(product => product_feet(layout, near, product))
+        <= after.sum(product => product_feet(layout, far, product))
+  }
+
+  decreases before.size
+
+  if before.size > 0 and after.all(product => can_make(layout, far, product)) {
+    last = before.size - 1
+    returns_add_travel(layout, near, before[..last], far, after[..last])
+    return_adds_travel(layout, near, before[last], far, after[last])
+  }
+}
+
+proof fn return_adds_travel(
+  layout: Layout,
+  near: Lengths,
+  before: Product,
+  far: Lengths,
+  after: Product,
+) {
+  require after == before or after == Product { ..before, carts_return: true }
+  require are_shortest(layout, near, before.carts_return),
+    are_shortest(layout, far, after.carts_return)
+  require can_make(layout, far, after)
+  claim can_make(layout, near, before)
+  claim product_feet(layout, near, before) <= product_feet(layout, far, after)
+
+  prove every leg in before.legs {
+    leg_length(layout, near, leg, before.carts_return) is some(length)
+      and length <= (leg_length(layout, far, leg, after.carts_return) else 0)
+  } by {
+    leg_is_no_shorter(layout, near, layout, far, leg, before.carts_return)
   }
 }
 
