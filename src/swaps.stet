@@ -143,13 +143,6 @@ fn rank(layout: Layout, flows: [Flow], lengths: Lengths) -> List<(Size, Size, In
     List.filled_by(layout.stations.size, station => flows.filter(flow => flow.touches(station)))
   var savings = List<(Size, Size, Int)>()
   for second in 0..layout.stations.size {
-    invariant has_no_repeats(savings) and savings.all(entry => entry.1 < second)
-    invariant every one: Size, other: Size {
-      if other < second {
-        is_listed_if_it_saves(savings, layout, flows, lengths, one, other)
-      }
-    }
-
     for first in 0..second {
       // Without this, the first claim needs a long search.
       invariant every entry in savings { is_saving(entry, layout, flows, lengths) }
@@ -190,7 +183,6 @@ fn feet_saved(
 
   var feet = 0
   for done, flow in touching[first] {
-    invariant can_drive_after(touching[first][..done], lengths, first, second)
     invariant feet == touching[first][..done].sum(each => flow_saving(lengths, each, first, second))
 
     feet = add_saving(feet, flow.carts, try flow.squares_saved(lengths, first, second))

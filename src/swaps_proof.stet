@@ -236,6 +236,7 @@ proof fn only_touching_flows_count(flows: [Flow], lengths: Lengths, first: Size,
     == firsts.sum(flow => flow_saving(lengths, flow, first, second))
       + seconds.sum(flow => further_saving(lengths, flow, first, second))
 
+  // A sum over a filter is the sum over all, with 0 for those that it leaves out.
   filter_sum(flows, flow => flow.touches(first), flow => flow_saving(lengths, flow, first, second))
   filter_sum(
     flows,

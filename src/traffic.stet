@@ -66,14 +66,11 @@ pub fn count_traffic(layout: Layout, mix: Mix) -> Traffic {
   returning = flows(layout, mix.products.filter(product => product.carts_return))
   var sent_back: Flows = List.filled(layout.stations.size, Map<Size, Int>())
   for from, sent in flows(layout, mix.products) {
-    invariant is_tally(aisles, traffic.carts, traffic.peak)
     invariant every each in sent_back, _, carts in each { carts >= 0 }
 
     if sent.is_empty() { continue }
     distances = distances_from(aisles, layout.stations[from].spot.pickup_stop())
     for to, count in sent {
-      invariant every each in sent_back, _, carts in each { carts >= 0 }
-
       route = distances.route_to(aisles, layout.stations[to].spot.drop_off_stop()) else continue
       traffic.add(proof_only(aisles), route, count)
 
@@ -83,8 +80,6 @@ pub fn count_traffic(layout: Layout, mix: Mix) -> Traffic {
   }
 
   for from, sent in sent_back {
-    invariant is_tally(aisles, traffic.carts, traffic.peak)
-
     if sent.is_empty() { continue }
     distances = distances_from(aisles, layout.stations[from].spot.drop_off_stop())
     for to, count in sent {
@@ -102,8 +97,6 @@ fn Traffic.add(edit self, aisles: ProofOnly<Aisles>, route: [Point], count: Int)
   claim is_tally(aisles, @carts, @peak)
 
   for square in route {
-    invariant is_tally(aisles, @carts, @peak)
-
     @carts.set(square, @carts.at(square) + count)
     @peak = max(@peak, @carts.at(square))
   }

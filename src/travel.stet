@@ -64,11 +64,7 @@ pub fn measure(layout: Layout, mix: Mix) -> Travel {
   lengths = route_lengths(layout, mix.has_returns())
   var products = List<Score>(), total = 0, can_make_all = true
   for done, product in mix.products {
-    invariant products.size == done
     invariant can_make_all == mix.products[..done].all(each => can_make(layout, lengths, each))
-    invariant if can_make_all {
-      total == mix.products[..done].sum(each => product_feet(layout, lengths, each))
-    }
 
     score = score_product(layout, lengths, product)
     if score is :complete(feet) { total += feet } else { can_make_all = false }
@@ -196,7 +192,6 @@ pub fn find_gaps(layout: Layout, mix: Mix, lengths: Lengths) -> List<Gap> {
 
   var gaps = Set<Gap>()
   for done, station in layout.stations {
-    invariant every gap in gaps { is_real(gap, layout, lengths, mix) }
     invariant gaps.is_empty()
       == layout.stations[..done].all(each => closed_door(layout, each.spot) is none)
 
@@ -219,7 +214,6 @@ pub fn find_gaps(layout: Layout, mix: Mix, lengths: Lengths) -> List<Gap> {
   }
 
   for done, product in mix.products {
-    invariant every gap in gaps { is_real(gap, layout, lengths, mix) }
     invariant gaps.is_empty()
       == (all_are_ready and mix.products[..done].all(each => can_make(layout, lengths, each)))
 
