@@ -11,6 +11,8 @@ The first argument is the product mix, a CSV file with a row for each product:
     product,daily_quantity,cart_size,route
     Gas dryer,95,10,Receiving > Press > Drum > Paint > Pack
 
+It may also have a column `carts_return`. With `yes`, that product's carts drive back empty after each leg, and the headline says how much of the mileage is empty. A blank means `no`.
+
 The second is a folder, which is made at the first save. It holds the named layouts in `layouts.json`, and each one's feet a day by product in `comparison.csv`. The program starts on the layout that was saved last.
 
 ## Keys
@@ -18,7 +20,8 @@ The second is a folder, which is made at the first save. It holds the named layo
 | Key | What it does |
 |-|-|
 | Arrows, or `h` `j` `k` `l` | Move, or move five squares with Shift |
-| `a`, `e` | Paint or erase aisle as you move, until Esc |
+| `a`, `e` | Paint or erase aisle as you move, until Esc. `a` makes a one-way square two-way again |
+| `o` | Paint one-way aisle, pointing the way you move, until Esc |
 | `n` | Place a station. It offers those that the mix still needs |
 | Enter or Space | Pick a station up, or put it down. Esc puts it back |
 | `p`, `d`, `r` | While carrying: next pickup side, next drop-off side, turn |
@@ -30,42 +33,44 @@ The second is a folder, which is made at the first save. It holds the named layo
 | `m`, `f` | Load the mix file again. Set the size of the floor |
 | `?`, `q` | Help, quit |
 
-A square is 10 feet each way. `P` and `D` mark a station's pickup and drop-off doors, and each needs an aisle just outside it. Aisles run from green `░░` to red `██` as they get busier.
+A square is 10 feet each way. `P` and `D` mark a station's pickup and drop-off doors, and each needs an aisle just outside it. Aisles run from green `░░` to red `██` as they get busier. A one-way square has an arrow, as in `█→`, and no cart may enter it against that arrow.
 
 ## What's proved
 
 **Mileage**
 - A product's carts hold its whole daily quantity, and one cart fewer wouldn't.
 - Carts stop just outside the middle of a station's pickup or drop-off side, however long it is.
-- Each trip's length is that of the shortest aisle route between its two stops. A product's distance is its carts times the length of its legs, and the total is the sum over all the products. Reading the products from the CSV file is only tested.
-- A layout has a total only if both doors of every station open onto an aisle and every leg can be driven, and then it always has one. An incomplete layout never ranks as better than another, and erasing aisles never improves a score.
-- There's a reason to show after "Incomplete" just when the layout is incomplete, and each reason is true. That every fault gets its own reason is only tested.
+- Each trip's length is that of the shortest aisle route between its two stops that enters no square against its arrow. A product's distance is its carts times the length of its legs, with each way back if its carts return, and the total is the sum over all the products. Reading the products from the CSV file is only tested.
+- A layout has a total only if both doors of every station open onto an aisle and every leg can be driven, and driven back if its carts return. Then it always has one. An incomplete layout never ranks as better than another.
+- Erasing aisles, giving two-way squares an arrow or having products' carts return never improves a score.
+- The empty part of the total is the sum of the ways back, and is there just when the layout is complete and some product's carts return.
+- There's a reason to show after "Incomplete" just when the layout is incomplete, and each reason is true. "No way back" is only given for a leg that can be driven. That every fault gets its own reason is only tested.
 - The figures that are kept for the screen belong to their layout and to the mix that was loaded last. That goes for the preview of a carried station too, and for the saved layout that changes are shown against. Putting a station down gives the layout that was previewed. Printing each figure in the right place is only tested.
 
 **Swaps**
-- A suggested swap shortens total travel by just the amount that it gives, and keeps the layout complete. It trades the spots of two unbolted stations of equal size, doors and all, and changes nothing else.
+- A suggested swap shortens total travel by just the amount that it gives, with arrows and empty trips counted. It keeps the layout complete, so it strands no cart. It trades the spots of two unbolted stations of equal size, doors and all, and changes nothing else.
 - The suggestions come best first, with no repeats. A swap that would shorten travel is only left out for five others that save at least as much.
 - Working them out can't panic, except in four functions that add up distances. That those don't either is only tested, with a billion trips on the largest floor. So is the dialog that shows the swaps and takes one.
 
 **Layouts**
 - No station stands on another, on an aisle or outside the walls, even in a file that was edited by hand.
-- Placing, moving, removing or bolting a station changes only that station, and painting or erasing changes only that square. Moving the walls keeps every station and aisle. None of these moves or removes a bolted station.
-- Such a change is refused just when something is in the way, is bolted down or would be outside the walls, and then the layout stays as it was. Which key makes which change is only tested.
+- Placing, moving, removing or bolting a station changes only that station, and painting or erasing changes only that square. Moving the walls keeps every station, aisle and arrow. None of these moves or removes a bolted station.
+- Such a change is refused just when something is in the way, is bolted down or would be outside the walls, and then the layout stays as it was. Which key makes which change is only tested, and that includes the arrows that `o` leaves.
 
 **Colors**
-- The carts between two stations are those of all the legs that join them, and the route that's traced for them is a shortest one. Only aisles get traffic, and the peak is the count of the busiest square. Tracing it between the right doors, and adding the carts to each of its squares, are only tested.
+- The loaded carts between two stations are those of all the legs that join them. A route that's traced, for loaded or empty carts, is a shortest one and enters no square against its arrow. Only aisles get traffic, and the peak is the count of the busiest square. Tracing it between the right doors, sending the right empty carts back, and adding the carts to each of its squares, are only tested.
 - The color for an aisle is red just when it has over three quarters of the peak, and green just when it's used and has at most a quarter. The color for a change in mileage is red for a longer way, and green for a saving. In an incomplete layout it's never green, even for a product whose own route is shorter. Drawing in those colors is only tested.
 
 **Saving**
-- The record that's made of a saved layout is always accepted again, and gives the same name, floor, aisles and stations. Writing it as JSON text and reading that text are only tested.
+- The record that's made of a saved layout is always accepted again, and gives the same name, floor, aisles, arrows and stations. Writing it as JSON text and reading that text are only tested.
 - A save takes the folder's lock, reads the saved layouts, and writes them back with just this one added. It replaces one of the same name only when told to, never turns down a name that's free, and writes nothing over a file that it couldn't read. It only reports success once the write has succeeded. That the lock keeps other planners out until then is only tested, and only on one machine: see NOTES.md.
 
 The proofs about figures are about calls that return. Apart from the swaps, they don't rule out a panic.
 
 ## What's only tested
 
-Besides what's named above: undo and redo, the other colors, the legend, the wording of distances, `comparison.csv`, the questions before unsaved work is dropped, and the rescue of unsaved work after a signal. The limits on the floor and on the mix are checked as they're read.
+Besides what's named above: undo and redo, the other colors, drawing the arrows, the legend, the wording of distances, `comparison.csv`, the questions before unsaved work is dropped, and the rescue of unsaved work after a signal. The limits on the floor and on the mix are checked as they're read.
 
-The totals and the suggestions are compared with a slow model on generated plants, and so are the headline, undo and the saved layout over generated sessions. Colors are read from rendered screens. Saving is tested with power cuts, a full or failing disk and several planners at once. The rescue is tested with a slow disk, a second signal and a program that's busy.
+The totals, the suggestions and the sum of the aisles' counts are compared with a slow model on generated plants with arrows and returning carts, and so are the headline, undo and the saved layout over generated sessions. Colors are read from rendered screens. Saving is tested with power cuts, a full or failing disk and several planners at once. The rescue is tested with a slow disk, a second signal and a program that's busy.
 
-On the largest floor, painted all over and with 400 stations, a change takes up to a second to measure, and suggestions take about half a second. Saving and comparing measure every saved layout, so they take longer with each one.
+On the largest floor, painted all over and with 400 stations, a change takes up to a second to measure, and suggestions take about half a second. With returning carts, and arrows scattered at random over that floor, a change takes about 4 seconds and suggestions about 2. `slow/one_way.py` runs that case, and isn't part of the gate. Saving and comparing measure every saved layout, so they take longer with each one.
