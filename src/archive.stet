@@ -23,6 +23,12 @@ pub fn Archive.put(edit self, saved: Saved) {
   @layouts.push(saved)
 }
 
+pub fn Archive.without(self, name: Str) -> Archive {
+  claim identical(result.layouts, @layouts.filter(other => other.name != name))
+
+  Archive { layouts: @layouts.filter(other => other.name != name) }
+}
+
 data ArchiveFile { layouts: List<LayoutRecord> }
 
 // `floor` has a line for each row, with a mark for each square.

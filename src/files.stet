@@ -1,7 +1,7 @@
 // Reads and writes the planner's files.
 import io
 import ./archive { Archive, Saved }
-import ./comparison
+import ./comparison { Scored }
 import ./mix { Mix }
 
 // `folder` holds the saved layouts and their comparison.
@@ -9,7 +9,7 @@ pub data Files { mix: Path, folder: Path }
 
 pub data FileProblem { message: Text }
 
-// The screen is frozen while a save waits for another planner's.
+// The screen is frozen while a save or a deletion waits for another planner's.
 const usual_lock_wait = 10s
 
 fn Files.archive_path(self) -> Path { "{@folder}/layouts.json" }
@@ -88,8 +88,41 @@ pub fn Files.save(
 
     archive.put(saved)
     @write_archive(archive)
-    @save_comparison(archive, mix) catch e { return :without_comparison(e.message) }
+    layouts = comparison.score_all(archive, mix)
+    @save_comparison(layouts, mix) catch e { return :without_comparison(e.message) }
     :saved
+  } catch io.Error(e) {
+    fail FileProblem { message: "{e.unquoted()}" }
+  }
+}
+
+pub type DeleteResult =
+  | deleted
+  | without_comparison(reason: Text)  // The layout itself was deleted.
+  | already_gone
+  | replaced  // Another layout has been saved under its name.
+
+// Deletes a layout, and writes the comparison of the others. Also returns the layouts that are
+// saved now, which another planner may have changed since this one was chosen.
+pub fn Files.delete(self, chosen: Saved, mix: Mix) -> (DeleteResult, List<Scored>) {
+  {
+    _lock = io.lock("{@folder}/", wait: usual_lock_wait)
+    archive = @read_archive()
+    if not archive.layouts.has(chosen) {
+      refusal: DeleteResult = if archive.has(chosen.name) { :replaced } else { :already_gone }
+      return (refusal, comparison.score_all(archive, mix))
+    }
+
+    others = archive.without(chosen.name)
+    @write_archive(others) catch e {
+      // A write can fail at its last sync, when the file has already been replaced.
+      if not @read_archive().has(chosen.name) { @write_archive(archive) }
+      fail e
+    }
+
+    layouts = comparison.score_all(others, mix)
+    @save_comparison(layouts, mix) catch e { return (:without_comparison(e.message), layouts) }
+    (:deleted, layouts)
   } catch io.Error(e) {
     fail FileProblem { message: "{e.unquoted()}" }
   }
@@ -101,8 +134,8 @@ fn Files.write_archive(self, archive: Archive) {
   io.save(@archive_path(), archive.to_json())
 }
 
-fn Files.save_comparison(self, archive: Archive, mix: Mix) {
-  text = comparison.to_csv(comparison.score_all(archive, mix), mix)
+fn Files.save_comparison(self, layouts: [Scored], mix: Mix) {
+  text = comparison.to_csv(layouts, mix)
   {
     if io.is_same_file(@comparison_path(), @mix) {
       fail FileProblem { message: "it would overwrite the product mix" }

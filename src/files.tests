@@ -99,3 +99,113 @@ test "a power cut during a save loses no layout that was reported as saved" {
   Disk.restart(each(0..10))
   expect saved_names() == ["Old", "New"] or (not is_saved and saved_names() == ["Old"])
 }
+
+// A deletion makes fewer changes to the disk than this.
+const delete_changes = 24
+
+fn street_named(name: Str) -> Saved { named(name, ["A", "B", "C"]) }
+
+fn save_all(names: [Str]) {
+  for name in names {
+    expect plant().save(street_named(name), week(), false) == :saved
+  }
+}
+
+// Whether the layout is reported as deleted.
+fn deletes(name: Str) -> Bool {
+  (result, _) = plant().delete(street_named(name), week()) catch _ { return false }
+  result is :deleted | :without_comparison(_)
+}
+
+fn comparison_header() -> Text { "{io.read_text("plant/comparison.csv").lines()[0]}" }
+
+test "a deletion keeps the others in order, drops its column and frees its name" {
+  save_all(["Now", "Idea", "Idea 2"])
+  changes_before = Fs.changes_tried
+  (result, left) = plant().delete(street_named("Idea"), week())
+  expect Fs.changes_tried - changes_before < delete_changes
+  expect result == :deleted and left.map(layout => layout.name) == ["Now", "Idea 2"]
+  expect plant().read_archive().layouts == [street_named("Now"), street_named("Idea 2")]
+  expect comparison_header().ends_with("Carts a day,Now (feet a day),Idea 2 (feet a day)")
+  save_all(["Idea"])
+}
+
+test "deleting the last layout leaves a comparison with no column of feet" {
+  save_all(["Now"])
+  expect deletes("Now") and saved_names().is_empty()
+  expect io.read_text("plant/comparison.csv").ends_with("\r\nAll products,12\r\n")
+}
+
+test "nothing is written if the chosen layout has been replaced or deleted meanwhile" {
+  save_all(["Now"])
+  before = copy Fs.files
+  expect plant().delete(named("Now", ["A"]), week()).0 == :replaced
+  expect plant().delete(street_named("Idea"), week()).0 == :already_gone
+  expect Fs.files == before
+}
+
+test "a deletion overwrites neither a damaged archive nor the mix" {
+  save_all(["Now", "Idea"])
+  io.save("plant/comparison.csv", "the mix")
+  files = Files { mix: "plant/comparison.csv", folder: "plant" }
+  expect files.delete(street_named("Now"), week()).0 is :without_comparison(_)
+  expect io.read_text("plant/comparison.csv") == "the mix" and saved_names() == ["Idea"]
+
+  io.save("plant/layouts.json", "shopping list")
+  expect plant().delete(street_named("Idea"), week()) fails FileProblem { .. }
+  expect io.read_text("plant/layouts.json") == "shopping list"
+}
+
+test "planners who delete and save at the same time undo none of each other's work" {
+  save_all(["Now", "Ann", "Bob"])
+  simulate(only: [], () => {
+    done = tasks.map(["Ann", "Ann", "Bob", "New"], name => {
+      if name == "New" {
+        plant().save(street_named(name), week(), false) is :saved
+      } else {
+        deletes(name)
+      }
+    })
+
+    expect done[0] != done[1] and done[2] and done[3]
+    expect saved_names() == ["Now", "New"]
+    expect comparison_header().ends_with("Carts a day,Now (feet a day),New (feet a day)")
+  })
+}
+
+test "a layout that's saved over during its deletion survives" {
+  save_all(["Now"])
+  simulate(only: [], () => {
+    _ = tasks.all(() => deletes("Now"), () => plant().save(named("Now", ["B"]), week(), true))
+    expect plant().read_archive().layouts == [named("Now", ["B"])]
+  })
+}
+
+test "whichever one change to the disk fails, a layout that isn't reported as deleted stays" {
+  save_all(["Old", "New"])
+  before = copy Fs.files
+  Fs.failing_changes = [each(0..delete_changes)]
+  if deletes("Old") {
+    expect saved_names() == ["New"]
+  } else {
+    for path, bytes in before { expect Fs.files.get(path) == bytes }
+  }
+}
+
+test "a disk that keeps failing during a deletion loses no other layout" {
+  save_all(["Old", "New"])
+  var is_deleted = false
+  simulate(() => { is_deleted = deletes("Old") })
+
+  layouts = plant().read_archive().layouts
+  expect layouts == [street_named("New")]
+    or (not is_deleted and layouts == [street_named("Old"), street_named("New")])
+}
+
+test "a power cut brings back no layout that was reported as deleted, and loses no other" {
+  save_all(["Old", "New"])
+  Disk.power_loss_after = each(0..delete_changes)
+  is_deleted = deletes("Old")
+  Disk.restart(each(0..10))
+  expect saved_names() == ["New"] or (not is_deleted and saved_names() == ["Old", "New"])
+}

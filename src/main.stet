@@ -13,8 +13,9 @@ import ./files { Files }
 import ./saving
 import ./view
 
-// The saved layouts are only written by `Files.save`, whose claims say that it loses none.
-claim never uses Files.write_archive except [Files.save]
+// The saved layouts are only written by `Files.save`, whose claims say that it loses none, and by
+// `Files.delete`.
+claim never uses Files.write_archive except [Files.save, Files.delete]
 
 claim never uses files except [
   files.read,
