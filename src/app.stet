@@ -27,6 +27,7 @@ pub type Dialog =
   | save
   | replace
   | compare(Frozen<List<Scored>>)
+  | delete(Frozen<List<Scored>>)  // Asks about the one that's selected.
   | open(Frozen<Scored>)
   | quit
   | help
@@ -284,6 +285,13 @@ pub fn App.swap_title(self, swap: Swap) -> Text {
 pub fn App.set_baseline(edit self, name: Str) {
   (products, total) = (@plan.travel.products, @plan.travel.total)
   @baseline = Frozen.of(Scored { name, layout: @plan.layout, products, total })
+}
+
+// Opens the comparison, unless nothing is saved. If the baseline has been deleted, the layout on
+// the screen no longer counts as saved.
+pub fn App.show_saved(edit self, take layouts: List<Scored>) {
+  if not layouts.any(saved => saved.name == @baseline?.name) { @baseline = none }
+  @dialog = if layouts.is_empty() { none } else { :compare(Frozen.of(layouts)) }
 }
 
 pub fn App.has_unsaved_changes(self) -> Bool {

@@ -1,4 +1,5 @@
-// The dialogs that open over the main screen. Esc closes any of them.
+// The dialogs that open over the main screen. Esc closes any of them, or goes back to the
+// comparison from its question.
 import extra/term_ui as ui
 import extra/tui { Style }
 import ./app { App }
@@ -21,6 +22,8 @@ const help = """
   m  load the mix file again      f  floor size
   PgUp PgDn  scroll the products  q  quit
 
+  In the comparison:              x  delete the chosen layout
+
   While you carry a station:
   p  next pickup side             d  next drop-off side
   [ ]  narrower, wider            - +  shallower, deeper
@@ -38,7 +41,8 @@ pub fn show(edit app: App, files: Files) {
     :swaps(swaps) => suggestions(edit app, swaps.value)
     :save => save(edit app, files)
     :replace => confirm_replace(edit app, files)
-    :compare(layouts) => compare(edit app, layouts.value)
+    :compare(layouts) => compare(edit app, layouts)
+    :delete(layouts) => confirm_delete(edit app, files, layouts)
     :open(saved) =>
       confirm_loss(edit app, "Open {saved.name}?", "open", (edit state) => state.open(saved.value))
     :quit => confirm_loss(edit app, "Quit?", "quit", (edit _) => ui.quit())
@@ -110,9 +114,25 @@ fn confirm_replace(edit app: App, files: Files) {
   })
 }
 
-fn compare(edit app: App, layouts: [Scored]) {
-  hints = "↑ ↓ choose  Enter open it  Tab other list  Esc close"
-  dialog(edit app, "Travel a day", hints, (edit state) => compare_view.show(edit state, layouts))
+fn compare(edit app: App, layouts: Frozen<List<Scored>>) {
+  hints = "↑ ↓ choose  Enter open it  x delete it  Tab other list  Esc close"
+  dialog(edit app, "Travel a day", hints, (edit state) => {
+    compare_view.show(edit state, layouts.value)
+    if ui.is_pressed(:char('x')) { state.dialog = :delete(layouts) }
+  })
+}
+
+fn confirm_delete(edit app: App, files: Files, layouts: Frozen<List<Scored>>) {
+  dialog(
+    edit app,
+    "Delete this layout?",
+    "y delete it for good  n or Esc keep it",
+    (edit state) => {
+      ui.text(layouts[state.selected].name)
+      if ui.is_pressed(:char('y')) { saving.delete(edit state, files, layouts.value) }
+      if ui.is_pressed(:char('n')) or ui.is_pressed(:escape) { state.dialog = :compare(layouts) }
+    },
+  )
 }
 
 // Asks before an action that would drop the unsaved changes.

@@ -3,7 +3,7 @@
 import unicode
 import ./app { App, empty_floor }
 import ./archive { Saved }
-import ./comparison
+import ./comparison { Scored }
 import ./files { Files }
 
 // Starts on the layout that was saved last, or on an empty floor.
@@ -62,10 +62,40 @@ pub fn save(edit app: App, files: Files, may_replace: Bool) {
 
 pub fn compare(edit app: App, files: Files) {
   archive = files.read_archive() catch e { return app.notice.add(e.message) }
-  if archive.layouts.is_empty() { return app.notice.add("No layout has been saved yet.") }
+  if archive.layouts.is_empty() { app.notice.add("No layout has been saved yet.") }
 
-  app.dialog = :compare(Frozen.of(comparison.score_all(archive, app.plan.mix.value)))
+  app.show_saved(comparison.score_all(archive, app.plan.mix.value))
   app.selected = archive.layouts.find_where(saved => saved.name == app.baseline?.name) else 0
+}
+
+// Deletes the selected one of the listed layouts, and goes back to the comparison.
+pub fn delete(edit app: App, files: Files, listed: [Scored]) {
+  Scored { name, layout, .. } = listed[app.selected]
+  (result, left) = files.delete(Saved { name, layout }, app.plan.mix.value) catch e {
+    app.dialog = :compare(Frozen.of(listed))
+    app.notice = "Not deleted: {e.message}"
+    return
+  }
+
+  app.notice = match result {
+    :deleted => "Deleted {name}."
+    :without_comparison(reason) => "Deleted {name}, but the comparison wasn't written: {reason}"
+    :already_gone => "Not deleted: {name} is already gone."
+    :replaced => "Not deleted: another planner has just saved over {name}."
+  }
+
+  app.selected = next_choice(listed[app.selected..], left)
+  app.show_saved(left)
+}
+
+// The row of the first candidate that's still saved, or else the last row. They're matched by name,
+// since another planner may have changed the rows.
+fn next_choice(candidates: [Scored], left: [Scored]) -> Size {
+  for candidate in candidates {
+    if left.find_where(saved => saved.name == candidate.name) is some(row) { return row }
+  }
+
+  max(left.size - 1, 0)
 }
 
 // A rescue can't be tried again, so it waits much longer for another planner's save.
