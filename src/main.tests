@@ -1,4 +1,5 @@
 // These tests run the real main on a simulated machine.
+import file_details
 import sim
 import unix
 import extra/tui
@@ -195,14 +196,18 @@ test "the sample's advice changes when its loop runs clockwise" with scenarios {
   })
 }
 
+fn return_all_carts() {
+  week_text = read_file("week.csv") else panic("it was just written")
+  write_file(
+    "week.csv",
+    week_text.replace("route\n", "route,carts_return\n").replace("Shipping\n", "Shipping,yes\n"),
+  )
+}
+
 test "the sample's carts return round the loop, and a rescue keeps its arrows" with scenarios {
   scenarios.run(main, autostart: false, () => {
     program = start_clockwise()
-    week_text = read_file("week.csv") else panic("it was just written")
-    write_file(
-      "week.csv",
-      week_text.replace("route\n", "route,carts_return\n").replace("Shipping\n", "Shipping,yes\n"),
-    )
+    return_all_carts()
     press(program, "m", "97.27 mi a day (56.98 mi empty)  +44.63 mi from Today")
     floor = floor_of(program)
     expect best_swap(program).contains("0.95 mi less a day: Drum and Heat test")
@@ -215,5 +220,141 @@ test "the sample's carts return round the loop, and a rescue keeps its arrows" w
     press(again, "", "97.27 mi a day (56.98 mi empty)  no change from Recovered")
     press(again, "Lljjjj", "one-way east")
     expect floor_of(again) == floor
+  })
+}
+
+const up = "\x1b[A"
+
+// Starts on the sample plant, and saves it after each of its two best swaps.
+fn start_with_options() -> HostProcess {
+  write_file("week.csv", sample_week)
+  write_file("plant/layouts.json", sample_plant)
+  program = start()
+  press(program, "s\r\x1bw\x15Option A\r", "Saved Option A")
+  press(program, "s\r\x1bw\x15Option B\r", "Saved Option B")
+  program
+}
+
+// The name and the saved mileage in each row of the comparison's upper list.
+fn listed(program: HostProcess) -> List<Text> {
+  shown = screen(program)
+  (_, some(rest)) = shown.cut_text("│ Layout ") else panic("no comparison is in {shown}")
+  rows = rest.lines()[1..].split_where(line => line.contains("│ ───"))[0]
+  rows.map(row => {
+    (_, some(cells)) = row.cut_text("│ ") else panic("{row} has no border")
+    cells.cut_text(" mi").0.words().list().join(" ")
+  })
+}
+
+const all_three: List<Text> = ["Today 26.32", "Option A 21.71", "Option B 19.66"]
+
+// The question tells which layout is chosen.
+fn expect_chosen(program: HostProcess, name: Str) {
+  press(program, "x", "Delete this layout?")
+  expect screen(program).contains("│ {name}  ")
+  press(program, "n", "Travel a day")
+}
+
+fn comparison_rows() -> List<Text> {
+  text = read_file("plant/comparison.csv") else panic("the comparison has been written")
+  text.lines().map(row => "{row}")
+}
+
+fn quit(program: HostProcess) {
+  program.type_text("\x1bq")
+  expect program.wait_for_exit(5s) == 0
+}
+
+test "a deleted layout leaves the list and the comparison file, and frees its name" with scenarios {
+  scenarios.run(main, autostart: false, () => {
+    program = start_with_options()
+    press(program, "c", "Travel a day")
+    expect listed(program) == all_three
+    press(program, "{up}xy", "Deleted Option A.")
+    expect listed(program) == ["Today 26.32", "Option B 19.66"]
+    expect screen(program).starts_with("19.66 mi a day  no change from Option B")
+    expect_chosen(program, "Option B")
+    expect comparison_rows()[0].ends_with("Carts a day,Today (feet a day),Option B (feet a day)")
+    expect comparison_rows().last() == "All products,143,138970,103830"
+    press(program, "\x1bw\x15Option A\r", "Saved Option A")
+  })
+}
+
+test "x asks about the upper list's layout from either list, and n or Esc keeps it" with scenarios {
+  scenarios.run(main, autostart: false, () => {
+    program = start_with_options()
+    before = (read_file("plant/layouts.json"), read_file("plant/comparison.csv"))
+    press(program, "c{up}{up}\t\x1b[Bx", "Delete this layout?")
+    expect screen(program).contains("│ Today  ")
+    press(program, "\r{each("n", "\x1b")}", "Travel a day")
+    expect listed(program) == all_three
+    expect_chosen(program, "Today")
+    expect (read_file("plant/layouts.json"), read_file("plant/comparison.csv")) == before
+  })
+}
+
+test "after the latest layout is deleted, the next start is on the one before" with scenarios {
+  scenarios.run(main, autostart: false, () => {
+    program = start_with_options()
+    press(program, "c{up}{up}\r", "Opened Today")
+    press(program, "c\x1b[B\x1b[Bxy", "Deleted Option B.")
+    expect_chosen(program, "Option A")
+    expect screen(program).starts_with("26.32 mi a day  no change from Today")
+    quit(program)
+    press(start(), "", "21.71 mi a day  no change from Option A")
+  })
+}
+
+test "a deletion writes the comparison for the mix that's loaded now" with scenarios {
+  scenarios.run(main, autostart: false, () => {
+    program = start_with_options()
+    return_all_carts()
+    press(program, "mc{up}{up}xy", "Deleted Today.")
+    expect comparison_rows()[0].ends_with("Carts a day,Option A (feet a day),Option B (feet a day)")
+    expect comparison_rows().last() == "All products,143,229260,207660"
+  })
+}
+
+test "the question tells apart two names that the list cuts" with scenarios {
+  scenarios.run(main, autostart: false, () => {
+    program = start_with_options()
+    pack = "Spring rearrangement, option with Pack moved"
+    tub = "Spring rearrangement, option with Tub moved"
+    for name in [pack, tub, "Option C"] { press(program, "w\x15{name}\r", "Saved {name}") }
+    press(program, "c{up}x", tub)
+    press(program, "y", "Deleted {tub}.")
+    expect_chosen(program, "Option C")
+    saved = read_file("plant/layouts.json") else ""
+    expect saved.contains(pack) and not saved.contains(tub)
+  })
+}
+
+test "nothing is deleted from a folder that can't be written" with scenarios {
+  scenarios.run(main, autostart: false, () => {
+    program = start_with_options()
+    scenarios.main_host().edit_disk(disk => with Fs, Disk, FileInfo, FileControl = edit disk {
+      file_details.chmod("plant", 0o555)
+    })
+
+    press(program, "c{up}xy", "Not deleted: plant/layouts.json: access is denied")
+    expect listed(program) == all_three
+    quit(program)
+
+    again = start()
+    press(again, "c", "Travel a day")
+    expect listed(again) == all_three
+  })
+}
+
+test "Ctrl-C rescues the floor on the screen after its saved layout is deleted" with scenarios {
+  scenarios.run(main, autostart: false, () => {
+    program = start_with_options()
+    press(program, "cxy", "Deleted Option B.")
+    program.type_text("\x03")
+    expect program.wait_for_exit(5s) == 130
+
+    again = start()
+    press(again, "c", "Travel a day")
+    expect listed(again) == ["Today 26.32", "Option A 21.71", "Recovered 19.66"]
   })
 }
