@@ -88,6 +88,12 @@ try:
     press(b"\r", b"Swapped")
     press(b"\x1bw\x15After\r", b"product.")
     press(b"c", b"On screen")
+    press(b"xy", b"Deleted")
+    with open("plant/layouts.json") as file:
+        assert [layout["name"] for layout in json.load(file)["layouts"]] == ["Before"]
+    with open("plant/comparison.csv", encoding="utf-8-sig") as file:
+        assert next(csv.reader(file))[2:] == ["Before (feet a day)"]
+    press(b"\x1bwAfter\r", b"product.")
     os.write(keyboard, b"\x1bq")
     try:
         while select.select([keyboard], [], [], 120)[0] and os.read(keyboard, 65536):
