@@ -123,6 +123,8 @@ fn compare(edit app: App, layouts: Frozen<List<Scored>>) {
 }
 
 fn confirm_delete(edit app: App, files: Files, layouts: Frozen<List<Scored>>) {
+  claim before saving.delete(_, _, _) { ui.is_pressed(key: :char('y')) returned true }
+
   dialog(
     edit app,
     "Delete this layout?",

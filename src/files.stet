@@ -105,6 +105,36 @@ pub type DeleteResult =
 // Deletes a layout, and writes the comparison of the others. Also returns the layouts that are
 // saved now, which another planner may have changed since this one was chosen.
 pub fn Files.delete(self, chosen: Saved, mix: Mix) -> (DeleteResult, List<Scored>) {
+  // What's written is what was read under the lock, without the chosen layout. Or it's all of what
+  // was read, to undo a write that failed.
+  claim before Files.read_archive(_) { io.lock returned _ }
+  claim before Files.write_archive(_, written) {
+    if Files.write_archive failed {
+      any Files.read_archive(_) returned read_back {
+        read_back.layouts.has(chosen) and identical(written, read_back)
+      }
+    } else {
+      last Files.read_archive(_) returned read_back
+        and read_back.layouts.has(chosen)
+        and identical(written.layouts, read_back.layouts.filter(other => other.name != chosen.name))
+    }
+  }
+
+  // It's reported as deleted just when the layouts have been written without it.
+  claim if succeeds {
+    Files.write_archive never failed
+      and (result.0 is :deleted | :without_comparison(_)) == (Files.write_archive returned _)
+  }
+
+  claim if succeeds and result.0 is :deleted | :without_comparison(_) {
+    result.1.all(other => other.name != chosen.name)
+  }
+
+  // It's only turned down if it's no longer saved as it was when it was chosen.
+  claim if succeeds and result.0 is :already_gone | :replaced {
+    any Files.read_archive(_) returned read_back { not read_back.layouts.has(chosen) }
+  }
+
   {
     _lock = io.lock("{@folder}/", wait: usual_lock_wait)
     archive = @read_archive()

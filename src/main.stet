@@ -9,13 +9,16 @@ import system
 import terminal
 import extra/term_ui as ui
 import ./app { App }
+import ./dialogs
 import ./files { Files }
 import ./saving
 import ./view
 
 // The saved layouts are only written by `Files.save`, whose claims say that it loses none, and by
-// `Files.delete`.
+// `Files.delete`, which only the question about deleting can reach.
 claim never uses Files.write_archive except [Files.save, Files.delete]
+claim never uses Files.delete except [saving.delete]
+claim never uses saving.delete except [dialogs.confirm_delete]
 
 claim never uses files except [
   files.read,

@@ -70,6 +70,20 @@ pub fn compare(edit app: App, files: Files) {
 
 // Deletes the selected one of the listed layouts, and goes back to the comparison.
 pub fn delete(edit app: App, files: Files, listed: [Scored]) {
+  claim Files.delete.calls.size <= 1
+  claim before Files.delete(_, chosen, _) {
+    chosen.name == listed[old app.selected].name
+      and identical(chosen.layout, listed[old app.selected].layout)
+  }
+
+  // Deleting isn't an edit of the floor.
+  claim identical(app.plan, old app.plan)
+
+  // What has been deleted no longer vouches for the floor on the screen being saved.
+  claim if Files.delete returned (:deleted | :without_comparison(_), _) {
+    app.baseline?.name != listed[old app.selected].name
+  }
+
   Scored { name, layout, .. } = listed[app.selected]
   (result, left) = files.delete(Saved { name, layout }, app.plan.mix.value) catch e {
     app.dialog = :compare(Frozen.of(listed))
