@@ -13,7 +13,7 @@ The first argument is the product mix, a CSV file with a row for each product:
 
 It may also have a column `carts_return`. With `yes`, that product's carts drive back empty after each leg, and the headline says how much of the mileage is empty. A blank means `no`.
 
-The second is a folder, which is made at the first save. It holds the named layouts in `layouts.json`, and each one's feet a day by product in `comparison.csv`. The program starts on the layout that was saved last.
+The second is a folder, which is made at the first save. It holds the named layouts in `layouts.json`, and each one's feet a day by product in `comparison.csv`. The program starts on the latest of the saved layouts. If you delete the layout that you last saved or opened, the floor stays on the screen as unsaved work.
 
 ## Keys
 
@@ -29,6 +29,7 @@ The second is a folder, which is made at the first save. It holds the named layo
 | `b`, `x` | Bolt down or unbolt, remove |
 | `s` | Suggest swaps, and take one with Enter |
 | `w`, `c` | Save the layout. Compare the saved layouts, and open one |
+| `x`, in the comparison | Delete the chosen layout. It asks first, and `u` doesn't undo it |
 | `u`, `U` | Undo, redo |
 | `m`, `f` | Load the mix file again. Set the size of the floor |
 | `?`, `q` | Help, quit |
@@ -65,12 +66,17 @@ A square is 10 feet each way. `P` and `D` mark a station's pickup and drop-off d
 - The record that's made of a saved layout is always accepted again, and gives the same name, floor, aisles, arrows and stations. Writing it as JSON text and reading that text are only tested.
 - A save takes the folder's lock, reads the saved layouts, and writes them back with just this one added. It replaces one of the same name only when told to, never turns down a name that's free, and writes nothing over a file that it couldn't read. It only reports success once the write has succeeded. That the lock keeps other planners out until then is only tested, and only on one machine: see NOTES.md.
 
+**Deleting**
+- Nothing is deleted until `y` is pressed at the question, and then only the chosen layout. The floor on the screen stays as it is. That the question shows that layout's whole name, and which one is chosen afterwards, are only tested.
+- A deletion takes the folder's lock, reads the saved layouts, and writes the others back in their order. It writes nothing over a file that it couldn't read, and leaves alone a different layout that has since been saved under that name. Unless a file can't be locked, read or written, it's only turned down if the chosen layout has been replaced or is gone.
+- A deletion only succeeds once that write has, and then the floor no longer counts as saved under that name. Showing the right message for each outcome, that the layout stays gone after a power cut, and that a failed write leaves the layouts as they were, are only tested.
+
 The proofs about figures are about calls that return. Apart from the swaps, they don't rule out a panic.
 
 ## What's only tested
 
 Besides what's named above: undo and redo, the other colors, drawing the arrows, the legend, the wording of distances, `comparison.csv`, the questions before unsaved work is dropped, and the rescue of unsaved work after a signal. The limits on the floor and on the mix are checked as they're read.
 
-The totals, the suggestions and the sum of the aisles' counts are compared with a slow model on generated plants with arrows and returning carts, and so are the headline, undo and the saved layout over generated sessions. Colors are read from rendered screens. Saving is tested with power cuts, a full or failing disk and several planners at once. The rescue is tested with a slow disk, a second signal and a program that's busy.
+The totals, the suggestions and the sum of the aisles' counts are compared with a slow model on generated plants with arrows and returning carts, and so are the headline, undo and the saved layout over generated sessions. Colors are read from rendered screens. Saving and deleting are tested with power cuts, a full or failing disk and several planners at once. The rescue is tested with a slow disk, a second signal and a program that's busy.
 
-On the largest floor, painted all over and with 400 stations, a change takes up to a second to measure, and suggestions take about half a second. With returning carts, and arrows scattered at random over that floor, a change takes about 4 seconds and suggestions about 2. `slow/one_way.py` runs that case, and isn't part of the gate. Saving and comparing measure every saved layout, so they take longer with each one.
+On the largest floor, painted all over and with 400 stations, a change takes up to a second to measure, and suggestions take about half a second. With returning carts, and arrows scattered at random over that floor, a change takes about 4 seconds and suggestions about 2. `slow/one_way.py` runs that case, and isn't part of the gate. Saving, deleting and comparing measure every saved layout, so they take longer with each one.
