@@ -67,8 +67,8 @@ A square is 10 feet each way. `P` and `D` mark a station's pickup and drop-off d
 - A save takes the folder's lock, reads the saved layouts, and writes them back with just this one added. It replaces one of the same name only when told to, never turns down a name that's free, and writes nothing over a file that it couldn't read. It only reports success once the write has succeeded. That the lock keeps other planners out until then is only tested, and only on one machine: see NOTES.md.
 
 **Deleting**
-- Nothing is deleted until `y` is pressed at the question, and then only the chosen layout. The floor on the screen stays as it is. That the question shows that layout's whole name, and which one is chosen afterwards, are only tested.
-- A deletion takes the folder's lock, reads the saved layouts, and writes the others back in their order. It writes nothing over a file that it couldn't read, and leaves alone a different layout that has since been saved under that name. Unless a file can't be locked, read or written, it's only turned down if the chosen layout has been replaced or is gone.
+- Nothing is deleted until `y` is pressed at the question, and then only the one layout that's chosen. The floor on the screen stays as it is. That this is the layout marked in the list and named in the question, and which one is chosen afterwards, are only tested.
+- A deletion takes the folder's lock, reads the saved layouts, and writes the others back in their order. It writes nothing over a file that it couldn't read, and leaves alone a different layout that has since been saved under that name. It only reports the chosen layout as replaced or already gone if that layout is no longer saved. That it otherwise goes through on a working disk is only tested.
 - A deletion only succeeds once that write has, and then the floor no longer counts as saved under that name. Showing the right message for each outcome, that the layout stays gone after a power cut, and that a failed write leaves the layouts as they were, are only tested.
 
 The proofs about figures are about calls that return. Apart from the swaps, they don't rule out a panic.
