@@ -46,7 +46,7 @@ A square is 10 feet each way. `P` and `D` mark a station's pickup and drop-off d
 - Erasing aisles, giving two-way squares an arrow or having products' carts return never improves a score.
 - The empty part of the total is the sum of the ways back, and is there just when the layout is complete and some product's carts return.
 - There's a reason to show after "Incomplete" just when the layout is incomplete, and each reason is true. "No way back" is only given for a leg that can be driven. That every fault gets its own reason is only tested.
-- The figures that are kept for the screen belong to their layout and to the mix that was loaded last. That goes for the preview of a carried station too, and for the saved layout that changes are shown against. Putting a station down gives the layout that was previewed. Printing each figure in the right place is only tested.
+- The figures for the floor on the screen belong to that floor and to the mix that was loaded last. That goes for the preview of a carried station too, and for the layout that changes are shown against. Putting a station down gives the layout that was previewed. That the comparison uses that mix too, and printing each figure in the right place, are only tested.
 
 **Swaps**
 - A suggested swap shortens total travel by just the amount that it gives, with arrows and empty trips counted. It keeps the layout complete, so it strands no cart. It trades the spots of two unbolted stations of equal size, doors and all, and changes nothing else.
@@ -62,14 +62,20 @@ A square is 10 feet each way. `P` and `D` mark a station's pickup and drop-off d
 - The loaded carts between two stations are those of all the legs that join them. A route that's traced, for loaded or empty carts, is a shortest one and enters no square against its arrow. Only aisles get traffic, and the peak is the count of the busiest square. Tracing it between the right doors, sending the right empty carts back, and adding the carts to each of its squares, are only tested.
 - The color for an aisle is red just when it has over three quarters of the peak, and green just when it's used and has at most a quarter. The color for a change in mileage is red for a longer way, and green for a saving. In an incomplete layout it's never green, even for a product whose own route is shorter. Drawing in those colors is only tested.
 
-**Saving**
-- The record that's made of a saved layout is always accepted again, and gives the same name, floor, aisles, arrows and stations. Writing it as JSON text and reading that text are only tested.
-- A save takes the folder's lock, reads the saved layouts, and writes them back with just this one added. It replaces one of the same name only when told to, never turns down a name that's free, and writes nothing over a file that it couldn't read. It only reports success once the write has succeeded. That the lock keeps other planners out until then is only tested, and only on one machine: see NOTES.md.
+**Saving and deleting**
+- The record that's made of a saved layout is always accepted again, and gives the same name, floor, aisles, arrows and stations.
+- A save or a deletion takes a lock, reads the saved layouts, and writes them back with just one layout added, replaced or removed. The others keep their order. If the reading fails, nothing is written.
+- A save or a deletion only succeeds once that write has.
+- A save only replaces a layout of the same name when it's told to, and never turns down a free name as taken. That the planner is asked first, and that what's saved is the floor on the screen under the typed name, are only tested.
+- Nothing is deleted until `y` is pressed at the question, and a deletion removes only the chosen layout. That this is the one marked in the list and named in the question, and which one is chosen afterwards, are only tested.
+- A deletion leaves alone a different layout that has since been saved under that name. It's only turned down as replaced or already gone if the chosen layout is no longer saved.
+- After a deletion, the floor on the screen stays as it is, and no longer counts as saved under that name. Noticing another planner's changes isn't proved, and they can cost you that floor: see REVIEWS.md.
 
-**Deleting**
-- Nothing is deleted until `y` is pressed at the question, and then only the one layout that's chosen. The floor on the screen stays as it is. That this is the layout marked in the list and named in the question, and which one is chosen afterwards, are only tested.
-- A deletion takes the folder's lock, reads the saved layouts, and writes the others back in their order. It writes nothing over a file that it couldn't read, and leaves alone a different layout that has since been saved under that name. It only reports the chosen layout as replaced or already gone if that layout is no longer saved. That it otherwise goes through on a working disk is only tested.
-- A deletion only succeeds once that write has, and then the floor no longer counts as saved under that name. Showing the right message for each outcome, that the layout stays gone after a power cut, and that a failed write leaves the layouts as they were, are only tested.
+For both saving and deleting, these are only tested:
+- Writing the records to `layouts.json` as text, reading them back, and noticing that the file is damaged.
+- That it goes through on a working disk, lasts through a power cut, and shows the right message.
+- That the lock keeps out other planners on the same machine. For a network drive, see NOTES.md.
+- That a failed write loses no other layout. A failing disk can report an error after it has written the file, so a layout may be saved despite "Not saved", or gone despite "Not deleted".
 
 The proofs about figures are about calls that return. Apart from the swaps, they don't rule out a panic.
 
