@@ -39,3 +39,47 @@ All of this was typed into the built program, and showed nothing wrong.
 - 2,000 saved layouts, 20,000 products, and 3,600 random keys followed by a rescue and a new start.
 
 A folder without write permission wasn't tried, since the review ran as root.
+
+## 2027-01-07, a second review, at 4bce22d
+
+This one looked at editing, swaps, signals and files edited by hand. The code hasn't changed since the review above, so its two bugs are still open. Four more were found. The first two lose data, but need a very large floor or an unlikely link. The third is the one that a planner is likeliest to meet.
+
+### Bugs
+
+**1. On a very large floor, holding a key down blocks the program for so long that the rescue never happens.**
+- Input: the files that `write_inputs` in `slow/one_way.py` makes, a floor of 250 by 250 with 400 stations.
+  1. Press `e`, and wait for "(unsaved)".
+  2. Send 45 `L`, 45 `J` and 30 `H` at 30 a second, which is like holding those keys for 4 seconds in all.
+  3. Wait 30 seconds, and then close the terminal (SIGHUP) or send SIGTERM.
+- Right answer: the unsaved work is saved as "Recovered" within seconds. NOTES.md promises that after Ctrl-C or a signal. It also gives a limit of 15 minutes, but the folder was free and working, and the rescue does succeed in 22 s if the signal comes right after the last key.
+- What it did: with either signal, it computed for 15 minutes and ended with "stopped: the grace period after a signal ran out". Nothing was saved, not even the change from step 1. With Ctrl-C right after the last key, it had neither stopped nor saved 28 minutes later, when it was killed.
+- One `L` with the brush takes 19 s there, against the 4 s for a change that README.md gives. On a floor of 200 by 120 with 120 stations and ordinary aisles, 30 `L` take 8 s.
+
+**2. A save destroys every saved layout if `comparison.csv` is a link to `layouts.json`.**
+- Input: in a fresh copy of the sample's folder, run `ln -s layouts.json comparison.csv`. Start the program, save as "Z", and press `q`.
+- Right answer: Today and Z are both saved (rule 7), and the message says that the comparison wasn't written, as it does when that file is the product mix.
+- What it did: "Saved Z, and the comparison by product.", and `q` exits without asking. `layouts.json` now holds the CSV, and both layouts are gone. The next start fails with "must be JSON". A hard link does no harm.
+
+**3. A suggested swap doesn't say which station moves, if the names are long.**
+- Input: in the sample's mix and `layouts.json`, rename Wet test to "Washer wet test stand 1", Weld to "Cabinet line robot cell 1" and Drum to "Cabinet line robot cell 2". Press `s`.
+- Right answer: the planner can read both stations of a swap before taking it, since they are the whole suggestion.
+- What it did: the best swap is `4.61 mi less a day: Washer wet test stand 1 and Cabinet line rob…`, which could be either cell. It's the same at 200 columns, and nothing else on the screen names or marks the pair.
+
+**4. A space at the end of a station's name in `layouts.json` keeps it from matching the mix.**
+- Input: in the sample's `layouts.json`, change `"Press"` to `"Press "`, and start the program.
+- Right answer: 26.32 mi. NOTES.md says that names are matched "apart from spaces at their ends", and README.md allows for a file that was edited by hand.
+- What it did: "Incomplete: Press isn't placed.", with Press drawn on the floor.
+
+### For the owner to decide
+1. **Products with long names can't be told apart.** "Top-load washer 4.5 cu ft, model white" and "…, model black" are cut to the same text in the side panel and in the comparison, even at 200 columns.
+2. **A long layout name hides "(unsaved)".** At 80 columns that happens with the ticket's "Spring rearrangement, option with Pack moved". The question at `q` doesn't depend on it.
+3. **A door's square can take the red from the busiest stretch.** With the one product `Washer,80,8,Receiving > Press > Pack` on the sample, the square outside Press counts 10 carts in and 10 out. It alone is red, and the aisle that carries every cart is yellow.
+4. **A layout can be opened after another planner has deleted it,** if the comparison was already open. The program says "Opened Today.", counts the floor as saved, and `q` drops that last copy without asking. This is another way into open question 3.
+
+### What else was tried
+All of this was typed into the built program, and showed nothing wrong.
+- 19,200 random keys for moving, painting, arrows, carrying, reshaping, bolting, removing, undo and redo, on 60 random plants with returning carts. At 240 saves, the layout, the feet in `comparison.csv` and the squares drawn on the scrolled map all matched a separate model.
+- Ctrl-Z followed by `fg`, `bg`, `kill`, leaving the shell or closing the terminal. The work was rescued each time.
+- Terminals from 1 by 1 to 300 by 100, a resize with the comparison open, scrolling 30 products, and a mix that shrinks below the chosen row.
+- Station names with line breaks, tabs, escapes and invisible characters, and layout names with bytes that aren't UTF-8.
+- `layouts.json` with a byte order mark, CRLF, unknown or repeated keys, and its content twice. About 20 more odd mixes, a dozen odd folder paths, and odd floor sizes.
