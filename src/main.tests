@@ -6,6 +6,7 @@ import extra/tui
 import server/scenarios {
   HostProcess, becomes_true, read_file, run_command, start_command, wait, write_file,
 }
+import ./archive
 
 const week = "product,daily_quantity,cart_size,route\nWasher,100,8,Press > Pack\n"
 
@@ -439,5 +440,34 @@ test "a floor is still saved after another planner saves the same one over it" w
     expect first.wait_for_exit(5s) == exit_code
     expect listed_at_next_start()
       == ["Today 26.32", "Option A 21.71", "Option C 19.66", "Option B 19.66"]
+  })
+}
+
+test "whatever has become of the folder, an interrupted program leaves its floor saved or says not"
+    with scenarios {
+  scenarios.run(main, autostart: false, () => {
+    write_file("week.csv", week)
+    program = start()
+    press(program, "{build_plant}wNow\r", "Saved Now")
+    saved = read_file("plant/layouts.json") else panic("it was just saved")
+    (meddled, names) = each(
+      (saved, "Now"),
+      (saved.replace("Now", "Renamed"), "Renamed Recovered"),
+      (saved.replace("#", "."), "Now Recovered"),
+      (`{"layouts":[]}`, "Recovered"),
+      ("shopping list", ""),
+    )
+
+    write_file("plant/layouts.json", meddled)
+    interrupt(program, each(none, :int, :term, :hup, :quit))
+    _ = program.wait_for_exit(10s)
+    if names.is_empty() {
+      expect program.stderr().contains("the layout wasn't saved")
+      return
+    }
+
+    layouts = archive.from_json(read_file("plant/layouts.json") else "").layouts
+    expect layouts.map(layout => layout.name).join(" ") == names
+    expect layouts.last()?.layout == archive.from_json(saved).layouts[0].layout
   })
 }

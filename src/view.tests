@@ -2,6 +2,7 @@
 import io
 import system { FakeDisk }
 import tasks
+import ./archive { Archive, Saved }
 import ./grid { Point }
 import ./layout { Layout }
 import ./plants { Plant, aisles_of, mix_of, mix_with_returns, model_feet, ring, street }
@@ -862,5 +863,81 @@ test "whatever is typed, a layout only goes at y, and it's the one in the questi
     if not desk.app.has_unsaved_changes() {
       expect plant().read_archive().layouts.any(saved => saved.layout == desk.app.plan.layout)
     }
+  }
+}
+
+// What other planners can do to the folder. The street is told apart by the bolts of its station A.
+type Title = one | two
+type Floor = loose | bolted | other
+type Meddling = saves(Title, Floor) | deletes(Title) | damages | repairs | removes
+type Move = change | save(Title) | compare | open(rows_down: u8, meanwhile: Meddling?) | quit
+type Turns = List<(Meddling?, Move)> where it.size <= 20
+
+// `archive` is what the folder holds whenever it isn't damaged.
+type SharedFolder { archive: Archive = Archive.new(), is_damaged: Bool = false }
+
+fn SharedFolder.meddle(edit self, meddling: Meddling?) {
+  if not @is_damaged { @archive = plant().read_archive() }
+  match meddling else return {
+    :saves(title, floor) => {
+      var layout = street(if floor is :other { ["C", "B", "A"] } else { ["A", "B", "C"] })
+      if floor is :bolted { layout.toggle_bolts(0) }
+      @archive.put(Saved { name: title.name, layout: Frozen.of(layout) })
+    }
+    :deletes(title) => @archive = @archive.without(title.name)
+    :damages => @is_damaged = true
+    :repairs => @is_damaged = false
+    :removes => {
+      self = SharedFolder {}
+      return io.remove_tree("plant")
+    }
+  }
+
+  io.make_folders("plant")
+  io.save("plant/layouts.json", if @is_damaged { "shopping list" } else { @archive.to_json() })
+}
+
+fn Desk.is_saved_as(self, name: Str) -> Bool {
+  archive = plant().read_archive() catch _ { return false }
+  archive.layouts.has(Saved { name, layout: @app.plan.layout })
+}
+
+test "whatever others do to the folder, a floor counts as saved just while it's there by its name" (
+  turns: Turns,
+) {
+  var desk = desk(), folder = SharedFolder {}, name = "one"
+  _ = desk.press("wone\r")
+  for (meddling, move) in turns {
+    folder.meddle(meddling)
+    match move {
+      :change => _ = desk.press("b")
+      :save(title) => {
+        _ = desk.press("w\x15{title.name}\ry")
+        if not folder.is_damaged { name = title.name }
+      }
+      :compare => expect desk.press("c").contains("(unsaved)") == not desk.is_saved_as(name)
+      :open(rows_down, meanwhile) => {
+        _ = desk.press("c{down.repeat(rows_down % 2)}")
+        some(:compare(listed)) = copy desk.app.dialog else continue
+        chosen = listed[desk.app.selected]
+        folder.meddle(meanwhile)
+        is_kept = desk.is_saved_as(name) or chosen.layout == desk.app.plan.layout
+        expect desk.press("\r").contains("changes that aren't saved") == not is_kept
+
+        opened = desk.press("y")
+        name = chosen.name
+        expect desk.app.plan.layout == chosen.layout
+        expect opened.contains("(unsaved)") == not desk.is_saved_as(name)
+      }
+      :quit => {
+        _ = desk.press("q")
+        expect desk.session.has_quit() == desk.is_saved_as(name)
+
+        // The turns go on as if q hadn't been pressed.
+        desk.session = ui.Session.new((80, 24))
+      }
+    }
+
+    _ = desk.press(escape)
   }
 }
