@@ -1,9 +1,7 @@
 # Notes
 
 ## Open questions
-1. What should happen when the deleted layout is the one that was last saved or opened? For now the floor on the screen counts as unsaved, because of rule 8, and no change in mileage is shown until the next save or open. So `q` asks, and Ctrl-C rescues the floor as a new "Recovered" layout, even if the deleted one had that name.
-2. Should `y` delete a layout that another planner has saved over since the comparison was opened? For now it doesn't, since nobody here has seen the new one. The message begins "Not deleted:", the list is brought up to date, and a second `x` and `y` deletes it. One that another planner has already deleted gets "Not deleted:" too, and leaves the list.
-3. Should quitting check whether another planner has deleted the layout on the screen? For now that's only noticed when the comparison is opened or a layout is deleted. Until then it counts as saved, as it does when another planner replaces it.
+None.
 
 ## Rules that must always hold
 1. Trips are counted in whole carts, rounded up for each product.
@@ -13,7 +11,7 @@
 5. A suggested swap only trades stations of equal size, and leaves bolted-down machines alone.
 6. No station stands on another station, on an aisle or outside the walls.
 7. A saved layout comes back as it was saved, and saving one never loses another.
-8. Quitting or opening a layout only drops unsaved work if the planner agrees.
+8. Quitting or opening a layout never drops a floor that's saved nowhere unless the planner agrees, whatever other planners had done to the folder by then.
 9. Giving a two-way square an arrow, or having a product's carts return, never lowers a layout's score.
 10. No saved layout is deleted but the one that the question names, and only after `y`.
 11. A layout that's reported as deleted is gone at the next start too.
@@ -38,10 +36,14 @@
 - In a swap, a station takes over the other's doors along with its spot. A machine that can only be fed one way round has to be bolted down, or checked by the planner.
 - A bolted station can't be moved, reshaped or removed by hand either, until it's unbolted.
 - A station can't be put down on an aisle, so the aisle has to be erased first. The walls can't be moved in past a station or an aisle.
-- Changes in mileage are shown against the layout that was last saved or opened, unless it's been deleted. Saved layouts are always measured with the mix that's loaded now, and `comparison.csv` has the mix of the latest save or deletion.
+- Changes in mileage are shown against the layout that was last saved or opened, unless it's been deleted or replaced. Saved layouts are always measured with the mix that's loaded now, and `comparison.csv` has the mix of the latest save or deletion.
 - The screen shows miles to two places, and feet below a tenth of a mile.
 - Saving over a layout asks first, and so does quitting or opening a layout with changes unsaved. After Ctrl-C or a signal, unsaved work is saved as "Recovered", "Recovered 2" and so on. Further signals don't stop that. It waits up to 5 minutes for another planner's save, and the program ends 15 minutes after a signal at the latest.
+- The floor counts as saved only while the folder holds that same floor under the name that it was last saved or opened as. While the folder can't be read, it's unsaved, though `w` still offers that name. Quitting, opening a layout, Ctrl-C and a signal go by what the folder holds at that moment, and the screen notices then or at the next comparison. A new, empty floor of 26 by 18 has nothing to lose, so it's never asked about or rescued.
+- Once the layout that was last saved or opened is deleted, by any planner, or replaced by another's floor, the screen shows "(unsaved)" and no change in mileage. That lasts until the next save or open. So `q` asks, and Ctrl-C rescues the floor as a new "Recovered" layout, even if the deleted one had that name.
+- Enter in the comparison opens the floor that's listed. If another planner has since deleted or replaced it, it's opened as unsaved work.
 - In the comparison, `x` asks whether to delete the layout that's chosen in the upper list, whichever list has the arrows. The question gives its whole name. `n` or Esc goes back with the same layout chosen, and the arrows in the upper list.
+- `y` doesn't delete a layout that another planner has saved over since the comparison was opened, since nobody here has seen the new one. The message begins "Not deleted:", the list is brought up to date, and a second `x` and `y` deletes it. One that another planner has already deleted gets "Not deleted:" too, and leaves the list.
 - After a deletion the comparison says "Deleted Option A.", and chooses the layout that was below it, or else the last. If none is left, it closes and the status line has the message. The others keep their order, and the name is free again. The floor on the screen stays as it is, and `u` doesn't bring the layout back.
 - A deletion writes `comparison.csv` again, with just the products and their carts if no layout is left. If only that fails, the layout is still deleted, and the message gives the reason.
 - If the saved layouts can't be read or written, the message is "Not deleted:" and the reason, and nothing changes. A disk can report a failure after it has replaced the file, and then the old layouts are written back. If that fails as well, the layout may be gone.

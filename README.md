@@ -13,7 +13,7 @@ The first argument is the product mix, a CSV file with a row for each product:
 
 It may also have a column `carts_return`. With `yes`, that product's carts drive back empty after each leg, and the headline says how much of the mileage is empty. A blank means `no`.
 
-The second is a folder, which is made at the first save. It holds the named layouts in `layouts.json`, and each one's feet a day by product in `comparison.csv`. The program starts on the latest of the saved layouts. If you delete the layout that you last saved or opened, the floor stays on the screen as unsaved work.
+The second is a folder, which is made at the first save. It holds the named layouts in `layouts.json`, and each one's feet a day by product in `comparison.csv`. The program starts on the latest of the saved layouts. If the layout that you last saved or opened is deleted, or another planner saves a different floor over it, the floor stays on the screen as unsaved work.
 
 ## Keys
 
@@ -69,7 +69,8 @@ A square is 10 feet each way. `P` and `D` mark a station's pickup and drop-off d
 - A save only replaces a layout of the same name when it's told to, and never turns down a free name as taken. That the planner is asked first, and that what's saved is the floor on the screen under the typed name, are only tested.
 - Nothing is deleted until `y` is pressed at the question, and a deletion removes only the chosen layout. That this is the one marked in the list and named in the question, and which one is chosen afterwards, are only tested.
 - A deletion leaves alone a different layout that has since been saved under that name. It's only turned down as replaced or already gone if the chosen layout is no longer saved.
-- After a deletion, the floor on the screen stays as it is, and no longer counts as saved under that name. Noticing another planner's changes isn't proved, and they can cost you that floor: see REVIEWS.md.
+- After a deletion, the floor on the screen stays as it is, and no longer counts as saved under that name.
+- `q` only exits without a question if the floor is among the layouts that it has just read from the folder, or is a new, empty one. Enter in the comparison only replaces the floor without a question on the same terms, but that it reads the folder first is only tested. So is that Ctrl-C and a signal do.
 
 For both saving and deleting, these are only tested:
 - Writing the records to `layouts.json` as text, reading them back, and noticing that the file is damaged.

@@ -35,7 +35,9 @@ pub type Dialog =
 // The state is copied for each key, so its large parts are frozen.
 pub type App {
   pub readonly plan: Frozen<Plan>,
-  // The layout that was last saved or opened. Changes in the mileage are shown against it.
+  // The layout that was last saved or opened, until it's found to be deleted or replaced.
+  pub readonly saved_as: Saved? = none,
+  // That layout, unless the folder couldn't be read. Changes in the mileage are shown against it.
   pub readonly baseline: Frozen<Scored>? = none,
   // Earlier layouts, and those that have been undone. The nearest of each is last.
   past: List<Frozen<Layout>> = [],
@@ -52,6 +54,7 @@ pub type App {
   // What the last key did, or why it did nothing.
   pub notice: Text = "",
 }
+  claim if @baseline is some(saved) { @saved_as == saved.unscored() }
   // The baseline and the preview of a carried station are measured with the mix that's loaded.
   claim if @baseline is some(saved) { is_measured(saved.value, @plan.mix.value) }
   claim if @tool is :carry(Carried { station, landing: :fits(preview) }) {
@@ -285,23 +288,54 @@ pub fn App.swap_title(self, swap: Swap) -> Text {
 pub fn App.set_baseline(edit self, name: Str) {
   (products, total) = (@plan.travel.products, @plan.travel.total)
   @baseline = Frozen.of(Scored { name, layout: @plan.layout, products, total })
+  @saved_as = Saved { name, layout: @plan.layout }
 }
 
-// Opens the comparison, unless nothing is saved. If the baseline has been deleted, the layout on
-// the screen no longer counts as saved.
+// Takes in what the folder holds, which other planners may have changed. It's none if the folder
+// can't be read. Then the floor is unsaved, but a later look may find it again.
+pub fn App.check_saved(edit self, folder: List<Saved>?) {
+  claim identical(@plan, old @plan)
+  claim if @baseline is some(saved) { holds(folder, saved.name, saved.layout.value) }
+  claim if old @saved_as is some(last) and holds(folder, last.name, @plan.layout.value) {
+    not @has_unsaved_changes()
+  }
+
+  (some(layouts), some(last)) = (folder, @saved_as) else {
+    @baseline = none
+    return
+  }
+
+  if layouts.has(Saved { name: last.name, layout: @plan.layout }) {
+    @set_baseline(last.name)
+  } else if not layouts.has(last) {
+    (@saved_as, @baseline) = (none, none)
+  }
+}
+
+spec fn holds(folder: List<Saved>?, name: Str, floor: Layout) -> Bool {
+  folder is some(layouts) and layouts.any(held => held.name == name and held.layout.value == floor)
+}
+
+// Opens the comparison of what the folder holds, unless nothing is saved.
 pub fn App.show_saved(edit self, take layouts: List<Scored>) {
-  if not layouts.any(saved => saved.name == @baseline?.name) { @baseline = none }
+  @check_saved(layouts.map(saved => saved.unscored()))
   @dialog = if layouts.is_empty() { none } else { :compare(Frozen.of(layouts)) }
 }
 
+// This goes by the last look at the folder. Before dropping the floor, call `check_saved`.
 pub fn App.has_unsaved_changes(self) -> Bool {
   if @baseline is some(saved) { return saved.layout != @plan.layout }
   @plan.layout.value != empty_floor()
 }
 
 pub fn App.ask_to_save(edit self) {
-  @typed = @baseline?.name else ""
+  @typed = @saved_as?.name else ""
   @dialog = :save
+}
+
+pub spec fn is_safe_to_drop(floor: Layout, folder: List<Saved>?) -> Bool {
+  floor == empty_floor()
+    or (folder is some(layouts) and layouts.any(held => held.layout.value == floor))
 }
 
 fn App.would_lose_work(self, saved: Scored) -> Bool {
@@ -310,16 +344,22 @@ fn App.would_lose_work(self, saved: Scored) -> Bool {
 
 // Only the layout on the screen is asked about at a quit, or rescued after a signal. So the planner
 // has to agree before an unsaved one leaves the screen.
-pub fn App.ask_to_open(edit self, saved: Scored) {
-  if @would_lose_work(saved) { @dialog = :open(Frozen.of(saved)) } else { @open(saved) }
+pub fn App.ask_to_open(edit self, saved: Scored, folder: List<Saved>?) {
+  // Without a question, the floor only leaves the screen if it's in the folder, or is empty.
+  claim @plan.layout == old @plan.layout or is_safe_to_drop(old @plan.layout.value, folder)
+
+  @check_saved(folder)
+  if @would_lose_work(saved) { @dialog = :open(Frozen.of(saved)) } else { @open(saved, folder) }
 }
 
 // Opening is a change like any other, so undo brings back the layout that was on the screen.
-pub fn App.open(edit self, saved: Scored) {
+// `saved` was listed earlier, so the folder may no longer hold it.
+pub fn App.open(edit self, saved: Scored, folder: List<Saved>?) {
   undo_hint = if @would_lose_work(saved) { " Press u to get your unsaved layout back." } else { "" }
   @dialog = none
   @adopt(saved.layout.value)
   @set_baseline(saved.name)
+  @check_saved(folder)
   @notice = "Opened {saved.name}.{undo_hint}"
 }
 
@@ -329,7 +369,7 @@ pub fn App.set_mix(edit self, take mix: Mix) {
 
   @put_back()
   if @baseline is some(before) {
-    @baseline = Frozen.of(comparison.score(Saved { name: before.name, layout: before.layout }, mix))
+    @baseline = Frozen.of(comparison.score(before.unscored(), mix))
   }
 
   @plan = work_out(@plan.layout, Frozen.of(mix))

@@ -45,8 +45,6 @@ pub fn show(edit app: App, layouts: [Scored]) {
       cell(column, mix.products[row].name, chosen.products[row], plan.travel.products[row], plan)
     },
   )
-
-  if ui.is_pressed(:enter) { app.ask_to_open(chosen) }
 }
 
 fn cell(column: Size, title: Str, saved: Score, now: Score, plan: Plan) {

@@ -8,6 +8,8 @@ import ./travel { Score, measure }
 
 pub data Scored { name: Text, layout: Frozen<Layout>, products: List<Score>, total: Score }
 
+pub fn Scored.unscored(self) -> Saved { Saved { name: @name, layout: @layout } }
+
 pub spec fn is_measured(scored: Scored, mix: Mix) -> Bool {
   travel = measure(scored.layout.value, mix)
   scored.products == travel.products and scored.total == travel.total

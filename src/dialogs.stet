@@ -41,10 +41,11 @@ pub fn show(edit app: App, files: Files) {
     :swaps(swaps) => suggestions(edit app, swaps.value)
     :save => save(edit app, files)
     :replace => confirm_replace(edit app, files)
-    :compare(layouts) => compare(edit app, layouts)
+    :compare(layouts) => compare(edit app, files, layouts)
     :delete(layouts) => confirm_delete(edit app, files, layouts)
-    :open(saved) =>
-      confirm_loss(edit app, "Open {saved.name}?", "open", (edit state) => state.open(saved.value))
+    :open(saved) => confirm_loss(edit app, "Open {saved.name}?", "open", (edit state) => {
+      state.open(saved.value, saving.saved_now(files))
+    })
     :quit => confirm_loss(edit app, "Quit?", "quit", (edit _) => ui.quit())
     :help => dialog(edit app, "Keys", "Esc close", (edit _) => ui.text(help))
   }
@@ -114,10 +115,14 @@ fn confirm_replace(edit app: App, files: Files) {
   })
 }
 
-fn compare(edit app: App, layouts: Frozen<List<Scored>>) {
+fn compare(edit app: App, files: Files, layouts: Frozen<List<Scored>>) {
   hints = "↑ ↓ choose  Enter open it  x delete it  Tab other list  Esc close"
   dialog(edit app, "Travel a day", hints, (edit state) => {
     compare_view.show(edit state, layouts.value)
+    if ui.is_pressed(:enter) {
+      state.ask_to_open(layouts[state.selected], saving.saved_now(files))
+    }
+
     if ui.is_pressed(:char('x')) { state.dialog = :delete(layouts) }
   })
 }

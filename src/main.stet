@@ -64,7 +64,7 @@ fn run_and_rescue(edit app: App, files: Files) -> u8 {
   if ending is :quit { return 0 }
 
   // Ctrl-C, a signal or a lost connection gave the planner no chance to save.
-  if app.has_unsaved_changes() {
+  if saving.has_unsaved_work(edit app, files) {
     name = saving.rescue(app, files) catch e {
       return report("the layout wasn't saved: {e.message}")
     }

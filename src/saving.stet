@@ -1,7 +1,7 @@
 // The planner's actions that use the disk. A failure becomes a notice, and the work stays on the
 // screen.
 import unicode
-import ./app { App, empty_floor }
+import ./app { App, empty_floor, is_safe_to_drop }
 import ./archive { Saved }
 import ./comparison { Scored }
 import ./files { Files }
@@ -60,8 +60,32 @@ pub fn save(edit app: App, files: Files, may_replace: Bool) {
   app.set_baseline(name)
 }
 
+// The layouts that the folder holds at this moment, or none if it can't be read.
+pub fn saved_now(files: Files) -> List<Saved>? {
+  claim if result is some(layouts) {
+    any Files.read_archive(_) returned archive { identical(layouts, archive.layouts) }
+  }
+
+  archive = files.read_archive() catch _ { return none }
+  archive.layouts
+}
+
+// Whether ending the program now would lose the floor.
+pub fn has_unsaved_work(edit app: App, files: Files) -> Bool {
+  claim identical(app.plan, old app.plan)
+  claim result
+    or any saved_now(_) returned folder { is_safe_to_drop(app.plan.layout.value, folder) }
+
+  app.check_saved(saved_now(files))
+  app.has_unsaved_changes()
+}
+
 pub fn compare(edit app: App, files: Files) {
-  archive = files.read_archive() catch e { return app.notice.add(e.message) }
+  archive = files.read_archive() catch e {
+    app.check_saved(none)
+    return app.notice.add(e.message)
+  }
+
   if archive.layouts.is_empty() { app.notice.add("No layout has been saved yet.") }
 
   app.show_saved(comparison.score_all(archive, app.plan.mix.value))

@@ -142,6 +142,8 @@ table direction_keys(side: Side) -> (tui.Key, Char, Char) {
 }
 
 fn handle_keys(edit app: App, files: Files) {
+  claim before ui.quit() { last saving.has_unsaved_work returned false }
+
   for side in Side.all {
     (arrow, letter, capital) = direction_keys(side)
     if ui.is_pressed(arrow) or ui.is_pressed(:char(letter)) { app.step(side) }
@@ -154,7 +156,7 @@ fn handle_keys(edit app: App, files: Files) {
   if ui.is_pressed(:char('?')) { app.dialog = :help }
   if ui.is_pressed(:escape) { app.drop_tool() }
   if is_command(edit app, :char('q')) {
-    if app.has_unsaved_changes() { app.dialog = :quit } else { ui.quit() }
+    if saving.has_unsaved_work(edit app, files) { app.dialog = :quit } else { ui.quit() }
   }
 }
 

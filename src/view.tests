@@ -897,41 +897,49 @@ fn SharedFolder.meddle(edit self, meddling: Meddling?) {
   io.save("plant/layouts.json", if @is_damaged { "shopping list" } else { @archive.to_json() })
 }
 
-fn Desk.is_saved_as(self, name: Str) -> Bool {
+// Whether the folder holds this floor under the name of the layout that was last saved or opened.
+// A layout that's found to be deleted or replaced stays forgotten.
+fn is_held(floor: Frozen<Layout>, edit last: Saved?) -> Bool {
   archive = plant().read_archive() catch _ { return false }
-  archive.layouts.has(Saved { name, layout: @app.plan.layout })
+  held = archive.layouts.first_where(saved => saved.name == last?.name)
+  is_there = held?.layout == floor
+  if is_there { last = held } else if held != last { last = none }
+  is_there
 }
 
 test "whatever others do to the folder, a floor counts as saved just while it's there by its name" (
   turns: Turns,
 ) {
-  var desk = desk(), folder = SharedFolder {}, name = "one"
+  var desk = desk(), folder = SharedFolder {}
+  var last: Saved? = Saved { name: "one", layout: desk.app.plan.layout }
   _ = desk.press("wone\r")
   for (meddling, move) in turns {
     folder.meddle(meddling)
+    floor = copy desk.app.plan.layout
     match move {
       :change => _ = desk.press("b")
       :save(title) => {
         _ = desk.press("w\x15{title.name}\ry")
-        if not folder.is_damaged { name = title.name }
+        if not folder.is_damaged { last = Saved { name: title.name, layout: floor } }
       }
-      :compare => expect desk.press("c").contains("(unsaved)") == not desk.is_saved_as(name)
+      :compare => expect desk.press("c").contains("(unsaved)") == not is_held(floor, edit last)
       :open(rows_down, meanwhile) => {
         _ = desk.press("c{down.repeat(rows_down % 2)}")
+        _ = is_held(floor, edit last)
         some(:compare(listed)) = copy desk.app.dialog else continue
-        chosen = listed[desk.app.selected]
+        chosen = listed[desk.app.selected].unscored()
         folder.meddle(meanwhile)
-        is_kept = desk.is_saved_as(name) or chosen.layout == desk.app.plan.layout
+        is_kept = is_held(floor, edit last) or chosen.layout == floor
         expect desk.press("\r").contains("changes that aren't saved") == not is_kept
 
         opened = desk.press("y")
-        name = chosen.name
+        last = copy chosen
         expect desk.app.plan.layout == chosen.layout
-        expect opened.contains("(unsaved)") == not desk.is_saved_as(name)
+        expect opened.contains("(unsaved)") == not is_held(chosen.layout, edit last)
       }
       :quit => {
         _ = desk.press("q")
-        expect desk.session.has_quit() == desk.is_saved_as(name)
+        expect desk.session.has_quit() == is_held(floor, edit last)
 
         // The turns go on as if q hadn't been pressed.
         desk.session = ui.Session.new((80, 24))
@@ -940,4 +948,16 @@ test "whatever others do to the folder, a floor counts as saved just while it's 
 
     _ = desk.press(escape)
   }
+}
+
+test "a floor is unsaved while the folder can't be read, and saved again once it can" {
+  var desk = desk()
+  _ = desk.press("wNow\r")
+  Fs.denied = ["plant/layouts.json"]
+  asked = desk.press("q")
+  expect asked.contains("Quit?") and asked.contains("(unsaved)")
+  expect first_line(asked) == "400 ft a day"
+  Fs.denied = []
+  _ = desk.press("{escape}q")
+  expect desk.session.has_quit()
 }
