@@ -471,3 +471,45 @@ test "whatever has become of the folder, an interrupted program leaves its floor
     expect layouts.last()?.layout == archive.from_json(saved).layouts[0].layout
   })
 }
+
+// Starts on the sample plant, in a folder where one of the two files is a link to the other.
+fn start_linked() -> HostProcess {
+  is_reversed = each(false, true)
+  write_file("week.csv", sample_week)
+  write_file(if is_reversed { "plant/comparison.csv" } else { "plant/layouts.json" }, sample_plant)
+  scenarios.main_host().edit_disk(disk => with Fs, Disk, FileInfo, FileControl = edit disk {
+    if is_reversed {
+      file_details.make_symlink("comparison.csv", "plant/layouts.json")
+    } else {
+      file_details.make_symlink("layouts.json", "plant/comparison.csv")
+    }
+  })
+
+  start()
+}
+
+const overwrites = "it would overwrite the saved layouts"
+
+test "a save and a deletion keep the layouts if the comparison is the same file" with scenarios {
+  scenarios.run(main, autostart: false, () => {
+    program = start_linked()
+    press(program, "w\x15Z\r", "Saved Z")
+    expect listed_at_next_start() == ["Today 26.32", "Z 26.32"]
+    expect screen(program).contains("\nSaved Z, but not the comparison: {overwrites}")
+
+    press(program, "cxy", "Deleted Z, but the comparison wasn't written:")
+    expect screen(program).contains("it would overwrite")
+    expect listed_at_next_start() == ["Today 26.32"]
+  })
+}
+
+test "so does a rescue, and it says that the comparison wasn't written" with scenarios {
+  scenarios.run(main, autostart: false, () => {
+    program = start_linked()
+    press(program, "s\r", "21.71 mi a day")
+    program.type_text("\x03")
+    expect program.wait_for_exit(5s) == 130
+    expect listed_at_next_start() == ["Today 26.32", "Recovered 21.71"]
+    expect program.stderr().contains("saved as Recovered, but not the comparison: {overwrites}")
+  })
+}
