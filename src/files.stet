@@ -165,6 +165,13 @@ fn Files.write_archive(self, archive: Archive) {
 }
 
 fn Files.save_comparison(self, layouts: [Scored], mix: Mix) {
+  // Whatever links there are, the file that's written is neither the mix nor the saved layouts.
+  claim never uses files except [files.read, io.save]
+  claim before io.save(written, _, _) {
+    io.is_same_file(written, @mix) returned false
+      and io.is_same_file(written, @archive_path()) returned false
+  }
+
   text = comparison.to_csv(layouts, mix)
   {
     if io.is_same_file(@comparison_path(), @mix) {

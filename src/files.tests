@@ -1,3 +1,4 @@
+import file_details
 import sim
 import system { FakeDisk }
 import tasks
@@ -208,4 +209,53 @@ test "a power cut brings back no layout that was reported as deleted, and loses 
   is_deleted = deletes("Old")
   Disk.restart(each(0..10))
   expect saved_names() == ["New"] or (not is_deleted and saved_names() == ["Old", "New"])
+}
+
+// The ways in which one name can lead to the file that has another.
+type Link = direct | through_another | hard
+
+// Both names are in the plant's folder.
+fn link(kind: Link, at: Str, target: Str) {
+  match kind {
+    :direct => file_details.make_symlink_below(io.Folder.open_to_edit("plant"), at, target)
+    :through_another => {
+      link(:direct, "between", target)
+      link(:direct, at, "between")
+    }
+    :hard => file_details.make_hard_link("plant/{target}", "plant/{at}")
+  }
+}
+
+test "however the files are linked, the comparison changes neither the layouts nor the mix" {
+  files = Files { mix: "plant/week.csv", folder: "plant" }
+  save_all(["Now", "Idea"])
+  io.save("plant/week.csv", "the mix")
+  io.remove("plant/comparison.csv")
+  (kind, other) = (each(Link.all), each("layouts.json", "week.csv"))
+  if each(true, false) {
+    link(kind, "comparison.csv", other)
+  } else {
+    io.rename("plant/{other}", "plant/comparison.csv")
+    link(kind, other, "comparison.csv")
+  }
+
+  var says_written = false
+  if each(true, false) {
+    says_written = files.save(street_named("New"), week(), false) is :saved
+    expect saved_names() == ["Now", "Idea", "New"]
+  } else {
+    says_written = files.delete(street_named("Idea"), week()).0 is :deleted
+    expect saved_names() == ["Now"]
+  }
+
+  expect io.read_text("plant/week.csv") == "the mix"
+  expect says_written == io.read_text("plant/comparison.csv").contains("All products")
+}
+
+test "nor does it take the place of the first layout, through a link that led nowhere" {
+  io.make_folders("plant")
+  (at, target) = each(("comparison.csv", "layouts.json"), ("layouts.json", "comparison.csv"))
+  link(each(Link.direct, Link.through_another), at, target)
+  expect plant().save(street_named("Now"), week(), false) is :without_comparison(_)
+  expect saved_names() == ["Now"]
 }
