@@ -15,6 +15,7 @@ None.
 9. Giving a two-way square an arrow, or having a product's carts return, never lowers a layout's score.
 10. No saved layout is deleted but the one that the question names, and only after `y`.
 11. A layout that's reported as deleted is gone at the next start too.
+12. Writing the comparison never changes the saved layouts or the product mix.
 
 ## Other rules
 - A floor is at most 250 squares each way, and a new one is 26 by 18. A mix may have up to a billion cart trips a day, loaded and empty together, so that the distances can't overflow.
@@ -46,6 +47,7 @@ None.
 - `y` doesn't delete a layout that another planner has saved over since the comparison was opened, since nobody here has seen the new one. The message begins "Not deleted:", the list is brought up to date, and a second `x` and `y` deletes it. One that another planner has already deleted gets "Not deleted:" too, and leaves the list.
 - After a deletion the comparison says "Deleted Option A.", and chooses the layout that was below it, or else the last. If none is left, it closes and the status line has the message. The others keep their order, and the name is free again. The floor on the screen stays as it is, and `u` doesn't bring the layout back.
 - A deletion writes `comparison.csv` again, with just the products and their carts if no layout is left. If only that fails, the layout is still deleted, and the message gives the reason.
+- If `comparison.csv` is the same file as `layouts.json` or the mix, through a link either way, it isn't written. The save, deletion or rescue still happens, and its message says why the comparison is missing. A mix whose file has been removed since it was loaded has nothing to protect, so the comparison may be written at its name.
 - If the saved layouts can't be read or written, the message is "Not deleted:" and the reason, and nothing changes. A disk can report a failure after it has replaced the file, and then the old layouts are written back. If that fails as well, the layout may be gone.
 - If the folder can't take a rescue, because the disk is full or `layouts.json` is damaged, the program says that the layout wasn't saved, and it's lost.
 - Planners on one machine may share a folder, and their saves and deletions take turns. On a network drive the lock may not keep out another machine, and then one of two saves at the same moment could be lost. If two planners change the same layout, the second gets only the usual "Replace it?".

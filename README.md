@@ -67,6 +67,7 @@ A square is 10 feet each way. `P` and `D` mark a station's pickup and drop-off d
 - A save or a deletion takes a lock, reads the saved layouts, and writes them back with just one layout added, replaced or removed. The others keep their order. If the reading fails, nothing is written.
 - A save or a deletion only succeeds once that write has.
 - A save only replaces a layout of the same name when it's told to, and never turns down a free name as taken. That the planner is asked first, and that what's saved is the floor on the screen under the typed name, are only tested.
+- The comparison is only written after the system has said that its file is neither the saved layouts nor the mix. That this sees through links is only tested.
 - Nothing is deleted until `y` is pressed at the question, and a deletion removes only the chosen layout. That this is the one marked in the list and named in the question, and which one is chosen afterwards, are only tested.
 - A deletion leaves alone a different layout that has since been saved under that name. It's only turned down as replaced or already gone if the chosen layout is no longer saved.
 - After a deletion, the floor on the screen stays as it is, and no longer counts as saved under that name.

@@ -178,6 +178,10 @@ fn Files.save_comparison(self, layouts: [Scored], mix: Mix) {
       fail FileProblem { message: "it would overwrite the product mix" }
     }
 
+    if io.is_same_file(@comparison_path(), @archive_path()) {
+      fail FileProblem { message: "it would overwrite the saved layouts" }
+    }
+
     io.save(@comparison_path(), text)
   } catch io.Error(e) {
     fail FileProblem { message: "{e.unquoted()}" }

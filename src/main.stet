@@ -65,11 +65,12 @@ fn run_and_rescue(edit app: App, files: Files) -> u8 {
 
   // Ctrl-C, a signal or a lost connection gave the planner no chance to save.
   if saving.has_unsaved_work(edit app, files) {
-    name = saving.rescue(app, files) catch e {
+    (name, reason) = saving.rescue(app, files) catch e {
       return report("the layout wasn't saved: {e.message}")
     }
 
-    Log.line("floorplan: the layout was saved as {system.unquoted_line(name)}")
+    caveat = if reason is some(why) { ", but not the comparison: {why}" } else { "" }
+    Log.line("floorplan: the layout was saved as {system.unquoted_line(name + caveat)}")
   }
 
   130  // as a shell reports Ctrl-C

@@ -139,15 +139,18 @@ fn next_choice(candidates: [Scored], left: [Scored]) -> Size {
 // A rescue can't be tried again, so it waits much longer for another planner's save.
 const rescue_lock_wait = 5m
 
-// Saves the layout under a name that's free, when there's nobody to ask for one. Returns the name.
-pub fn rescue(app: App, files: Files) -> Text {
+// Saves the layout under a name that's free, when there's nobody to ask for one. Returns the name,
+// and the reason if the comparison wasn't written.
+pub fn rescue(app: App, files: Files) -> (Text, Text?) {
   (layout, mix) = (app.plan.layout, app.plan.mix.value)
   var name = "Recovered", attempt = 1
-  while files.save(Saved { name, layout }, mix, may_replace: false, lock_wait: rescue_lock_wait)
-      is :name_taken {
-    attempt += 1
+  loop {
+    match files.save(Saved { name, layout }, mix, may_replace: false, lock_wait: rescue_lock_wait) {
+      :saved => return (name, none)
+      :without_comparison(reason) => return (name, reason)
+      :name_taken => attempt += 1
+    }
+
     name = "Recovered {attempt}"
   }
-
-  name
 }

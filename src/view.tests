@@ -237,7 +237,7 @@ test "a save that fails says so, and can be tried again" {
 test "a rescue outwaits another planner's slow save" {
   app = desk().app
   io.make_folders("plant")
-  (_, name) = tasks.all(
+  (_, (name, _)) = tasks.all(
     () => {
       _lock = io.lock("plant/")
       _ = tasks.sleep(each(2s, 12s, 4m))
