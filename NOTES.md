@@ -40,6 +40,7 @@ None.
 - Changes in mileage are shown against the layout that was last saved or opened, unless it's been deleted or replaced. Saved layouts are always measured with the mix that's loaded now, and `comparison.csv` has the mix of the latest save or deletion.
 - The screen shows miles to two places, and feet below a tenth of a mile.
 - Saving over a layout asks first, and so does quitting or opening a layout with changes unsaved. After Ctrl-C or a signal, unsaved work is saved as "Recovered", "Recovered 2" and so on. Further signals don't stop that. It waits up to 5 minutes for another planner's save, and the program ends 15 minutes after a signal at the latest.
+- Ctrl-C and signals don't wait for keys that were typed ahead. The key in hand is finished, those before a Ctrl-C get a second more, and the rest are dropped. Every change that the screen has shown is kept, though a carried station stays where it was last put down. With a free and working folder and one saved layout, the program ends within a minute.
 - The floor counts as saved only while the folder holds that same floor under the name that it was last saved or opened as. While the folder can't be read, it's unsaved, though `w` still offers that name. Quitting, opening a layout, Ctrl-C and a signal go by what the folder holds at that moment, and the screen notices then or at the next comparison. A new, empty floor of 26 by 18 has nothing to lose, so it's never asked about or rescued.
 - Once the layout that was last saved or opened is deleted, by any planner, or replaced by another's floor, the screen shows "(unsaved)" and no change in mileage. That lasts until the next save or open. So `q` asks, and Ctrl-C rescues the floor as a new "Recovered" layout, even if the deleted one had that name.
 - Enter in the comparison opens the floor that's listed. If another planner has since deleted or replaced it, it's opened as unsaved work.

@@ -3,7 +3,6 @@
 // Plans a factory floor on the terminal, and shows how far its carts travel in a day.
 import cli
 import io
-import screen_io { ScreenIo }
 import sockets
 import system
 import terminal
@@ -12,6 +11,7 @@ import ./app { App }
 import ./dialogs
 import ./files { Files }
 import ./saving
+import ./type_ahead
 import ./view
 
 // The saved layouts are only written by `Files.save`, whose claims say that it loses none, and by
@@ -36,8 +36,8 @@ data Options {
 
 Options is cli.Cli { mix as "MIX", folder as "FOLDER" }
 
-// Unsaved work is lost if this time runs out after a signal. The keys that were typed ahead come
-// first, which is slow on a large floor, and then the rescue may have to wait for the lock.
+// Unsaved work is lost if this time runs out after a signal. The key that's in hand is finished
+// first, and then the rescue may have to wait for the lock.
 const time_to_stop = 15m
 
 // No key uses Alt, so Esc and a quick second key are two keys. The mouse stays free to select text.
@@ -45,9 +45,9 @@ const screen_options = ui.Options { uses_alt: false, uses_mouse: false }
 
 // Takes over the terminal, runs the view until it ends, and then puts the terminal back.
 fn run_on_screen(edit app: App, files: Files) -> ui.Ending {
-  (ending, received) = terminal.full_screen(time_to_stop, screen => with ScreenIo = screen.io() {
-    ui.run(edit app, screen_options, (edit draft, edit provider) => with ui.View = edit provider {
-      view.show(edit draft, files)
+  (ending, received) = terminal.full_screen(time_to_stop, screen => {
+    type_ahead.run(edit app, screen, screen_options, (edit draft, edit provider) => {
+      with ui.View = edit provider { view.show(edit draft, files) }
     })
   })
 
