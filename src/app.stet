@@ -130,13 +130,18 @@ fn App.change(edit self, apply: fn(edit Layout) fails Refusal) {
   @adopt(changed)
 }
 
-pub fn App.step(edit self, side: Side) {
-  if @tool is :carry(_) { return @adjust(:slide(side)) }
-  next = @cursor.toward(side)
-  if not @plan.layout.aisles.has(next) { return }
-  left = @cursor
-  @cursor = next
-  @use_brush(step: (left, side))
+// However many squares it takes, a step is one change, so that it's measured only once.
+pub fn App.step(edit self, side: Side, squares: Size = 1) {
+  if @tool is :carry(_) { return @adjust(:slide(side), times: squares) }
+  var changed = copy @plan.layout.value
+  for _ in 0..squares {
+    left = @cursor
+    if not changed.aisles.has(left.toward(side)) { break }
+    @cursor = left.toward(side)
+    @use_brush(edit changed, step: (left, side))
+  }
+
+  @adopt(changed)
 }
 
 // Starts painting or erasing at the cursor, or stops if that tool is already in use.
@@ -145,27 +150,26 @@ pub fn App.toggle_brush(edit self, take brush: Tool) {
 
   @tool = if @tool == brush { :look } else { brush }
   @is_mid_stroke = false
-  @use_brush()
+  var changed = copy @plan.layout.value
+  @use_brush(edit changed)
+  @adopt(changed)
 }
 
 // `step` is the square that the cursor has just left, and the way that it went.
-fn App.use_brush(edit self, step: (Point, Side)? = none) {
+fn App.use_brush(edit self, edit changed: Layout, step: (Point, Side)? = none) {
   aisle: Aisle? = match @tool {
     :paint => :two_way
-    :one_way => aisle_at(@plan.layout.aisles, @cursor) else :two_way
+    :one_way => aisle_at(changed.aisles, @cursor) else :two_way
     :erase => none
     :look | :carry(_) => return
   }
 
-  // Both squares are one change, so that a step is measured only once. A station on either doesn't
-  // keep the other from being painted.
-  var changed = copy @plan.layout.value
+  // A station on either square doesn't keep the other from being painted.
   if @tool is :one_way and step is some((left, side)) and is_aisle(changed.aisles, left) {
     changed.set_aisle(left, :one_way(side)) catch _ { panic("no station stands on an aisle") }
   }
 
   changed.set_aisle(@cursor, aisle) catch refusal { @notice = refusal.message() }
-  @adopt(changed)
 }
 
 // The stations that the mix needs and the layout lacks.
@@ -212,10 +216,16 @@ pub fn App.pick_up(edit self) {
 
 // The cursor follows the station's corner, so the corner has to stay on the floor. The rest of it
 // may hang over a wall until it's put down.
-pub fn App.adjust(edit self, adjustment: Adjustment) {
+pub fn App.adjust(edit self, adjustment: Adjustment, times: Size = 1) {
   :carry(carried) = @tool else return
-  spot = carried.station.spot.adjusted(adjustment) else return
-  if @plan.layout.aisles.has(spot.corner()) { @carry(Station { ..carried.station, spot }) }
+  var spot = carried.station.spot
+  for _ in 0..times {
+    next = spot.adjusted(adjustment) else break
+    if not @plan.layout.aisles.has(next.corner()) { break }
+    spot = next
+  }
+
+  if spot != carried.station.spot { @carry(Station { ..carried.station, spot }) }
 }
 
 fn App.carry(edit self, take station: Station) {

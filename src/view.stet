@@ -148,7 +148,7 @@ fn handle_keys(edit app: App, files: Files) {
     (arrow, letter, capital) = direction_keys(side)
     if ui.is_pressed(arrow) or ui.is_pressed(:char(letter)) { app.step(side) }
     if ui.is_pressed(arrow, mods: :shift) or ui.is_pressed(:char(capital)) {
-      for _ in 0..long_step { app.step(side) }
+      app.step(side, long_step)
     }
   }
 

@@ -604,6 +604,22 @@ test "what the brushes leave on a floor" {
   expect desk.app.plan.layout.value == ring(upper, lower)
 }
 
+test "a long step does what five short ones do" (plant: Plant, sides: List<Side>) {
+  var long = desk(), short = desk()
+  long.app = App.new(plant.mix(), plant.layout())
+  short.app = App.new(plant.mix(), plant.layout())
+  tool = each("a", "o", "e", "n\x15Spare\r[[[--")
+  expect long.press(tool) == short.press(tool)
+  for side in sides.first_items(4) {
+    _ = long.press("{direction_keys(side).2}")
+    _ = short.press("{letter(side)}".repeat(5))
+    expect long.app.cursor == short.app.cursor
+    expect long.app.shown().layout == short.app.shown().layout
+  }
+
+  expect long.press("\r{escape}u") == short.press("\r{escape}u")
+}
+
 test "the one-way brush skips a station, and says so" {
   var desk = ring_desk("#####")
   expect desk.press("ok").contains("Press is in the way.")
