@@ -513,3 +513,30 @@ test "so does a rescue, and it says that the comparison wasn't written" with sce
     expect program.stderr().contains("saved as Recovered, but not the comparison: {overwrites}")
   })
 }
+
+const stand = "Washer wet test stand 1"
+const cell = "Cabinet line robot cell"
+
+fn with_long_names(file: [u8]) -> Text {
+  file.utf8_lossy()
+    .replace("Wet test", stand)
+    .replace("Weld", "{cell} 1")
+    .replace("Drum", "{cell} 2")
+}
+
+test "the chosen swap gives both of its stations' whole names" with scenarios {
+  scenarios.run(main, autostart: false, () => {
+    write_file("week.csv", with_long_names(sample_week))
+    write_file("plant/layouts.json", with_long_names(sample_plant))
+    program = start()
+    for (key, saving, number) in [("s", "4.61 mi", 1), ("\x1b[B", "4.25 mi", 2)] {
+      program.type_text(key)
+      wait(1s)
+
+      // The other swaps' rows name some of the same stations.
+      rows = screen(program).lines().map(row => "{row}")
+      shown = rows.filter(row => row.contains(saving) or not row.contains("less a day")).join("\n")
+      expect shown.contains(saving) and shown.contains(stand) and shown.contains("{cell} {number}")
+    }
+  })
+}
