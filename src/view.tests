@@ -977,3 +977,43 @@ test "a floor is unsaved while the folder can't be read, and saved again once it
   _ = desk.press("{escape}q")
   expect desk.session.has_quit()
 }
+
+// A name of up to 60 characters, which may be wide ones, and may have spaces to wrap at.
+data LongName { length: NameLength, is_wide: Bool, word_length: NameLength }
+type NameLength = Int where 1 <= it <= 60
+
+// Only the last character tells the names apart.
+fn LongName.ending_in(self, digit: Int) -> Text {
+  letter = if @is_wide { "機" } else { "w" }
+  List
+      .filled_by(@length - 1, i => if i > 0 and i % (@word_length + 1) == 0 { " " } else { letter })
+      .join("")
+    + "{digit}"
+}
+
+// What's inside the open dialog, without the spaces that wrapping would change.
+fn dialog_text(screen: Str) -> Text {
+  rows = screen.lines().map(line => line.split_text("│").list())
+  unspaced(rows.filter_map(row => row.first_where(part => tui.display_width(part) == 70)).join(""))
+}
+
+fn unspaced(text: Str) -> Text { text.replace(" ", "") }
+
+test "whichever swap is chosen, the screen has its saving and both whole names" (drawn: LongName) {
+  shape = LongName { ..drawn, length: each(drawn.length, 60) }
+  names = List.filled_by(7, i => shape.ending_in(i))
+  var desk = desk()
+  route = "{names[0]}>{names[6]}>{names[1]}>{names[5]}"
+  desk.app = App.new(mix_of("Washer,300000000,1,{route}"), street(names.map(name => name[..])))
+
+  // After a swap is taken, its message shares the dialog with the next ones.
+  for keys in ["s", down, down, down, down, "\r", down] {
+    screen = desk.press(keys)
+    some(:swaps(swaps)) = desk.app.dialog else panic("there are swaps to take")
+    swap = swaps[desk.app.selected]
+    expect screen.contains(wording.distance(swap.saved_feet)) and screen.contains("Esc close")
+
+    shown = dialog_text(screen).replace(unspaced(desk.app.notice), "")
+    for index in [swap.first, swap.second] { expect shown.contains(unspaced(names[index])) }
+  }
+}
