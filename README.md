@@ -36,6 +36,8 @@ The second is a folder, which is made at the first save. It holds the named layo
 
 A square is 10 feet each way. `P` and `D` mark a station's pickup and drop-off doors, and each needs an aisle just outside it. Aisles run from green `░░` to red `██` as they get busier. A one-way square has an arrow, as in `█→`, and no cart may enter it against that arrow.
 
+Below the suggested swaps are both stations of the chosen one. At 80 by 24, names of up to 60 characters are shown there whole.
+
 ## What's proved
 
 **Mileage**

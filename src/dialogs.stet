@@ -94,7 +94,12 @@ fn suggestions(edit app: App, swaps: [Swap]) {
       ui.label("{saving.pad_start(9)} less a day: {state.swap_title(swaps[i])}")
     })
 
-    if ui.is_pressed(:enter) { state.take_swap(swaps[state.selected]) }
+    // A row of the list may cut the names.
+    chosen = swaps[state.selected]
+    ui.separator()
+    ui.text("Swap {state.plan.layout.stations[chosen.first].name}")
+    ui.text("with {state.plan.layout.stations[chosen.second].name}")
+    if ui.is_pressed(:enter) { state.take_swap(chosen) }
   })
 }
 
