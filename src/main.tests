@@ -540,3 +540,23 @@ test "the chosen swap gives both of its stations' whole names" with scenarios {
     }
   })
 }
+
+test "the status line gives what failed, the reason and the line" with scenarios {
+  scenarios.run(main, autostart: false, () => {
+    write_file("examples/week.csv", sample_week)
+    write_file("examples/plant/layouts.json", sample_plant)
+    write_file("examples/plant/comparison.csv/inside", "")
+    program = start_command("examples/week.csv examples/plant", has_terminal: true)
+    press(program, "", "26.32 mi")
+    write_file("examples/week.csv", concat([sample_week, "X,1.5,3,Press > Pack\n"]))
+    press(program, "m", "Mix not changed:")
+    for part in ["daily_quantity", "must be a whole number", "line 6"] {
+      expect screen(program).contains(part)
+    }
+
+    press(program, "cxy", "Deleted Today, but the comparison wasn't written:")
+    expect screen(program).contains("it's a folder")
+    press(program, "wOption A\r", "Saved Option A, but not the comparison:")
+    expect screen(program).contains("it's a folder")
+  })
+}
