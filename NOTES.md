@@ -38,6 +38,7 @@ None.
 - A bolted station can't be moved, reshaped or removed by hand either, until it's unbolted.
 - A station can't be put down on an aisle, so the aisle has to be erased first. The walls can't be moved in past a station or an aisle.
 - Changes in mileage are shown against the layout that was last saved or opened, unless it's been deleted or replaced. Saved layouts are always measured with the mix that's loaded now, and `comparison.csv` has the mix of the latest save or deletion.
+- A message that's wider than the screen takes more rows, and the floor or the comparison's products give way until the next key. A path or a name that would take over two rows loses its middle. Messages that are printed after the screen has closed, or before it opens, are whole.
 - The screen shows miles to two places, and feet below a tenth of a mile.
 - Saving over a layout asks first, and so does quitting or opening a layout with changes unsaved. After Ctrl-C or a signal, unsaved work is saved as "Recovered", "Recovered 2" and so on. Further signals don't stop that. It waits up to 5 minutes for another planner's save, and the program ends 15 minutes after a signal at the latest.
 - Ctrl-C and signals don't wait for keys that were typed ahead. The key in hand is finished, those before a Ctrl-C get a second more, and the rest are dropped. Every change that the screen has shown is kept, though a carried station stays where it was last put down. With a free and working folder and one saved layout, the program ends within a minute.

@@ -11,6 +11,9 @@ import ./wording
 const visible_layouts = 5
 const visible_products = 9
 
+// The products give up a row for each that the message below them needs beyond these.
+const spare_rows = 4
+
 fn columns(first_title: Str) -> List<ui.TableColumn> {
   [
     ui.TableColumn { title: first_title },
@@ -20,7 +23,7 @@ fn columns(first_title: Str) -> List<ui.TableColumn> {
   ]
 }
 
-pub fn show(edit app: App, layouts: [Scored]) {
+pub fn show(edit app: App, layouts: [Scored], message_rows: Size) {
   frozen = copy app.plan
   plan = frozen.value
   app.selected = ui.table_list(
@@ -35,12 +38,13 @@ pub fn show(edit app: App, layouts: [Scored]) {
   ui.separator()
   chosen = layouts[app.selected]
   mix = plan.mix
+  room = visible_products - max(message_rows - spare_rows, 0)
   app.selected_product = ui.table_list(
     "by product",
     columns("Product"),
     mix.products.size,
     app.selected_product,
-    height: :fixed(min(mix.products.size, visible_products) + 1),
+    height: :fixed(min(mix.products.size, room) + 1),
     (row, column) => {
       cell(column, mix.products[row].name, chosen.products[row], plan.travel.products[row], plan)
     },

@@ -6,6 +6,7 @@ import ./app { App }
 import ./compare_view
 import ./comparison { Scored }
 import ./files { Files }
+import ./notice
 import ./saving
 import ./swaps { Swap }
 import ./travel { feet_per_square }
@@ -33,6 +34,11 @@ const help = """
   outside it, or the station turns red. * marks a bolted station.
   """
 
+const dialog_columns = 72
+
+// The border and a space take two columns on each side.
+const inner_columns = dialog_columns - 4
+
 pub fn show(edit app: App, files: Files) {
   open = copy app.dialog
   match open else return {
@@ -53,9 +59,9 @@ pub fn show(edit app: App, files: Files) {
 
 // Draws a dialog with the notice and a line of hints below its contents.
 fn dialog(edit app: App, title: Str, hints: Str, contents: fn(edit App)) {
-  ui.dialog(title, title, width: :fixed(72), () => {
+  ui.dialog(title, title, width: :fixed(dialog_columns), () => {
     contents(edit app)
-    ui.text(app.notice, style: Style { color: :yellow })
+    notice.show(app.notice)
     ui.label(hints, style: Style { dim: true })
     if ui.is_pressed(:escape) { app.dialog = none }
   })
@@ -123,7 +129,7 @@ fn confirm_replace(edit app: App, files: Files) {
 fn compare(edit app: App, files: Files, layouts: Frozen<List<Scored>>) {
   hints = "↑ ↓ choose  Enter open it  x delete it  Tab other list  Esc close"
   dialog(edit app, "Travel a day", hints, (edit state) => {
-    compare_view.show(edit state, layouts.value)
+    compare_view.show(edit state, layouts.value, notice.rows(state.notice, inner_columns).size)
     if ui.is_pressed(:enter) {
       state.ask_to_open(layouts[state.selected], saving.saved_now(files))
     }

@@ -498,7 +498,7 @@ test "a save and a deletion keep the layouts if the comparison is the same file"
     expect screen(program).contains("\nSaved Z, but not the comparison: {overwrites}")
 
     press(program, "cxy", "Deleted Z, but the comparison wasn't written:")
-    expect screen(program).contains("it would overwrite")
+    expect screen(program).contains(overwrites)
     expect listed_at_next_start() == ["Today 26.32"]
   })
 }

@@ -8,6 +8,7 @@ import ./files { Files }
 import ./floor_map
 import ./grid { Side }
 import ./layout { Station }
+import ./notice
 import ./plan { Plan }
 import ./routes { aisle_at }
 import ./saving
@@ -93,16 +94,16 @@ fn products(app: App) {
 }
 
 fn status(app: App) {
-  warning = Style { color: :yellow }
-  if not app.notice.is_empty() and app.dialog is none {
-    return ui.label(app.notice, style: warning)
-  }
+  if not app.notice.is_empty() and app.dialog is none { return notice.show(app.notice) }
 
   plan = app.plan.value
   if app.tool is :carry(carried) {
     match carried.landing {
-      :refused(refusal) =>
-        ui.label("{refusal.message()} {describe(carried.station)}", style: warning)
+      // This keeps to one row, so that the floor doesn't jump while a station moves over it.
+      :refused(refusal) => ui.with_size(height: :fit, (columns, _) => {
+        reason = notice.shorten(refusal.message(), max(columns - 1, 0))
+        ui.label("{reason} {describe(carried.station)}", style: notice.warning)
+      })
       :fits(preview) => {
         change =
           wording.change(plan.travel.total, preview.travel.total).map(text => " Here: {text}.")
