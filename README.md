@@ -85,8 +85,8 @@ The proofs about figures are about calls that return. Apart from the swaps, they
 
 ## What's only tested
 
-Besides what's named above: undo and redo, the other colors, drawing the arrows, the legend, the wording of distances, `comparison.csv`, the questions before unsaved work is dropped, and the rescue of unsaved work after a signal. The limits on the floor and on the mix are checked as they're read.
+Besides what's named above: undo and redo, the other colors, drawing the arrows, the legend, the wording of distances, fitting names and messages on the screen, what `comparison.csv` says, the answers to the questions before unsaved work is dropped, and the rescue of unsaved work after Ctrl-C or a signal. The limits on the floor and on the mix are checked as they're read.
 
-The totals, the suggestions and the sum of the aisles' counts are compared with a slow model on generated plants with arrows and returning carts, and so are the headline, undo and the saved layout over generated sessions. Colors are read from rendered screens. Saving and deleting are tested with power cuts, a full or failing disk and several planners at once. The rescue is tested with a slow disk, a second signal and a program that's busy.
+The totals, the suggestions and the sum of the aisles' counts are compared with a slow model on generated plants with arrows and returning carts, and so are the headline, undo and the saved layout over generated sessions. Colors are read from rendered screens. Saving and deleting are tested with power cuts, a full or failing disk and several planners at once. Quitting and opening are tested while another planner saves, deletes or damages the layouts. The rescue is tested with such changes too, and with a slow disk, a second signal and thousands of slow keys waiting.
 
-On the largest floor, painted all over and with 400 stations, a change takes up to a second to measure, and suggestions take about half a second. With returning carts, and arrows scattered at random over that floor, a change takes about 4 seconds and suggestions about 2. `slow/one_way.py` runs that case, and isn't part of the gate. Saving, deleting and comparing measure every saved layout, so they take longer with each one.
+On the largest floor, painted all over and with 400 stations, a change takes up to a second to measure, and suggestions take about half a second. With returning carts, and arrows scattered at random over that floor, a change takes about 4 seconds and suggestions about 2. Ctrl-C or a signal ends the program there in about 10 seconds, with the work saved, even after a key has been held down. `slow/one_way.py` and `slow/held_keys.py` run those cases, and aren't part of the gate. Saving, deleting and comparing measure every saved layout, so they take longer with each one.
