@@ -38,6 +38,15 @@ A square is 10 feet each way. `P` and `D` mark a station's pickup and drop-off d
 
 Below the suggested swaps are both stations of the chosen one. At 80 by 24, names of up to 60 characters are shown there whole.
 
+## Known limits
+
+- An unknown column in the mix, such as a misspelled `cart_return`, is ignored without a word.
+- If you edit `layouts.json` by hand, spaces at the ends of a station's name count, so that station won't match the mix.
+- Long names are cut in the headline, the floor's title, the side panel and the comparison. A long layout name can hide "(unsaved)", though `q` still asks.
+- A door's square counts the carts in and the carts out, so it can be the only red one.
+- Saving, deleting and comparing measure every saved layout. With many very large layouts, a save or a deletion can take so long that another planner's gives up as "busy".
+- After a failed read of the folder, a changed floor shows no change in mileage, even once the folder can be read again. Saving or opening a layout brings the change back, and so does undoing to the saved floor and pressing `c`.
+
 ## What's proved
 
 **Mileage**
@@ -89,4 +98,4 @@ Besides what's named above: undo and redo, the other colors, drawing the arrows,
 
 The totals, the suggestions and the sum of the aisles' counts are compared with a slow model on generated plants with arrows and returning carts, and so are the headline, undo and the saved layout over generated sessions. Colors are read from rendered screens. Saving and deleting are tested with power cuts, a full or failing disk and several planners at once. Quitting and opening are tested while another planner saves, deletes or damages the layouts. The rescue is tested with such changes too, and with a slow disk, a second signal and thousands of slow keys waiting.
 
-On the largest floor, painted all over and with 400 stations, a change takes up to a second to measure, and suggestions take about half a second. With returning carts, and arrows scattered at random over that floor, a change takes about 4 seconds and suggestions about 2. Ctrl-C or a signal ends the program there in about 10 seconds, with the work saved, even after a key has been held down. `slow/one_way.py` and `slow/held_keys.py` run those cases, and aren't part of the gate. Saving, deleting and comparing measure every saved layout, so they take longer with each one.
+On the largest floor, painted all over and with 400 stations, a change takes up to a second to measure, and suggestions take about half a second. With returning carts, and arrows scattered at random over that floor, a change takes about 4 seconds and suggestions about 2. Ctrl-C or a signal ends the program there in about 10 seconds, with the work saved, even after a key has been held down. `slow/one_way.py` and `slow/held_keys.py` run those cases, and aren't part of the gate.
