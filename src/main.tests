@@ -560,3 +560,183 @@ test "the status line gives what failed, the reason and the line" with scenarios
     expect screen(program).contains("it's a folder")
   })
 }
+
+fn start_on_sample() -> HostProcess {
+  write_file("week.csv", sample_week)
+  write_file("plant/layouts.json", sample_plant)
+  program = start()
+  press(program, "", "26.32 mi a day  no change from Today")
+  program
+}
+
+// Types the keys, and returns the screen once it has settled.
+fn screen_after(program: HostProcess, keys: Str) -> Text {
+  program.type_text(keys)
+  wait(1s)
+  screen(program)
+}
+
+fn first_line(shown: Str) -> Text { "{shown.lines()[0].trim()}" }
+fn status_line(shown: Str) -> Text { "{shown.lines()[22].trim()}" }
+
+fn saved_layouts() -> List<archive.Saved> {
+  archive.from_json(read_file("plant/layouts.json") else panic("a layout has been saved")).layouts
+}
+
+const take_best_swap = "s\r\x1b"
+
+test "while the folder can't be read, w still offers the floor's name" with scenarios {
+  scenarios.run(main, autostart: false, () => {
+    program = start_on_sample()
+    write_file("plant/layouts.json", "shopping list")
+    asked = screen_after(program, "q")
+    expect asked.contains("Quit?") and asked.contains("Floor 26 × 18 (unsaved)")
+    expect first_line(asked) == "26.32 mi a day"
+    press(program, "w", "│ Today  ")
+
+    _ = screen_after(program, "\x1b")
+    write_file("plant/layouts.json", sample_plant)
+    expect first_line(screen_after(program, "c")) == "26.32 mi a day  no change from Today"
+    quit(program)
+  })
+}
+
+test "after a failed read, the change in mileage only comes back when a look finds the floor saved"
+    with scenarios {
+  scenarios.run(main, autostart: false, () => {
+    program = start_on_sample()
+    expect first_line(screen_after(program, take_best_swap))
+      == "21.71 mi a day  -4.61 mi from Today"
+
+    write_file("plant/layouts.json", "shopping list")
+    failed = screen_after(program, "c")
+    expect status_line(failed).contains("must be JSON") and first_line(failed) == "21.71 mi a day"
+
+    write_file("plant/layouts.json", sample_plant)
+    compared = screen_after(program, "c")
+    expect compared.contains("Travel a day") and first_line(compared) == "21.71 mi a day"
+    expect first_line(screen_after(program, "\x1bu")) == "26.32 mi a day"
+
+    found = screen_after(program, "c")
+    expect first_line(found).ends_with("no change from Today") and not found.contains("(unsaved)")
+  })
+}
+
+test "a layout that was seen to be deleted stays forgotten, even if it's saved again"
+    with scenarios {
+  scenarios.run(main, autostart: false, () => {
+    (first, second) = (start_on_sample(), start())
+    press(second, "cxy", "Deleted Today.")
+    press(first, "c", "No layout has been saved yet.")
+    offered = screen_after(first, "w")
+    expect offered.contains("Save the layout as") and not offered.contains("Today")
+
+    _ = screen_after(first, "\x1b")
+    press(second, "wToday\r", "Saved Today")
+    press(first, "q", "Quit?")
+    press(first, "\x1bc\r", "Opened Today.")
+    first.type_text("q")
+    expect first.wait_for_exit(5s) == 0
+  })
+}
+
+// Takes the best swap, moves Pack a square to the west, and then holds it a square further.
+fn start_carrying_pack() -> HostProcess {
+  program = start_on_sample()
+  expect status_line(screen_after(program, "{take_best_swap}LLLj h")).ends_with("Here: +0.36 mi.")
+  expect screen_after(program, " ").starts_with("22.07 mi a day")
+  press(program, " h", "Enter put down")
+  program
+}
+
+test "a carried station is rescued where it was last put down" with scenarios {
+  scenarios.run(main, autostart: false, () => {
+    program = start_carrying_pack()
+    program.type_text("\x03")
+    expect program.wait_for_exit(5s) == 130
+
+    recovered = saved_layouts()[1]
+    pack = recovered.layout.stations.first_where(station => station.name == "Pack")
+    expect recovered.name == "Recovered" and pack?.spot.left == 13
+    expect comparison_rows().last() == "All products,143,138970,116530"
+  })
+}
+
+test "q puts a carried station back before it asks" with scenarios {
+  scenarios.run(main, autostart: false, () => {
+    shown = screen_after(start_carrying_pack(), "q\x1b")
+    expect shown.starts_with("22.07 mi a day") and shown.lines()[23].starts_with("n new")
+  })
+}
+
+test "a new, empty floor isn't rescued until its walls have moved" with scenarios {
+  scenarios.run(main, autostart: false, () => {
+    write_file("week.csv", sample_week)
+    first = start()
+    press(first, "", "Floor 26 × 18")
+    first.type_text("\x03")
+    expect first.wait_for_exit(5s) == 130
+    scenarios.main_host().edit_disk(disk => with Fs, Disk, FileInfo, FileControl = edit disk {
+      expect not io.exists("plant")
+    })
+
+    second = start()
+    press(second, "f\x1530 x 20\r", "Floor 30 × 20")
+    second.type_text("\x03")
+    expect second.wait_for_exit(5s) == 130
+    expect saved_layouts().map(saved => saved.name) == ["Recovered"]
+    expect comparison_rows().last() == "All products,143,incomplete"
+  })
+}
+
+test "a blank name saves nothing, and the spaces around a name are dropped" with scenarios {
+  scenarios.run(main, autostart: false, () => {
+    program = start_on_sample()
+    expect screen_after(program, "w\x15   \r").contains("Save the layout as")
+    expect read_file("plant/layouts.json") == sample_plant.utf8()
+    expect read_file("plant/comparison.csv") is none
+
+    press(program, "\x15  Today \r", "Replace it?")
+    expect status_line(screen_after(program, "y")) == "Saved Today, and the comparison by product."
+    expect saved_layouts().map(saved => saved.name) == ["Today"]
+  })
+}
+
+test "carts return between one station's own doors, unless the column is misspelled"
+    with scenarios {
+  scenarios.run(main, autostart: false, () => {
+    rework = "product,daily_quantity,cart_size,route,carts_return\nRework,25,10,Paint > Paint,yes\n"
+    write_file("plant/layouts.json", sample_plant)
+    write_file("week.csv", rework)
+    returning = screen_after(start(), "")
+    expect returning.starts_with("300 ft a day (150 ft empty)")
+    expect returning.lines()[21].trim().ends_with("to 6")
+
+    write_file("week.csv", rework.replace("carts_return", "cart_return"))
+    ignored = screen_after(start(), "")
+    expect first_line(ignored) == "150 ft a day  no change from Today"
+    expect status_line(ignored) == "Open floor"  // A message would take its place.
+  })
+}
+
+test "a long path loses its middle on the screen, and is whole at a start that fails"
+    with scenarios {
+  scenarios.run(main, autostart: false, () => {
+    path = "weekly-mixes-for-the-north-plant/".repeat(6) + "week.csv"
+    reason = "cart_size: must be at least 1, on line 6"
+    write_file(path, sample_week)
+    write_file("plant/layouts.json", sample_plant)
+    program = start_command("{path} plant", has_terminal: true)
+    press(program, "", "26.32 mi")
+    write_file(path, concat([sample_week, "X,5,0,Press > Pack\n"]))
+
+    rows = screen_after(program, "m").lines().map(row => "{row.trim()}")
+    expect rows[19].starts_with("Carts a day") and rows[20] == "Mix not changed:"
+    expect rows[21].starts_with("weekly-mixes") and rows[21].contains("…")
+    expect rows[21].ends_with("week.csv:") and rows[22] == reason
+    expect screen_after(program, "l").lines()[21].starts_with("Carts a day")
+
+    again = run_command("{path} plant")
+    expect again.exit_code == 1 and again.stderr.contains("{path}: {reason}")
+  })
+}
