@@ -28,7 +28,7 @@ pub type Dialog =
   | replace
   | compare(Frozen<List<Scored>>)
   | delete(Frozen<List<Scored>>)  // Asks about the one that's selected.
-  | open(Frozen<Scored>)
+  | open(Saved)
   | quit
   | help
 
@@ -54,7 +54,7 @@ pub type App {
   // What the last key did, or why it did nothing.
   pub notice: Text = "",
 }
-  claim if @baseline is some(saved) { @saved_as == saved.unscored() }
+  claim if @baseline is some(scored) { @saved_as == scored.saved }
   // The baseline and the preview of a carried station are measured with the mix that's loaded.
   claim if @baseline is some(saved) { is_measured(saved.value, @plan.mix.value) }
   claim if @tool is :carry(Carried { station, landing: :fits(preview) }) {
@@ -297,15 +297,16 @@ pub fn App.swap_title(self, swap: Swap) -> Text {
 // Records that the layout on the screen is the one that's saved under this name.
 pub fn App.set_baseline(edit self, name: Str) {
   (products, total) = (@plan.travel.products, @plan.travel.total)
-  @baseline = Frozen.of(Scored { name, layout: @plan.layout, products, total })
-  @saved_as = Saved { name, layout: @plan.layout }
+  saved = Saved { name, layout: @plan.layout }
+  @baseline = Frozen.of(Scored { saved, products, total })
+  @saved_as = saved
 }
 
 // Takes in what the folder holds, which other planners may have changed. It's none if the folder
 // can't be read. Then the floor is unsaved, but a later look may find it again.
 pub fn App.check_saved(edit self, folder: List<Saved>?) {
   claim identical(@plan, old @plan)
-  claim if @baseline is some(saved) { holds(folder, saved.name, saved.layout.value) }
+  claim if @baseline is some(scored) { holds(folder, scored.saved.name, scored.saved.layout.value) }
   claim if old @saved_as is some(last) and holds(folder, last.name, @plan.layout.value) {
     not @has_unsaved_changes()
   }
@@ -328,13 +329,13 @@ spec fn holds(folder: List<Saved>?, name: Str, floor: Layout) -> Bool {
 
 // Opens the comparison of what the folder holds, unless nothing is saved.
 pub fn App.show_saved(edit self, take layouts: List<Scored>) {
-  @check_saved(layouts.map(saved => saved.unscored()))
+  @check_saved(layouts.map(scored => scored.saved))
   @dialog = if layouts.is_empty() { none } else { :compare(Frozen.of(layouts)) }
 }
 
 // This goes by the last look at the folder. Before dropping the floor, call `check_saved`.
 pub fn App.has_unsaved_changes(self) -> Bool {
-  if @baseline is some(saved) { return saved.layout != @plan.layout }
+  if @baseline is some(scored) { return scored.saved.layout != @plan.layout }
   @plan.layout.value != empty_floor()
 }
 
@@ -348,23 +349,23 @@ pub spec fn is_safe_to_drop(floor: Layout, folder: List<Saved>?) -> Bool {
     or (folder is some(layouts) and layouts.any(held => held.layout.value == floor))
 }
 
-fn App.would_lose_work(self, saved: Scored) -> Bool {
+fn App.would_lose_work(self, saved: Saved) -> Bool {
   @has_unsaved_changes() and saved.layout != @plan.layout
 }
 
 // Only the layout on the screen is asked about at a quit, or rescued after a signal. So the planner
 // has to agree before an unsaved one leaves the screen.
-pub fn App.ask_to_open(edit self, saved: Scored, folder: List<Saved>?) {
+pub fn App.ask_to_open(edit self, saved: Saved, folder: List<Saved>?) {
   // Without a question, the floor only leaves the screen if it's in the folder, or is empty.
   claim @plan.layout == old @plan.layout or is_safe_to_drop(old @plan.layout.value, folder)
 
   @check_saved(folder)
-  if @would_lose_work(saved) { @dialog = :open(Frozen.of(saved)) } else { @open(saved, folder) }
+  if @would_lose_work(saved) { @dialog = :open(saved) } else { @open(saved, folder) }
 }
 
 // Opening is a change like any other, so undo brings back the layout that was on the screen.
 // `saved` was listed earlier, so the folder may no longer hold it.
-pub fn App.open(edit self, saved: Scored, folder: List<Saved>?) {
+pub fn App.open(edit self, saved: Saved, folder: List<Saved>?) {
   undo_hint = if @would_lose_work(saved) { " Press u to get your unsaved layout back." } else { "" }
   @dialog = none
   @adopt(saved.layout.value)
@@ -378,9 +379,7 @@ pub fn App.set_mix(edit self, take mix: Mix) {
   claim identical(@plan.mix.value, mix) and identical(@plan.layout, old @plan.layout)
 
   @put_back()
-  if @baseline is some(before) {
-    @baseline = Frozen.of(comparison.score(before.unscored(), mix))
-  }
+  if @baseline is some(before) { @baseline = Frozen.of(comparison.score(before.saved, mix)) }
 
   @plan = work_out(@plan.layout, Frozen.of(mix))
 }

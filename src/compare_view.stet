@@ -32,7 +32,13 @@ pub fn show(edit app: App, layouts: [Scored], message_rows: Size) {
     layouts.size,
     app.selected,
     height: :fixed(min(layouts.size, visible_layouts) + 1),
-    (row, column) => cell(column, layouts[row].name, layouts[row].total, plan.travel.total, plan),
+    (row, column) => cell(
+      column,
+      layouts[row].saved.name,
+      layouts[row].total,
+      plan.travel.total,
+      plan,
+    ),
   )
 
   ui.separator()

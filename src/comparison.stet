@@ -2,33 +2,28 @@
 // drawn for, so that their figures can be set side by side.
 import csv
 import ./archive { Archive, Saved }
-import ./layout { Layout }
 import ./mix { Mix }
 import ./travel { Score, measure }
 
-pub data Scored { name: Text, layout: Frozen<Layout>, products: List<Score>, total: Score }
-
-pub fn Scored.unscored(self) -> Saved { Saved { name: @name, layout: @layout } }
+// A saved layout, and its travel.
+pub data Scored { saved: Saved, products: List<Score>, total: Score }
 
 pub spec fn is_measured(scored: Scored, mix: Mix) -> Bool {
-  travel = measure(scored.layout.value, mix)
+  travel = measure(scored.saved.layout.value, mix)
   scored.products == travel.products and scored.total == travel.total
 }
 
 pub fn score(saved: Saved, mix: Mix) -> Scored {
-  claim result.name == saved.name and identical(result.layout, saved.layout)
-  claim is_measured(result, mix)
+  claim identical(result.saved, saved) and is_measured(result, mix)
 
   travel = measure(saved.layout.value, mix)
-  Scored { name: saved.name, layout: saved.layout, products: travel.products, total: travel.total }
+  Scored { saved, products: travel.products, total: travel.total }
 }
 
 pub fn score_all(archive: Archive, mix: Mix) -> List<Scored> {
   claim result.size == archive.layouts.size
   claim every i, saved in archive.layouts {
-    result[i].name == saved.name
-      and identical(result[i].layout, saved.layout)
-      and is_measured(result[i], mix)
+    identical(result[i].saved, saved) and is_measured(result[i], mix)
   }
 
   archive.layouts.map(saved => score(saved, mix))
@@ -39,7 +34,7 @@ pub fn to_csv(layouts: [Scored], mix: Mix) -> Text {
   var writer = csv.Writer.for_people(',', [:words])
   writer.write_cell("Product")
   writer.write_cell("Carts a day")
-  for layout in layouts { writer.write_cell("{layout.name} (feet a day)") }
+  for layout in layouts { writer.write_cell("{layout.saved.name} (feet a day)") }
   writer.end_row()
 
   for i, product in mix.products {

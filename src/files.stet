@@ -127,7 +127,7 @@ pub fn Files.delete(self, chosen: Saved, mix: Mix) -> (DeleteResult, List<Scored
   }
 
   claim if succeeds and result.0 is :deleted | :without_comparison(_) {
-    result.1.all(other => other.name != chosen.name)
+    result.1.all(other => other.saved.name != chosen.name)
   }
 
   // It's only turned down if it's no longer saved as it was when it was chosen.

@@ -125,7 +125,7 @@ test "a deletion keeps the others in order, drops its column and frees its name"
   changes_before = Fs.changes_tried
   (result, left) = plant().delete(street_named("Idea"), week())
   expect Fs.changes_tried - changes_before < delete_changes
-  expect result == :deleted and left.map(layout => layout.name) == ["Now", "Idea 2"]
+  expect result == :deleted and left.map(scored => scored.saved.name) == ["Now", "Idea 2"]
   expect plant().read_archive().layouts == [street_named("Now"), street_named("Idea 2")]
   expect comparison_header().ends_with("Carts a day,Now (feet a day),Idea 2 (feet a day)")
   save_all(["Idea"])

@@ -89,37 +89,35 @@ pub fn compare(edit app: App, files: Files) {
   if archive.layouts.is_empty() { app.notice.add("No layout has been saved yet.") }
 
   app.show_saved(comparison.score_all(archive, app.plan.mix.value))
-  app.selected = archive.layouts.find_where(saved => saved.name == app.baseline?.name) else 0
+  app.selected = archive.layouts.find_where(saved => saved.name == app.baseline?.saved.name) else 0
 }
 
 // Deletes the selected one of the listed layouts, and goes back to the comparison.
 pub fn delete(edit app: App, files: Files, listed: [Scored]) {
   claim Files.delete.calls.size <= 1
-  claim before Files.delete(_, chosen, _) {
-    chosen.name == listed[old app.selected].name
-      and identical(chosen.layout, listed[old app.selected].layout)
-  }
+  claim before Files.delete(_, deleted, _) { identical(deleted, listed[old app.selected].saved) }
 
   // Deleting isn't an edit of the floor.
   claim identical(app.plan, old app.plan)
 
   // What has been deleted no longer vouches for the floor on the screen being saved.
   claim if Files.delete returned (:deleted | :without_comparison(_), _) {
-    app.baseline?.name != listed[old app.selected].name
+    app.baseline?.saved.name != listed[old app.selected].saved.name
   }
 
-  Scored { name, layout, .. } = listed[app.selected]
-  (result, left) = files.delete(Saved { name, layout }, app.plan.mix.value) catch e {
+  chosen = listed[app.selected].saved
+  (result, left) = files.delete(chosen, app.plan.mix.value) catch e {
     app.dialog = :compare(Frozen.of(listed))
     app.notice = "Not deleted: {e.message}"
     return
   }
 
   app.notice = match result {
-    :deleted => "Deleted {name}."
-    :without_comparison(reason) => "Deleted {name}, but the comparison wasn't written: {reason}"
-    :already_gone => "Not deleted: {name} is already gone."
-    :replaced => "Not deleted: another planner has just saved over {name}."
+    :deleted => "Deleted {chosen.name}."
+    :without_comparison(reason) =>
+      "Deleted {chosen.name}, but the comparison wasn't written: {reason}"
+    :already_gone => "Not deleted: {chosen.name} is already gone."
+    :replaced => "Not deleted: another planner has just saved over {chosen.name}."
   }
 
   app.selected = next_choice(listed[app.selected..], left)
@@ -130,7 +128,7 @@ pub fn delete(edit app: App, files: Files, listed: [Scored]) {
 // since another planner may have changed the rows.
 fn next_choice(candidates: [Scored], left: [Scored]) -> Size {
   for candidate in candidates {
-    if left.find_where(saved => saved.name == candidate.name) is some(row) { return row }
+    if left.find_where(each => each.saved.name == candidate.saved.name) is some(row) { return row }
   }
 
   max(left.size - 1, 0)

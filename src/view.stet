@@ -43,7 +43,7 @@ pub fn show(edit app: App, files: Files) {
 fn floor_title(app: App) -> Text {
   aisles = app.plan.layout.aisles
   state = if app.has_unsaved_changes() { " (unsaved)" } else { "" }
-  "{app.baseline?.name else "Floor"} {aisles.columns} × {aisles.rows}{state}"
+  "{app.baseline?.saved.name else "Floor"} {aisles.columns} × {aisles.rows}{state}"
 }
 
 fn change_run(before: Score, now: Score, plan: Plan) -> Run? {
@@ -63,9 +63,9 @@ fn headline(app: App) {
       runs.push(Run { text: " ({wording.distance(feet)} empty)" })
     }
 
-    if app.baseline is some(saved)
-        and change_run(saved.total, plan.travel.total, plan) is some(change) {
-      runs.append([change, Run { text: " from {saved.name}" }])
+    if app.baseline is some(baseline)
+        and change_run(baseline.total, plan.travel.total, plan) is some(change) {
+      runs.append([change, Run { text: " from {baseline.saved.name}" }])
     }
   }
 
@@ -83,9 +83,9 @@ fn products(app: App) {
 
     score = app.shown().travel.products[i]
     var runs: List<Run> = [Run { text: " {wording.score(score)}" }]
-    if app.baseline is some(saved)
-        and saved.products[i] != score
-        and change_run(saved.products[i], score, app.shown().value) is some(change) {
+    if app.baseline is some(baseline)
+        and baseline.products[i] != score
+        and change_run(baseline.products[i], score, app.shown().value) is some(change) {
       runs.push(change)
     }
 

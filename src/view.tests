@@ -735,7 +735,7 @@ fn comparing(names: [Str]) -> Desk {
 // The names in the comparison, and the one that's chosen.
 fn Desk.listed(self) -> (List<Text>, Text) {
   some(:compare(layouts)) = @app.dialog else panic("the comparison isn't open")
-  (layouts.map(saved => saved.name), layouts[@app.selected].name)
+  (layouts.map(scored => scored.saved.name), layouts[@app.selected].saved.name)
 }
 
 test "after a deletion the layout below is chosen, or else the last" {
@@ -942,7 +942,7 @@ test "whatever others do to the folder, a floor counts as saved just while it's 
         _ = desk.press("c{down.repeat(rows_down % 2)}")
         _ = is_held(floor, edit last)
         some(:compare(listed)) = copy desk.app.dialog else continue
-        chosen = listed[desk.app.selected].unscored()
+        chosen = listed[desk.app.selected].saved
         folder.meddle(meanwhile)
         is_kept = is_held(floor, edit last) or chosen.layout == floor
         expect desk.press("\r").contains("changes that aren't saved") == not is_kept
