@@ -20,6 +20,26 @@ pub data Carried { station: Station, landing: Landing }
 // What putting a carried station down would do.
 pub type Landing = fits(Frozen<Plan>) | refused(Refusal)
 
+// What's known of the layout that was last saved or opened.
+pub type Origin =
+  // There's none, or it was found deleted or replaced. That lasts until the next save or open.
+  | nowhere
+  // The folder held it at the last look.
+  | held(Frozen<Scored>)
+  // A look at the folder has failed, and none since has found the floor under this layout's name.
+  | in_doubt(Saved)
+
+pub table Origin.saved(self) -> Saved? {
+  :nowhere         => none
+  :held(scored)    => scored.saved
+  :in_doubt(saved) => saved
+}
+
+// The layout that changes in the mileage are shown against.
+pub fn Origin.baseline(self) -> Frozen<Scored>? {
+  if self is :held(scored) { scored } else { none }
+}
+
 pub type Dialog =
   | new_station
   | floor_size
@@ -35,10 +55,7 @@ pub type Dialog =
 // The state is copied for each key, so its large parts are frozen.
 pub type App {
   pub readonly plan: Frozen<Plan>,
-  // The layout that was last saved or opened, until it's found to be deleted or replaced.
-  pub readonly saved_as: Saved? = none,
-  // That layout, unless the folder couldn't be read. Changes in the mileage are shown against it.
-  pub readonly baseline: Frozen<Scored>? = none,
+  pub readonly origin: Origin = :nowhere,
   // Earlier layouts, and those that have been undone. The nearest of each is last.
   past: List<Frozen<Layout>> = [],
   future: List<Frozen<Layout>> = [],
@@ -54,9 +71,8 @@ pub type App {
   // What the last key did, or why it did nothing.
   pub notice: Text = "",
 }
-  claim if @baseline is some(scored) { @saved_as == scored.saved }
   // The baseline and the preview of a carried station are measured with the mix that's loaded.
-  claim if @baseline is some(saved) { is_measured(saved.value, @plan.mix.value) }
+  claim if @origin is :held(scored) { is_measured(scored.value, @plan.mix.value) }
   claim if @tool is :carry(Carried { station, landing: :fits(preview) }) {
     identical(preview.mix, @plan.mix) and is_put(@plan.layout.value, preview.layout.value, station)
   }
@@ -295,31 +311,31 @@ pub fn App.swap_title(self, swap: Swap) -> Text {
 }
 
 // Records that the layout on the screen is the one that's saved under this name.
-pub fn App.set_baseline(edit self, name: Str) {
+pub fn App.mark_saved_as(edit self, name: Str) {
   (products, total) = (@plan.travel.products, @plan.travel.total)
   saved = Saved { name, layout: @plan.layout }
-  @baseline = Frozen.of(Scored { saved, products, total })
-  @saved_as = saved
+  @origin = :held(Frozen.of(Scored { saved, products, total }))
 }
 
 // Takes in what the folder holds, which other planners may have changed. It's none if the folder
 // can't be read. Then the floor is unsaved, but a later look may find it again.
 pub fn App.check_saved(edit self, folder: List<Saved>?) {
   claim identical(@plan, old @plan)
-  claim if @baseline is some(scored) { holds(folder, scored.saved.name, scored.saved.layout.value) }
-  claim if old @saved_as is some(last) and holds(folder, last.name, @plan.layout.value) {
+  claim if @origin is :held(scored) { holds(folder, scored.saved.name, scored.saved.layout.value) }
+  claim if (old @origin).saved() is some(last) and holds(folder, last.name, @plan.layout.value) {
     not @has_unsaved_changes()
   }
 
-  (some(layouts), some(last)) = (folder, @saved_as) else {
-    @baseline = none
+  last = @origin.saved() else return
+  layouts = folder else {
+    @origin = :in_doubt(last)
     return
   }
 
   if layouts.has(Saved { name: last.name, layout: @plan.layout }) {
-    @set_baseline(last.name)
+    @mark_saved_as(last.name)
   } else if not layouts.has(last) {
-    (@saved_as, @baseline) = (none, none)
+    @origin = :nowhere
   }
 }
 
@@ -335,12 +351,12 @@ pub fn App.show_saved(edit self, take layouts: List<Scored>) {
 
 // This goes by the last look at the folder. Before dropping the floor, call `check_saved`.
 pub fn App.has_unsaved_changes(self) -> Bool {
-  if @baseline is some(scored) { return scored.saved.layout != @plan.layout }
+  if @origin is :held(scored) { return scored.saved.layout != @plan.layout }
   @plan.layout.value != empty_floor()
 }
 
 pub fn App.ask_to_save(edit self) {
-  @typed = @saved_as?.name else ""
+  @typed = @origin.saved()?.name else ""
   @dialog = :save
 }
 
@@ -369,7 +385,7 @@ pub fn App.open(edit self, saved: Saved, folder: List<Saved>?) {
   undo_hint = if @would_lose_work(saved) { " Press u to get your unsaved layout back." } else { "" }
   @dialog = none
   @adopt(saved.layout.value)
-  @set_baseline(saved.name)
+  @mark_saved_as(saved.name)
   @check_saved(folder)
   @notice = "Opened {saved.name}.{undo_hint}"
 }
@@ -379,7 +395,9 @@ pub fn App.set_mix(edit self, take mix: Mix) {
   claim identical(@plan.mix.value, mix) and identical(@plan.layout, old @plan.layout)
 
   @put_back()
-  if @baseline is some(before) { @baseline = Frozen.of(comparison.score(before.saved, mix)) }
+  if @origin is :held(before) {
+    @origin = :held(Frozen.of(comparison.score(before.saved, mix)))
+  }
 
   @plan = work_out(@plan.layout, Frozen.of(mix))
 }

@@ -16,7 +16,7 @@ pub fn start(files: Files) -> App {
   archive = files.read_archive()
   latest = archive.layouts.last() else return App.new(mix, empty_floor())
   var app = App.new(mix, latest.layout.value)
-  app.set_baseline(latest.name)
+  app.mark_saved_as(latest.name)
   app
 }
 
@@ -32,7 +32,7 @@ pub fn reload_mix(edit app: App, files: Files) {
 // Saves the layout under the typed name.
 pub fn save(edit app: App, files: Files, may_replace: Bool) {
   // The layout only stops counting as unsaved once it has been written.
-  claim before App.set_baseline(_, _) {
+  claim before App.mark_saved_as(_, _) {
     Files.save returned :saved or Files.save returned :without_comparison(_)
   }
 
@@ -57,7 +57,7 @@ pub fn save(edit app: App, files: Files, may_replace: Bool) {
   }
 
   app.dialog = none
-  app.set_baseline(name)
+  app.mark_saved_as(name)
 }
 
 // The layouts that the folder holds at this moment, or none if it can't be read.
@@ -89,7 +89,8 @@ pub fn compare(edit app: App, files: Files) {
   if archive.layouts.is_empty() { app.notice.add("No layout has been saved yet.") }
 
   app.show_saved(comparison.score_all(archive, app.plan.mix.value))
-  app.selected = archive.layouts.find_where(saved => saved.name == app.baseline?.saved.name) else 0
+  app.selected =
+    archive.layouts.find_where(saved => saved.name == app.origin.baseline()?.saved.name) else 0
 }
 
 // Deletes the selected one of the listed layouts, and goes back to the comparison.
@@ -102,7 +103,7 @@ pub fn delete(edit app: App, files: Files, listed: [Scored]) {
 
   // What has been deleted no longer vouches for the floor on the screen being saved.
   claim if Files.delete returned (:deleted | :without_comparison(_), _) {
-    app.baseline?.saved.name != listed[old app.selected].saved.name
+    app.origin.baseline()?.saved.name != listed[old app.selected].saved.name
   }
 
   chosen = listed[app.selected].saved

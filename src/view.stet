@@ -43,7 +43,7 @@ pub fn show(edit app: App, files: Files) {
 fn floor_title(app: App) -> Text {
   aisles = app.plan.layout.aisles
   state = if app.has_unsaved_changes() { " (unsaved)" } else { "" }
-  "{app.baseline?.saved.name else "Floor"} {aisles.columns} × {aisles.rows}{state}"
+  "{app.origin.baseline()?.saved.name else "Floor"} {aisles.columns} × {aisles.rows}{state}"
 }
 
 fn change_run(before: Score, now: Score, plan: Plan) -> Run? {
@@ -63,7 +63,7 @@ fn headline(app: App) {
       runs.push(Run { text: " ({wording.distance(feet)} empty)" })
     }
 
-    if app.baseline is some(baseline)
+    if app.origin is :held(baseline)
         and change_run(baseline.total, plan.travel.total, plan) is some(change) {
       runs.append([change, Run { text: " from {baseline.saved.name}" }])
     }
@@ -83,7 +83,7 @@ fn products(app: App) {
 
     score = app.shown().travel.products[i]
     var runs: List<Run> = [Run { text: " {wording.score(score)}" }]
-    if app.baseline is some(baseline)
+    if app.origin is :held(baseline)
         and baseline.products[i] != score
         and change_run(baseline.products[i], score, app.shown().value) is some(change) {
       runs.push(change)
