@@ -20,6 +20,9 @@ pub data Carried { station: Station, landing: Landing }
 // What putting a carried station down would do.
 pub type Landing = fits(Frozen<Plan>) | refused(Refusal)
 
+// What a look at the folder found. Other planners may change that at any time.
+pub type Contents = layouts(List<Saved>) | unreadable
+
 // What's known of the layout that was last saved or opened.
 pub type Origin =
   // There's none, or it was found deleted or replaced. That lasts until the next save or open.
@@ -317,40 +320,41 @@ pub fn App.mark_saved_as(edit self, name: Str) {
   @origin = :held(Frozen.of(Scored { saved, products, total }))
 }
 
-// Takes in what the folder holds, which other planners may have changed. It's none if the folder
-// can't be read. Then the floor is unsaved, but a later look may find it again.
-pub fn App.check_saved(edit self, folder: List<Saved>?) {
+// Brings the origin up to date with a look at the folder.
+pub fn App.update_origin(edit self, contents: Contents) {
   claim identical(@plan, old @plan)
-  claim if @origin is :held(scored) { holds(folder, scored.saved.name, scored.saved.layout.value) }
-  claim if (old @origin).saved() is some(last) and holds(folder, last.name, @plan.layout.value) {
-    not @has_unsaved_changes()
+  claim if @origin is :held(scored) {
+    holds(contents, scored.saved.name, scored.saved.layout.value)
+  }
+
+  claim if (old @origin).saved() is some(last) and holds(contents, last.name, @plan.layout.value) {
+    not @is_unsaved()
   }
 
   last = @origin.saved() else return
-  layouts = folder else {
-    @origin = :in_doubt(last)
-    return
-  }
-
-  if layouts.has(Saved { name: last.name, layout: @plan.layout }) {
-    @mark_saved_as(last.name)
-  } else if not layouts.has(last) {
-    @origin = :nowhere
+  match contents {
+    :unreadable => @origin = :in_doubt(last)
+    :layouts(layouts) => if layouts.has(Saved { name: last.name, layout: @plan.layout }) {
+      @mark_saved_as(last.name)
+    } else if not layouts.has(last) {
+      @origin = :nowhere
+    }
   }
 }
 
-spec fn holds(folder: List<Saved>?, name: Str, floor: Layout) -> Bool {
-  folder is some(layouts) and layouts.any(held => held.name == name and held.layout.value == floor)
+spec fn holds(contents: Contents, name: Str, floor: Layout) -> Bool {
+  contents is :layouts(layouts)
+    and layouts.any(held => held.name == name and held.layout.value == floor)
 }
 
 // Opens the comparison of what the folder holds, unless nothing is saved.
 pub fn App.show_saved(edit self, take layouts: List<Scored>) {
-  @check_saved(layouts.map(scored => scored.saved))
+  @update_origin(:layouts(layouts.map(scored => scored.saved)))
   @dialog = if layouts.is_empty() { none } else { :compare(Frozen.of(layouts)) }
 }
 
-// This goes by the last look at the folder. Before dropping the floor, call `check_saved`.
-pub fn App.has_unsaved_changes(self) -> Bool {
+// This goes by the last look at the folder. Before dropping the floor, take another.
+pub fn App.is_unsaved(self) -> Bool {
   if @origin is :held(scored) { return scored.saved.layout != @plan.layout }
   @plan.layout.value != empty_floor()
 }
@@ -360,33 +364,39 @@ pub fn App.ask_to_save(edit self) {
   @dialog = :save
 }
 
-pub spec fn is_safe_to_drop(floor: Layout, folder: List<Saved>?) -> Bool {
+pub spec fn is_safe_to_drop(floor: Layout, contents: Contents) -> Bool {
   floor == empty_floor()
-    or (folder is some(layouts) and layouts.any(held => held.layout.value == floor))
+    or (contents is :layouts(layouts) and layouts.any(held => held.layout.value == floor))
 }
 
-fn App.would_lose_work(self, saved: Saved) -> Bool {
-  @has_unsaved_changes() and saved.layout != @plan.layout
+// Whether this layout would take the place of an unsaved floor that differs from it.
+fn App.is_dropped_by_opening(self, saved: Saved) -> Bool {
+  @is_unsaved() and saved.layout != @plan.layout
 }
 
 // Only the layout on the screen is asked about at a quit, or rescued after a signal. So the planner
 // has to agree before an unsaved one leaves the screen.
-pub fn App.ask_to_open(edit self, saved: Saved, folder: List<Saved>?) {
+pub fn App.ask_to_open(edit self, saved: Saved, contents: Contents) {
   // Without a question, the floor only leaves the screen if it's in the folder, or is empty.
-  claim @plan.layout == old @plan.layout or is_safe_to_drop(old @plan.layout.value, folder)
+  claim @plan.layout == old @plan.layout or is_safe_to_drop(old @plan.layout.value, contents)
 
-  @check_saved(folder)
-  if @would_lose_work(saved) { @dialog = :open(saved) } else { @open(saved, folder) }
+  @update_origin(contents)
+  if @is_dropped_by_opening(saved) { @dialog = :open(saved) } else { @open(saved, contents) }
 }
 
 // Opening is a change like any other, so undo brings back the layout that was on the screen.
 // `saved` was listed earlier, so the folder may no longer hold it.
-pub fn App.open(edit self, saved: Saved, folder: List<Saved>?) {
-  undo_hint = if @would_lose_work(saved) { " Press u to get your unsaved layout back." } else { "" }
+pub fn App.open(edit self, saved: Saved, contents: Contents) {
+  undo_hint = if @is_dropped_by_opening(saved) {
+    " Press u to get your unsaved layout back."
+  } else {
+    ""
+  }
+
   @dialog = none
   @adopt(saved.layout.value)
   @mark_saved_as(saved.name)
-  @check_saved(folder)
+  @update_origin(contents)
   @notice = "Opened {saved.name}.{undo_hint}"
 }
 

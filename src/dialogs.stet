@@ -50,7 +50,7 @@ pub fn show(edit app: App, files: Files) {
     :compare(layouts) => compare(edit app, files, layouts)
     :delete(layouts) => confirm_delete(edit app, files, layouts)
     :open(saved) => confirm_loss(edit app, "Open {saved.name}?", "open", (edit state) => {
-      state.open(saved, saving.saved_now(files))
+      state.open(saved, saving.read_contents(files))
     })
     :quit => confirm_loss(edit app, "Quit?", "quit", (edit _) => ui.quit())
     :help => dialog(edit app, "Keys", "Esc close", (edit _) => ui.text(help))
@@ -131,7 +131,7 @@ fn compare(edit app: App, files: Files, layouts: Frozen<List<Scored>>) {
   dialog(edit app, "Travel a day", hints, (edit state) => {
     compare_view.show(edit state, layouts.value, notice.rows(state.notice, inner_columns).size)
     if ui.is_pressed(:enter) {
-      state.ask_to_open(layouts[state.selected].saved, saving.saved_now(files))
+      state.ask_to_open(layouts[state.selected].saved, saving.read_contents(files))
     }
 
     if ui.is_pressed(:char('x')) { state.dialog = :delete(layouts) }

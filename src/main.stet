@@ -64,7 +64,8 @@ fn run_and_rescue(edit app: App, files: Files) -> u8 {
   if ending is :quit { return 0 }
 
   // Ctrl-C, a signal or a lost connection gave the planner no chance to save.
-  if saving.has_unsaved_work(edit app, files) {
+  saving.look_at_folder(edit app, files)
+  if app.is_unsaved() {
     (name, reason) = saving.rescue(app, files) catch e {
       return report("the layout wasn't saved: {e.message}")
     }

@@ -1,7 +1,7 @@
 // The planner's actions that use the disk. A failure becomes a notice, and the work stays on the
 // screen.
 import unicode
-import ./app { App, empty_floor, is_safe_to_drop }
+import ./app { App, Contents, empty_floor, is_safe_to_drop }
 import ./archive { Saved }
 import ./comparison { Scored }
 import ./files { Files }
@@ -60,29 +60,27 @@ pub fn save(edit app: App, files: Files, may_replace: Bool) {
   app.mark_saved_as(name)
 }
 
-// The layouts that the folder holds at this moment, or none if it can't be read.
-pub fn saved_now(files: Files) -> List<Saved>? {
-  claim if result is some(layouts) {
+pub fn read_contents(files: Files) -> Contents {
+  claim if result is :layouts(layouts) {
     any Files.read_archive(_) returned archive { identical(layouts, archive.layouts) }
   }
 
-  archive = files.read_archive() catch _ { return none }
-  archive.layouts
+  archive = files.read_archive() catch _ { return :unreadable }
+  :layouts(archive.layouts)
 }
 
-// Whether ending the program now would lose the floor.
-pub fn has_unsaved_work(edit app: App, files: Files) -> Bool {
+// Finds out whether the floor is still saved. This has to come before the program ends.
+pub fn look_at_folder(edit app: App, files: Files) {
   claim identical(app.plan, old app.plan)
-  claim result
-    or any saved_now(_) returned folder { is_safe_to_drop(app.plan.layout.value, folder) }
+  claim app.is_unsaved()
+    or any read_contents(_) returned contents { is_safe_to_drop(app.plan.layout.value, contents) }
 
-  app.check_saved(saved_now(files))
-  app.has_unsaved_changes()
+  app.update_origin(read_contents(files))
 }
 
 pub fn compare(edit app: App, files: Files) {
   archive = files.read_archive() catch e {
-    app.check_saved(none)
+    app.update_origin(:unreadable)
     return app.notice.add(e.message)
   }
 

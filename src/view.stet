@@ -1,7 +1,7 @@
 // What the main screen shows, and what each key does there.
 import extra/term_ui as ui
 import extra/tui { Run, Style }
-import ./app { App }
+import ./app { App, is_safe_to_drop }
 import ./compare_view { change_style }
 import ./dialogs
 import ./files { Files }
@@ -42,7 +42,7 @@ pub fn show(edit app: App, files: Files) {
 
 fn floor_title(app: App) -> Text {
   aisles = app.plan.layout.aisles
-  state = if app.has_unsaved_changes() { " (unsaved)" } else { "" }
+  state = if app.is_unsaved() { " (unsaved)" } else { "" }
   "{app.origin.baseline()?.saved.name else "Floor"} {aisles.columns} × {aisles.rows}{state}"
 }
 
@@ -143,7 +143,7 @@ table direction_keys(side: Side) -> (tui.Key, Char, Char) {
 }
 
 fn handle_keys(edit app: App, files: Files) {
-  claim before ui.quit() { last saving.has_unsaved_work returned false }
+  claim never uses ui.quit except [quit_or_ask]
 
   for side in Side.all {
     (arrow, letter, capital) = direction_keys(side)
@@ -156,9 +156,19 @@ fn handle_keys(edit app: App, files: Files) {
   if app.tool is :carry(_) { carrying_keys(edit app) } else { editing_keys(edit app, files) }
   if ui.is_pressed(:char('?')) { app.dialog = :help }
   if ui.is_pressed(:escape) { app.drop_tool() }
-  if is_command(edit app, :char('q')) {
-    if saving.has_unsaved_work(edit app, files) { app.dialog = :quit } else { ui.quit() }
+  if is_command(edit app, :char('q')) { quit_or_ask(edit app, files) }
+}
+
+fn quit_or_ask(edit app: App, files: Files) {
+  // Without a question, it only quits if the floor has just been seen in the folder, or is empty.
+  claim before ui.quit() {
+    any saving.read_contents(_) returned contents {
+      is_safe_to_drop(old app.plan.layout.value, contents)
+    }
   }
+
+  saving.look_at_folder(edit app, files)
+  if app.is_unsaved() { app.dialog = :quit } else { ui.quit() }
 }
 
 fn carrying_keys(edit app: App) {

@@ -262,7 +262,7 @@ test "an archive that's damaged meanwhile is reported, and the work stays unsave
   _ = desk.press("wNow\rx")
   io.save("plant/layouts.json", "shopping list")
   expect desk.press("c").contains("plant/layouts.json: ")
-  expect desk.press("w\r").contains("Not saved") and desk.app.has_unsaved_changes()
+  expect desk.press("w\r").contains("Not saved") and desk.app.is_unsaved()
   expect io.read_text("plant/layouts.json") == "shopping list"
 }
 
@@ -460,7 +460,7 @@ test "unsaved work stays until it's saved, or the planner agrees to drop it" (ch
     screen = desk.press("")
 
     // From here on, nothing would ask about the work or rescue it.
-    if desk.session.has_quit() or not desk.app.has_unsaved_changes() {
+    if desk.session.has_quit() or not desk.app.is_unsaved() {
       archive = Files { mix: "week.csv", folder: "plant" }.read_archive()
       expect has_agreed or archive.layouts.any(saved => saved.layout == work)
       return
@@ -562,7 +562,7 @@ test "over a day's work, the headline, undo and the saved layout follow a model"
       expect headline == "{wording.score(score)} a day{model_empty_part(after, week)}{since}"
     }
 
-    expect desk.app.has_unsaved_changes() == (saved != after)
+    expect desk.app.is_unsaved() == (saved != after)
   }
 }
 
@@ -785,14 +785,14 @@ test "a deletion says if the comparison couldn't be written" {
   expect screen.contains("Deleted Two, but the comparison wasn't written:")
   expect screen.contains("plant/comparison.csv: it's a folder")
   expect desk.listed() == (["One"], "One") and saved_names() == ["One"]
-  expect desk.app.has_unsaved_changes()
+  expect desk.app.is_unsaved()
 }
 
 test "a deletion that fails says so, changes nothing and can be tried again" {
   var desk = comparing(["One", "Two"])
   if each(true, false) { Fs.free_bytes = 0 } else { Fs.denied = ["plant/layouts.json"] }
   expect desk.press("xy").contains("Not deleted: ")
-  expect desk.listed() == (["One", "Two"], "Two") and not desk.app.has_unsaved_changes()
+  expect desk.listed() == (["One", "Two"], "Two") and not desk.app.is_unsaved()
   Fs.free_bytes = 1 << 20
   Fs.denied = []
   expect saved_names() == ["One", "Two"] and desk.press("xy").contains("Deleted Two.")
@@ -828,7 +828,7 @@ test "a layout that another planner has deleted leaves the list, and no longer c
     _ = first.press("{escape}c")
   }
 
-  expect first.listed() == (["One"], "One") and first.app.has_unsaved_changes()
+  expect first.listed() == (["One"], "One") and first.app.is_unsaved()
 }
 
 test "the question gives the whole of a name that's wider than the screen" {
@@ -875,7 +875,7 @@ test "whatever is typed, a layout only goes at y, and it's the one in the questi
     }
 
     if desk.session.has_quit() { return }
-    if not desk.app.has_unsaved_changes() {
+    if not desk.app.is_unsaved() {
       expect plant().read_archive().layouts.any(saved => saved.layout == desk.app.plan.layout)
     }
   }
