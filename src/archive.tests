@@ -1,6 +1,5 @@
-import ./plants { Plant, aisles_of, street }
-
-fn named(name: Str, take layout: Layout) -> Saved { Saved { name, layout: Frozen.of(layout) } }
+import ./helpers/folder { named }
+import ./helpers/plants { Plant, aisles_of, street }
 
 fn complaint(text: Str) -> Text {
   _ = from_json(text) catch e { return e.message }

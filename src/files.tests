@@ -2,22 +2,24 @@ import file_details
 import sim
 import system { FakeDisk }
 import tasks
-import ./plants { mix_of, street }
+import ./helpers/folder { named, plant_files, saved_layouts, saved_names }
+import ./helpers/plants { mix_of, street }
 
 with Fs, Disk, FileInfo, FileControl = FakeDisk.new()
 
-fn plant() -> Files { Files { mix: "week.csv", folder: "plant" } }
 fn week() -> Mix { mix_of("Washer,95,10,A>C\n=Dryer,3,2,A>B") }
 
-fn named(name: Str, stations: [Str]) -> Saved {
-  Saved { name, layout: Frozen.of(street(stations)) }
+fn street_named(name: Str, stations: [Str] = ["A", "B", "C"]) -> Saved {
+  named(name, street(stations))
 }
 
-fn saved_names() -> List<Text> { plant().read_archive().layouts.map(saved => saved.name) }
+fn save(saved: Saved, may_replace: Bool = false) -> SaveResult {
+  plant_files().save(saved, week(), may_replace)
+}
 
 test "each save writes the comparison of all the layouts, by product" {
-  expect plant().save(named("Now", ["A", "B", "C"]), week(), false) == :saved
-  expect plant().save(named("Small, early", ["A", "C"]), week(), false) == :saved
+  expect save(street_named("Now", ["A", "B", "C"])) == :saved
+  expect save(street_named("Small, early", ["A", "C"])) == :saved
   expect io.read("plant/comparison.csv").utf8_lossy().split_text("\r\n").list() == [
     "\u{feff}Product,Carts a day,Now (feet a day),\"Small, early (feet a day)\"",
     "Washer,10,400,200",
@@ -28,17 +30,17 @@ test "each save writes the comparison of all the layouts, by product" {
 }
 
 test "a layout is only replaced with permission" {
-  _ = plant().save(named("Now", ["A"]), week(), false)
-  expect plant().save(named("Now", ["B"]), week(), false) == :name_taken
-  expect plant().read_archive().layouts == [named("Now", ["A"])]
-  expect plant().save(named("Now", ["B"]), week(), true) == :saved
-  expect plant().read_archive().layouts == [named("Now", ["B"])]
+  _ = save(street_named("Now", ["A"]))
+  expect save(street_named("Now", ["B"])) == :name_taken
+  expect saved_layouts() == [street_named("Now", ["A"])]
+  expect save(street_named("Now", ["B"]), may_replace: true) == :saved
+  expect saved_layouts() == [street_named("Now", ["B"])]
 }
 
 test "a damaged archive is left as it is" {
   io.make_folders("plant")
   io.save("plant/layouts.json", "shopping list")
-  expect plant().save(named("Now", ["A"]), week(), true) fails FileProblem { .. }
+  expect save(street_named("Now", ["A"]), may_replace: true) fails FileProblem { .. }
   expect io.read_text("plant/layouts.json") == "shopping list"
 }
 
@@ -46,13 +48,12 @@ test "the comparison never overwrites the mix" {
   io.make_folders("plant")
   io.save("plant/comparison.csv", "the mix")
   files = Files { mix: "plant/comparison.csv", folder: "plant" }
-  expect files.save(named("Now", ["A"]), week(), false) is :without_comparison(_)
+  expect files.save(street_named("Now", ["A"]), week(), false) is :without_comparison(_)
   expect io.read_text("plant/comparison.csv") == "the mix" and saved_names() == ["Now"]
 }
 
 test "planners who save at the same time lose nothing, and only one gets a name" {
-  results =
-    tasks.map(["Ann", "Bob", "Ann"], name => plant().save(named(name, ["A"]), week(), false))
+  results = tasks.map(["Ann", "Bob", "Ann"], name => save(street_named(name, ["A"])))
   expect results.count(each => each is :saved) == 2 and results.has(:name_taken)
   expect saved_names().sorted() == ["Ann", "Bob"]
 
@@ -63,40 +64,38 @@ test "planners who save at the same time lose nothing, and only one gets a name"
 test "that holds in whatever order they run" {
   names = ["Ann", "Bob", "Ann"]
   simulate(only: [], () => {
-    results = tasks.map([0, 1, 2], i => plant().save(named(names[i], ["S{i}"]), week(), false))
+    results = tasks.map([0, 1, 2], i => save(street_named(names[i], ["S{i}"])))
     expect results[1] is :saved and (results[0] is :saved) != (results[2] is :saved)
 
     winner = if results[0] is :saved { "S0" } else { "S2" }
-    expect plant().read_archive().layouts.sorted_by(saved => saved.name[..])
-      == [named("Ann", [winner]), named("Bob", ["S1"])]
+    expect saved_layouts().sorted_by(saved => saved.name[..])
+      == [street_named("Ann", [winner]), street_named("Bob", ["S1"])]
   })
 }
 
 test "an archive that can't be read isn't taken for an empty one" {
   io.make_folders("plant/layouts.json")
-  expect plant().read_archive() fails FileProblem { .. }
-  expect plant().save(named("Now", ["A"]), week(), true) fails FileProblem { .. }
+  expect plant_files().read_archive() fails FileProblem { .. }
+  expect save(street_named("Now", ["A"]), may_replace: true) fails FileProblem { .. }
   expect not io.exists("plant/comparison.csv")
 }
 
 test "a disk that fails at any point of a save loses no layout" {
-  _ = plant().save(named("Old", ["A"]), week(), false)
+  _ = save(street_named("Old", ["A"]))
   var is_saved = false
   simulate(() => {
-    is_saved = (plant().save(named("New", ["B"]), week(), false) is not :name_taken) catch _ {
-      false
-    }
+    is_saved = (save(street_named("New", ["B"])) is not :name_taken) catch _ { false }
   })
 
-  layouts = plant().read_archive().layouts
-  expect layouts == [named("Old", ["A"]), named("New", ["B"])]
-    or (not is_saved and layouts == [named("Old", ["A"])])
+  layouts = saved_layouts()
+  expect layouts == [street_named("Old", ["A"]), street_named("New", ["B"])]
+    or (not is_saved and layouts == [street_named("Old", ["A"])])
 }
 
 test "a power cut during a save loses no layout that was reported as saved" {
-  _ = plant().save(named("Old", ["A"]), week(), false)
+  _ = save(street_named("Old", ["A"]))
   Disk.power_loss_after = each(0..24)
-  is_saved = (plant().save(named("New", ["B"]), week(), false) is not :name_taken) catch _ { false }
+  is_saved = (save(street_named("New", ["B"])) is not :name_taken) catch _ { false }
   Disk.restart(each(0..10))
   expect saved_names() == ["Old", "New"] or (not is_saved and saved_names() == ["Old"])
 }
@@ -104,17 +103,13 @@ test "a power cut during a save loses no layout that was reported as saved" {
 // A deletion makes fewer changes to the disk than this.
 const delete_changes = 24
 
-fn street_named(name: Str) -> Saved { named(name, ["A", "B", "C"]) }
-
 fn save_all(names: [Str]) {
-  for name in names {
-    expect plant().save(street_named(name), week(), false) == :saved
-  }
+  for name in names { expect save(street_named(name)) == :saved }
 }
 
 // Whether the layout is reported as deleted.
 fn deletes(name: Str) -> Bool {
-  (result, _) = plant().delete(street_named(name), week()) catch _ { return false }
+  (result, _) = plant_files().delete(street_named(name), week()) catch _ { return false }
   result is :deleted | :without_comparison(_)
 }
 
@@ -123,10 +118,10 @@ fn comparison_header() -> Text { "{io.read_text("plant/comparison.csv").lines()[
 test "a deletion keeps the others in order, drops its column and frees its name" {
   save_all(["Now", "Idea", "Idea 2"])
   changes_before = Fs.changes_tried
-  (result, left) = plant().delete(street_named("Idea"), week())
+  (result, left) = plant_files().delete(street_named("Idea"), week())
   expect Fs.changes_tried - changes_before < delete_changes
   expect result == :deleted and left.map(scored => scored.saved.name) == ["Now", "Idea 2"]
-  expect plant().read_archive().layouts == [street_named("Now"), street_named("Idea 2")]
+  expect saved_layouts() == [street_named("Now"), street_named("Idea 2")]
   expect comparison_header().ends_with("Carts a day,Now (feet a day),Idea 2 (feet a day)")
   save_all(["Idea"])
 }
@@ -140,8 +135,8 @@ test "deleting the last layout leaves a comparison with no column of feet" {
 test "nothing is written if the chosen layout has been replaced or deleted meanwhile" {
   save_all(["Now"])
   before = copy Fs.files
-  expect plant().delete(named("Now", ["A"]), week()).0 == :replaced
-  expect plant().delete(street_named("Idea"), week()).0 == :already_gone
+  expect plant_files().delete(street_named("Now", ["A"]), week()).0 == :replaced
+  expect plant_files().delete(street_named("Idea"), week()).0 == :already_gone
   expect Fs.files == before
 }
 
@@ -153,7 +148,7 @@ test "a deletion overwrites neither a damaged archive nor the mix" {
   expect io.read_text("plant/comparison.csv") == "the mix" and saved_names() == ["Idea"]
 
   io.save("plant/layouts.json", "shopping list")
-  expect plant().delete(street_named("Idea"), week()) fails FileProblem { .. }
+  expect plant_files().delete(street_named("Idea"), week()) fails FileProblem { .. }
   expect io.read_text("plant/layouts.json") == "shopping list"
 }
 
@@ -161,11 +156,7 @@ test "planners who delete and save at the same time undo none of each other's wo
   save_all(["Now", "Ann", "Bob"])
   simulate(only: [], () => {
     done = tasks.map(["Ann", "Ann", "Bob", "New"], name => {
-      if name == "New" {
-        plant().save(street_named(name), week(), false) is :saved
-      } else {
-        deletes(name)
-      }
+      if name == "New" { save(street_named(name)) is :saved } else { deletes(name) }
     })
 
     expect done[0] != done[1] and done[2] and done[3]
@@ -177,8 +168,8 @@ test "planners who delete and save at the same time undo none of each other's wo
 test "a layout that's saved over during its deletion survives" {
   save_all(["Now"])
   simulate(only: [], () => {
-    _ = tasks.all(() => deletes("Now"), () => plant().save(named("Now", ["B"]), week(), true))
-    expect plant().read_archive().layouts == [named("Now", ["B"])]
+    _ = tasks.all(() => deletes("Now"), () => save(street_named("Now", ["B"]), may_replace: true))
+    expect saved_layouts() == [street_named("Now", ["B"])]
   })
 }
 
@@ -198,7 +189,7 @@ test "a disk that keeps failing during a deletion loses no other layout" {
   var is_deleted = false
   simulate(() => { is_deleted = deletes("Old") })
 
-  layouts = plant().read_archive().layouts
+  layouts = saved_layouts()
   expect layouts == [street_named("New")]
     or (not is_deleted and layouts == [street_named("Old"), street_named("New")])
 }
@@ -256,6 +247,6 @@ test "nor does it take the place of the first layout, through a link that led no
   io.make_folders("plant")
   (at, target) = each(("comparison.csv", "layouts.json"), ("layouts.json", "comparison.csv"))
   link(each(Link.direct, Link.through_another), at, target)
-  expect plant().save(street_named("Now"), week(), false) is :without_comparison(_)
+  expect save(street_named("Now")) is :without_comparison(_)
   expect saved_names() == ["Now"]
 }

@@ -7,8 +7,10 @@ import server/scenarios {
   HostProcess, becomes_true, read_file, run_command, start_command, wait, write_file,
 }
 import ./archive
+import ./helpers/keys { down, up }
+import ./helpers/plants { header, returns_header }
 
-const week = "product,daily_quantity,cart_size,route\nWasher,100,8,Press > Pack\n"
+const week = "{header}Washer,100,8,Press > Pack\n"
 
 fn screen(program: HostProcess) -> Text {
   var pane = tui.Pane.new(80, 24, 0)
@@ -224,8 +226,6 @@ test "the sample's carts return round the loop, and a rescue keeps its arrows" w
   })
 }
 
-const up = "\x1b[A"
-
 // Starts on the sample plant, and saves it after each of its two best swaps.
 fn start_with_options() -> HostProcess {
   write_file("week.csv", sample_week)
@@ -285,7 +285,7 @@ test "x asks about the upper list's layout from either list, and n or Esc keeps 
   scenarios.run(main, autostart: false, () => {
     program = start_with_options()
     before = (read_file("plant/layouts.json"), read_file("plant/comparison.csv"))
-    press(program, "c{up}{up}\t\x1b[Bx", "Delete this layout?")
+    press(program, "c{up}{up}\t{down}x", "Delete this layout?")
     expect screen(program).contains("│ Today  ")
     press(program, "\r{each("n", "\x1b")}", "Travel a day")
     expect listed(program) == all_three
@@ -298,7 +298,7 @@ test "after the latest layout is deleted, the next start is on the one before" w
   scenarios.run(main, autostart: false, () => {
     program = start_with_options()
     press(program, "c{up}{up}\r", "Opened Today")
-    press(program, "c\x1b[B\x1b[Bxy", "Deleted Option B.")
+    press(program, "c{down}{down}xy", "Deleted Option B.")
     expect_chosen(program, "Option A")
     expect screen(program).starts_with("26.32 mi a day  no change from Today")
     quit(program)
@@ -391,7 +391,7 @@ test "q asks about a floor whose layout another planner has deleted, and Ctrl-C 
 // Saves Today's floor as Option B, either over that layout or after deleting it.
 fn reuse_option_b(program: HostProcess) {
   press(program, "c{up}{up}\r", "Opened Today.")
-  keys = each("w\x15Option B\ry", "c\x1b[B\x1b[Bxy\x1bw\x15Option B\r")
+  keys = each("w\x15Option B\ry", "c{down}{down}xy\x1bw\x15Option B\r")
   press(program, keys, "Saved Option B")
 }
 
@@ -529,7 +529,7 @@ test "the chosen swap gives both of its stations' whole names" with scenarios {
     write_file("week.csv", with_long_names(sample_week))
     write_file("plant/layouts.json", with_long_names(sample_plant))
     program = start()
-    for (key, saving, number) in [("s", "4.61 mi", 1), ("\x1b[B", "4.25 mi", 2)] {
+    for (key, saving, number) in [("s", "4.61 mi", 1), (down, "4.25 mi", 2)] {
       program.type_text(key)
       wait(1s)
 
@@ -705,7 +705,7 @@ test "a blank name saves nothing, and the spaces around a name are dropped" with
 test "carts return between one station's own doors, unless the column is misspelled"
     with scenarios {
   scenarios.run(main, autostart: false, () => {
-    rework = "product,daily_quantity,cart_size,route,carts_return\nRework,25,10,Paint > Paint,yes\n"
+    rework = "{returns_header}Rework,25,10,Paint > Paint,yes\n"
     write_file("plant/layouts.json", sample_plant)
     write_file("week.csv", rework)
     returning = screen_after(start(), "")

@@ -1,4 +1,4 @@
-const header = "product,daily_quantity,cart_size,route\n"
+import ./helpers/plants { header, returns_header }
 
 fn carts(daily_quantity: Quantity, cart_size: CartSize) -> Int {
   Product { name: "Washer", daily_quantity, cart_size, legs: [] }.carts()
@@ -80,8 +80,6 @@ test "the limit on trips is for all the products together" {
 }
 
 test "no text makes the reader panic" (rows: Text) { _ = complaint(header + rows) }
-
-const returns_header = "product,daily_quantity,cart_size,route,carts_return\n"
 
 test "carts return if the mix says yes, in either case" {
   mix = parse(

@@ -1,4 +1,4 @@
-import ./plants { aisles_of }
+import ./helpers/plants { aisles_of }
 
 const corner = Point { x: 0, y: 0 }
 

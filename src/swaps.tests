@@ -1,7 +1,8 @@
 import ./grid { Point }
 import ./layout { Station }
 import ./spot { Spot }
-import ./plants { Plant, mix_of, mix_with_returns, model_feet, ring, street }
+import ./helpers/model { model_feet }
+import ./helpers/plants { Plant, mix_of, mix_with_returns, ring, street }
 
 fn summary(layout: Layout, rows: Str) -> List<(Size, Size, Int)> {
   suggest(layout, mix_of(rows)).map(swap => (swap.first, swap.second, swap.saved_feet))

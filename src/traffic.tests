@@ -1,4 +1,5 @@
-import ./plants { Plant, mix_of, mix_with_returns, model_visits, ring, square, street }
+import ./helpers/model { model_visits }
+import ./helpers/plants { Plant, mix_of, mix_with_returns, ring, square, street }
 import ./travel { measure }
 
 fn along_street(traffic: Traffic) -> List<Int> {

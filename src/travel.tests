@@ -1,6 +1,7 @@
 import ./grid { Point, Side }
 import ./layout { Station }
-import ./plants { Plant, mix_of, mix_with_returns, model_feet, ring, square, street }
+import ./helpers/model { model_feet }
+import ./helpers/plants { Plant, mix_of, mix_with_returns, ring, square, street }
 
 fn messages(layout: Layout, mix: Mix) -> List<Text> {
   find_gaps(layout, mix, measure(layout, mix).lengths).map(gap => gap.message())

@@ -5,14 +5,17 @@ import tasks
 import ./archive { Archive, Saved }
 import ./grid { Point }
 import ./layout { Layout }
-import ./plants { Plant, aisles_of, mix_of, mix_with_returns, model_feet, ring, street }
+import ./helpers/folder { plant_files, saved_layouts, saved_names }
+import ./helpers/keys { down, escape, up }
+import ./helpers/model { model_feet }
+import ./helpers/plants {
+  Plant, aisles_of, header, mix_of, mix_with_returns, returns_header, ring, street,
+}
 import ./routes { is_aisle }
 
 with Fs, Disk, FileInfo, FileControl = FakeDisk.new()
 
-const escape = "\x1b"
-
-type Desk { app: App, session: ui.Session, files: Files = plant() }
+type Desk { app: App, session: ui.Session, files: Files = plant_files() }
 
 // A washer that goes from one end of the street to the other, in ten carts a day.
 fn desk() -> Desk {
@@ -53,7 +56,7 @@ test "the brush skips a station, and says so" {
 test "the cursor stops at the walls, and a small screen follows it" {
   var desk = desk()
   desk.session.resize((32, 8))
-  expect desk.press("hk\x1b[1;2CLJ\x1b[A").contains("██[]")
+  expect desk.press("hk\x1b[1;2CLJ{up}").contains("██[]")
   expect desk.app.cursor == Point { x: 5, y: 1 }
 }
 
@@ -86,7 +89,7 @@ test "a removed station is offered again, and can be shaped before it's put down
 
 test "Up offers the next station that isn't placed" {
   var desk = desk()
-  expect desk.press("xllllxn\x1b[A\r").contains("C: 4 × 3")
+  expect desk.press("xllllxn{up}\r").contains("C: 4 × 3")
 }
 
 test "two stations can't have one name" {
@@ -131,7 +134,7 @@ test "a suggested swap saves what it says, and the list is then worked out again
   offered = desk.press("s")
   expect offered.contains("200 ft less a day: A and B") and offered.contains("B and C")
 
-  taken = desk.press("\x1b[B\r")
+  taken = desk.press("{down}\r")
   expect taken.starts_with("200 ft a day")
   expect taken.contains("Swapped B and C. No swap would shorten the travel.")
   expect desk.press("u").starts_with("400 ft a day")
@@ -170,7 +173,7 @@ test "saved layouts are compared by product, and can be opened" {
   var desk = desk()
   expect desk.press("c").contains("No layout has been saved yet.")
 
-  compared = desk.press("wNow\rs\rw\x15Idea\rc\x1b[A")
+  compared = desk.press("wNow\rs\rw\x15Idea\rc{up}")
   expect words_beside(compared, "│ Idea") == "200 ft 200 ft no change"
   expect words_beside(compared, "│ Washer") == "400 ft 200 ft -200 ft"
   expect desk.press("\r").starts_with("400 ft a day  no change from Now")
@@ -186,7 +189,7 @@ test "each product, each saved layout and each swap shows its own figure" {
   expect offered.contains("200 ft less a day: A and B")
     and offered.contains("180 ft less a day: B and C")
 
-  compared = desk.press("\x1b[B\r{escape}w\x15Idea\rc\x1b[A")
+  compared = desk.press("{down}\r{escape}w\x15Idea\rc{up}")
   expect words_beside(compared, "│ Now") == "420 ft 240 ft -180 ft"
   expect words_beside(compared, "│ Idea") == "240 ft 240 ft no change"
   expect words_beside(compared, "│ Washer") == "400 ft 200 ft -200 ft"
@@ -207,7 +210,7 @@ test "the question before opening can save the layout" {
 
 test "opening the very layout that's on the screen asks nothing, and leaves nothing to get back" {
   var desk = desk()
-  opened = desk.press("wNow\rs\rw\x15Idea\ruc\x1b[A\r")
+  opened = desk.press("wNow\rs\rw\x15Idea\ruc{up}\r")
   expect opened.contains("Opened Now.") and not opened.contains("Press u")
 }
 
@@ -243,7 +246,7 @@ test "a rescue outwaits another planner's slow save" {
     },
     () => {
       _ = tasks.sleep(1s)
-      saving.rescue(app, Files { mix: "week.csv", folder: "plant" })
+      saving.rescue(app, plant_files())
     },
   )
 
@@ -278,16 +281,16 @@ test "a new mix is measured on both the layout and its baseline" {
   _ = desk.press("wNow\rs\r")
   expect desk.press("m").contains("Mix not changed: can't read the product mix")
 
-  io.save("week.csv", "product,daily_quantity,cart_size,route\nDryer,1,1,B>A\nCombo,1,1,A>C")
+  io.save("week.csv", "{header}Dryer,1,1,B>A\nCombo,1,1,A>C")
   expect desk.press("m").starts_with("40 ft a day  -20 ft from Now")
 }
 
 test "a new mix reaches the gaps, the traffic, a carried station and an undone layout" {
   var desk = desk()
-  io.save("week.csv", "product,daily_quantity,cart_size,route\nDryer,3,1,B>C>D")
+  io.save("week.csv", "{header}Dryer,3,1,B>C>D")
   expect desk.press("m").starts_with("Incomplete: D isn't placed.")
 
-  io.save("week.csv", "product,daily_quantity,cart_size,route\nDryer,3,1,A>B")
+  io.save("week.csv", "{header}Dryer,3,1,A>B")
   expect desk.press("xmu").starts_with("60 ft a day")
   expect desk.press("j").contains("Aisle: 3 carts a day")
   expect desk.press("k\rL").starts_with("90 ft a day")
@@ -355,7 +358,7 @@ test "a saving is green and a longer way is red, in the headline and for each pr
   desk.app.set_mix(mix_of("Washer,10,1,A>C\nDryer,1,1,B>A"))
   expect colors_of(desk.frame_after("wNow\r"), "no change") == [:usual]
 
-  swapped = desk.frame_after("s\x1b[B\r{escape}")
+  swapped = desk.frame_after("s{down}\r{escape}")
   expect colors_of(swapped, "-180 ft") == [:green]
   expect colors_of(swapped, "-200 ft") == [:green] and colors_of(swapped, "+20 ft") == [:red]
   expect colors_of(desk.frame_after("w\x15Idea\ru"), "+180 ft") == [:red]
@@ -461,7 +464,7 @@ test "unsaved work stays until it's saved, or the planner agrees to drop it" (ch
 
     // From here on, nothing would ask about the work or rescue it.
     if desk.session.has_quit() or not desk.app.is_unsaved() {
-      archive = Files { mix: "week.csv", folder: "plant" }.read_archive()
+      archive = plant_files().read_archive()
       expect has_agreed or archive.layouts.any(saved => saved.layout == work)
       return
     }
@@ -524,7 +527,7 @@ test "over a day's work, the headline, undo and the saved layout follow a model"
   for action in actions {
     if action is :load(next) {
       week = next
-      io.save("week.csv", "product,daily_quantity,cart_size,route,carts_return\n{week.rows}")
+      io.save("week.csv", "{returns_header}{week.rows}")
     }
 
     before = copy history[now]
@@ -566,7 +569,7 @@ test "over a day's work, the headline, undo and the saved layout follow a model"
   }
 }
 
-// The ticket's small floor, with the cursor below Press.
+// The ring, with a washer that goes from Press to Pack in three carts, and the cursor below Press.
 fn ring_desk(upper: Str, lower: Str = "#####") -> Desk {
   var desk = desk()
   desk.app = App.new(mix_of("Washer,25,10,Press>Pack"), ring(upper, lower))
@@ -647,8 +650,7 @@ test "the hints and the help give the one-way key, and fit" {
 
 // Loads a mix of one product, Washer, that goes from Press to Pack. Returns the screen.
 fn Desk.load_washer(edit self, carts_return: Str, quantity: Int = 25) -> Text {
-  header = "product,daily_quantity,cart_size,route,carts_return"
-  io.save("week.csv", "{header}\nWasher,{quantity},10,Press > Pack,{carts_return}")
+  io.save("week.csv", "{returns_header}Washer,{quantity},10,Press > Pack,{carts_return}")
   @press("m")
 }
 
@@ -717,12 +719,6 @@ test "with no way there, that's the only reason, and no aisle has carts" {
     == "Incomplete: No aisle leads from Press to Pack."
   expect desk.app.plan.traffic.peak == 0
 }
-
-const up = "\x1b[A"
-const down = "\x1b[B"
-
-fn plant() -> Files { Files { mix: "week.csv", folder: "plant" } }
-fn saved_names() -> List<Text> { plant().read_archive().layouts.map(saved => saved.name) }
 
 // Saves the street under each name, and opens the comparison with the last one chosen.
 fn comparing(names: [Str]) -> Desk {
@@ -876,7 +872,7 @@ test "whatever is typed, a layout only goes at y, and it's the one in the questi
 
     if desk.session.has_quit() { return }
     if not desk.app.is_unsaved() {
-      expect plant().read_archive().layouts.any(saved => saved.layout == desk.app.plan.layout)
+      expect saved_layouts().any(saved => saved.layout == desk.app.plan.layout)
     }
   }
 }
@@ -892,7 +888,7 @@ type Turns = List<(Meddling?, Move)> where it.size <= 20
 type SharedFolder { archive: Archive = Archive.new(), is_damaged: Bool = false }
 
 fn SharedFolder.meddle(edit self, meddling: Meddling?) {
-  if not @is_damaged { @archive = plant().read_archive() }
+  if not @is_damaged { @archive = plant_files().read_archive() }
   match meddling else return {
     :saves(title, floor) => {
       var layout = street(if floor is :other { ["C", "B", "A"] } else { ["A", "B", "C"] })
@@ -915,7 +911,7 @@ fn SharedFolder.meddle(edit self, meddling: Meddling?) {
 // Whether the folder holds this floor under the name of the layout that was last saved or opened.
 // A layout that's found to be deleted or replaced stays forgotten.
 fn is_held(floor: Frozen<Layout>, edit last: Saved?) -> Bool {
-  archive = plant().read_archive() catch _ { return false }
+  archive = plant_files().read_archive() catch _ { return false }
   held = archive.layouts.first_where(saved => saved.name == last?.name)
   is_there = held?.layout == floor
   if is_there { last = held } else if held != last { last = none }
@@ -1048,7 +1044,6 @@ fn Desk.provoke(edit self, failure: Failure, name: Str) -> (Text, List<Text>) {
     _ = @files.save(Saved { name: title, layout: @app.plan.layout }, @app.plan.mix.value, false)
   }
 
-  header = "product,daily_quantity,cart_size,route"
   (archive, comparison): (Path, Path) =
     ("{@files.folder}/layouts.json", "{@files.folder}/comparison.csv")
   damaged =
@@ -1059,11 +1054,11 @@ fn Desk.provoke(edit self, failure: Failure, name: Str) -> (Text, List<Text>) {
   (keys, needed): (Text, List<Text>) = match failure {
     :missing_mix => ("m", ["Mix not changed:", "no such file or folder"])
     :bad_cell => {
-      io.save(@files.mix, "{header}\nX,1.5,3,A>B")
+      io.save(@files.mix, "{header}X,1.5,3,A>B")
       ("m", ["Mix not changed:", "daily_quantity", "must be a whole number", "line 2"])
     }
     :repeated_product => {
-      io.save(@files.mix, header + "\n\"{name}\",1,1,A>B".repeat(2))
+      io.save(@files.mix, header + List.filled(2, "\"{name}\",1,1,A>B").join("\n"))
       ("m", ["Mix not changed:", "line 3", "is listed twice"])
     }
     :damaged_at_compare => {
