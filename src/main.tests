@@ -1,32 +1,25 @@
 // These tests run the real main on a simulated machine.
 import file_details
+import io
 import sim
 import unix
-import extra/tui
-import server/scenarios {
-  HostProcess, becomes_true, read_file, run_command, start_command, wait, write_file,
-}
+import server/scenarios { HostProcess, read_file, run_command, start_command, wait, write_file }
 import ./archive
 import ./helpers/keys { down, up }
-import ./helpers/plants { header, returns_header }
-
-const week = "{header}Washer,100,8,Press > Pack\n"
-
-fn screen(program: HostProcess) -> Text {
-  var pane = tui.Pane.new(80, 24, 0)
-  _ = pane.push(program.terminal_output().bytes)
-  pane.frame(0).text()
+import ./helpers/machine {
+  build_plant, comparison_rows, interrupt, layouts_in_file, listed, listed_at_next_start, press,
+  quit, return_all_carts, sample_plant, sample_week, screen, screen_after, small_week, start,
+  start_on_sample, start_with_options, take_best_swap, write_sample,
 }
+import ./helpers/plants { returns_header }
+import ./helpers/screens { first_line, status_line }
 
-// Types the keys, and waits for the screen to show the text.
-fn press(program: HostProcess, keys: Str, expected: Str) {
-  program.type_text(keys)
-  expect becomes_true(5s, () => screen(program).contains(expected))
-}
+// Only this file can name main, so the tests of every subject run it through here.
+pub fn on_machine(scene: fn()) { scenarios.run(main, autostart: false, scene) }
 
 test "it shows the mix, and q quits" with scenarios {
-  scenarios.run(main, autostart: false, () => {
-    write_file("week.csv", week)
+  on_machine(() => {
+    write_file("week.csv", small_week)
     program = start_command("week.csv plant", has_terminal: true)
     press(program, "", "100 in 13 carts")
     program.type_text("q")
@@ -35,15 +28,15 @@ test "it shows the mix, and q quits" with scenarios {
 }
 
 test "it says why it can't start" with scenarios {
-  scenarios.run(main, autostart: false, () => {
+  on_machine(() => {
     missing = run_command("week.csv plant")
     expect missing.exit_code == 1 and missing.stderr.contains("can't read the product mix")
 
-    write_file("week.csv", "{week}Dryer,5,0,Press > Pack\n")
+    write_file("week.csv", "{small_week}Dryer,5,0,Press > Pack\n")
     invalid = run_command("week.csv plant")
     expect invalid.exit_code == 1 and invalid.stderr.contains("line 3")
 
-    write_file("week.csv", week)
+    write_file("week.csv", small_week)
     write_file("damaged/layouts.json", "shopping list")
     damaged = run_command("week.csv damaged")
     expect damaged.exit_code == 1 and damaged.stderr.contains("layouts.json")
@@ -53,14 +46,9 @@ test "it says why it can't start" with scenarios {
   })
 }
 
-fn start() -> HostProcess { start_command("week.csv plant", has_terminal: true) }
-
-// Places both stations, six squares apart, and paints an aisle between their doors.
-const build_plant = "n\r\rLln\r\rjjjlaHh"
-
 test "a plant is built and saved, and is there at the next start" with scenarios {
-  scenarios.run(main, autostart: false, () => {
-    write_file("week.csv", week)
+  on_machine(() => {
+    write_file("week.csv", small_week)
     first = start()
     press(first, "{build_plant}wNow\r", "Saved Now")
     first.type_text("q")
@@ -71,8 +59,8 @@ test "a plant is built and saved, and is there at the next start" with scenarios
 }
 
 test "q asks before it discards changes" with scenarios {
-  scenarios.run(main, autostart: false, () => {
-    write_file("week.csv", week)
+  on_machine(() => {
+    write_file("week.csv", small_week)
     program = start()
     press(program, "aq", "aren't saved")
     program.type_text("y")
@@ -81,8 +69,8 @@ test "q asks before it discards changes" with scenarios {
 }
 
 test "Ctrl-C and a signal keep unsaved work, each under a name of its own" with scenarios {
-  scenarios.run(main, autostart: false, () => {
-    write_file("week.csv", week)
+  on_machine(() => {
+    write_file("week.csv", small_week)
     first = start()
     press(first, build_plant, "0.15 mi a day")
     first.type_text("\x03")
@@ -99,8 +87,8 @@ test "Ctrl-C and a signal keep unsaved work, each under a name of its own" with 
 }
 
 test "a hangup keeps unsaved work, even after a saved layout was chosen" with scenarios {
-  scenarios.run(main, autostart: false, () => {
-    write_file("week.csv", week)
+  on_machine(() => {
+    write_file("week.csv", small_week)
     program = start()
     press(program, "wEmpty\r{build_plant}c", "On screen")
     press(program, "\r", "Open")
@@ -110,18 +98,13 @@ test "a hangup keeps unsaved work, even after a saved layout was chosen" with sc
   })
 }
 
-// With no signal, this is Ctrl-C on the screen.
-fn interrupt(program: HostProcess, signal: unix.SignalKind?) {
-  if signal is some(kind) { program.signal(kind) } else { program.type_text("\x03") }
-}
-
 // A rescue makes fewer file operations than this.
 const rescue_operations = 40
 
 test "a rescue that's slow at any point ends with the work saved, whatever signal follows"
     with scenarios {
-  scenarios.run(main, autostart: false, () => {
-    write_file("week.csv", week)
+  on_machine(() => {
+    write_file("week.csv", small_week)
     program = start()
     press(program, "a", "unsaved")
     first: unix.SignalKind? = each(none, :hup)
@@ -149,8 +132,8 @@ test "a rescue that's slow at any point ends with the work saved, whatever signa
 }
 
 test "it says so if unsaved work can't be kept" with scenarios {
-  scenarios.run(main, autostart: false, () => {
-    write_file("week.csv", week)
+  on_machine(() => {
+    write_file("week.csv", small_week)
     program = start()
     press(program, build_plant, "0.15 mi a day")
     write_file("plant/layouts.json", "shopping list")
@@ -160,9 +143,6 @@ test "it says so if unsaved work can't be kept" with scenarios {
   })
 }
 
-const sample_week: [u8] = embed "../examples/week.csv"
-const sample_plant: [u8] = embed "../examples/plant/layouts.json"
-
 // Whether the comparison has these feet for the sample's four products, in its last column.
 fn compares_as(feet: [Text]) -> Bool {
   rows = read_file("plant/comparison.csv") else return false
@@ -171,9 +151,7 @@ fn compares_as(feet: [Text]) -> Bool {
 
 // Starts on the sample plant, and makes its central loop run clockwise.
 fn start_clockwise() -> HostProcess {
-  write_file("week.csv", sample_week)
-  write_file("plant/layouts.json", sample_plant)
-  program = start()
+  program = start_on_sample()
   press(program, "LljjjjoLLlllJjjjjHHhhhKkkkk\x1b", "40.29 mi a day  +13.97 mi from Today")
   program
 }
@@ -190,7 +168,7 @@ fn best_swap(program: HostProcess) -> Text {
 }
 
 test "the sample's advice changes when its loop runs clockwise" with scenarios {
-  scenarios.run(main, autostart: false, () => {
+  on_machine(() => {
     program = start_clockwise()
     expect best_swap(program).contains("7.92 mi less a day: Weld and Tub")
     expect not screen(program).contains("Wet test and Weld")
@@ -199,16 +177,8 @@ test "the sample's advice changes when its loop runs clockwise" with scenarios {
   })
 }
 
-fn return_all_carts() {
-  week_text = read_file("week.csv") else panic("it was just written")
-  write_file(
-    "week.csv",
-    week_text.replace("route\n", "route,carts_return\n").replace("Shipping\n", "Shipping,yes\n"),
-  )
-}
-
 test "the sample's carts return round the loop, and a rescue keeps its arrows" with scenarios {
-  scenarios.run(main, autostart: false, () => {
+  on_machine(() => {
     program = start_clockwise()
     return_all_carts()
     press(program, "m", "97.27 mi a day (56.98 mi empty)  +44.63 mi from Today")
@@ -226,27 +196,6 @@ test "the sample's carts return round the loop, and a rescue keeps its arrows" w
   })
 }
 
-// Starts on the sample plant, and saves it after each of its two best swaps.
-fn start_with_options() -> HostProcess {
-  write_file("week.csv", sample_week)
-  write_file("plant/layouts.json", sample_plant)
-  program = start()
-  press(program, "s\r\x1bw\x15Option A\r", "Saved Option A")
-  press(program, "s\r\x1bw\x15Option B\r", "Saved Option B")
-  program
-}
-
-// The name and the saved mileage in each row of the comparison's upper list.
-fn listed(program: HostProcess) -> List<Text> {
-  shown = screen(program)
-  (_, some(rest)) = shown.cut_text("│ Layout ") else panic("no comparison is in {shown}")
-  rows = rest.lines()[1..].split_where(line => line.contains("│ ───"))[0]
-  rows.map(row => {
-    (_, some(cells)) = row.cut_text("│ ") else panic("{row} has no border")
-    cells.cut_text(" mi").0.words().list().join(" ")
-  })
-}
-
 const all_three: List<Text> = ["Today 26.32", "Option A 21.71", "Option B 19.66"]
 
 // The question tells which layout is chosen.
@@ -256,18 +205,8 @@ fn expect_chosen(program: HostProcess, name: Str) {
   press(program, "n", "Travel a day")
 }
 
-fn comparison_rows() -> List<Text> {
-  text = read_file("plant/comparison.csv") else panic("the comparison has been written")
-  text.lines().map(row => "{row}")
-}
-
-fn quit(program: HostProcess) {
-  program.type_text("\x1bq")
-  expect program.wait_for_exit(5s) == 0
-}
-
 test "a deleted layout leaves the list and the comparison file, and frees its name" with scenarios {
-  scenarios.run(main, autostart: false, () => {
+  on_machine(() => {
     program = start_with_options()
     press(program, "c", "Travel a day")
     expect listed(program) == all_three
@@ -282,7 +221,7 @@ test "a deleted layout leaves the list and the comparison file, and frees its na
 }
 
 test "x asks about the upper list's layout from either list, and n or Esc keeps it" with scenarios {
-  scenarios.run(main, autostart: false, () => {
+  on_machine(() => {
     program = start_with_options()
     before = (read_file("plant/layouts.json"), read_file("plant/comparison.csv"))
     press(program, "c{up}{up}\t{down}x", "Delete this layout?")
@@ -295,7 +234,7 @@ test "x asks about the upper list's layout from either list, and n or Esc keeps 
 }
 
 test "after the latest layout is deleted, the next start is on the one before" with scenarios {
-  scenarios.run(main, autostart: false, () => {
+  on_machine(() => {
     program = start_with_options()
     press(program, "c{up}{up}\r", "Opened Today")
     press(program, "c{down}{down}xy", "Deleted Option B.")
@@ -307,7 +246,7 @@ test "after the latest layout is deleted, the next start is on the one before" w
 }
 
 test "a deletion writes the comparison for the mix that's loaded now" with scenarios {
-  scenarios.run(main, autostart: false, () => {
+  on_machine(() => {
     program = start_with_options()
     return_all_carts()
     press(program, "mc{up}{up}xy", "Deleted Today.")
@@ -317,7 +256,7 @@ test "a deletion writes the comparison for the mix that's loaded now" with scena
 }
 
 test "the question tells apart two names that the list cuts" with scenarios {
-  scenarios.run(main, autostart: false, () => {
+  on_machine(() => {
     program = start_with_options()
     pack = "Spring rearrangement, option with Pack moved"
     tub = "Spring rearrangement, option with Tub moved"
@@ -331,7 +270,7 @@ test "the question tells apart two names that the list cuts" with scenarios {
 }
 
 test "nothing is deleted from a folder that can't be written" with scenarios {
-  scenarios.run(main, autostart: false, () => {
+  on_machine(() => {
     program = start_with_options()
     scenarios.main_host().edit_disk(disk => with Fs, Disk, FileInfo, FileControl = edit disk {
       file_details.chmod("plant", 0o555)
@@ -348,7 +287,7 @@ test "nothing is deleted from a folder that can't be written" with scenarios {
 }
 
 test "Ctrl-C rescues the floor on the screen after its saved layout is deleted" with scenarios {
-  scenarios.run(main, autostart: false, () => {
+  on_machine(() => {
     program = start_with_options()
     press(program, "cxy", "Deleted Option B.")
     program.type_text("\x03")
@@ -368,16 +307,9 @@ fn start_two() -> (HostProcess, HostProcess) {
   (first, second)
 }
 
-// The saved layouts, as a new start lists them.
-fn listed_at_next_start() -> List<Text> {
-  program = start()
-  press(program, "c", "Travel a day")
-  listed(program)
-}
-
 test "q asks about a floor whose layout another planner has deleted, and Ctrl-C rescues it"
     with scenarios {
-  scenarios.run(main, autostart: false, () => {
+  on_machine(() => {
     (first, second) = start_two()
     press(second, "cxy", "Deleted Option B.")
     press(first, "q", "Quit?")
@@ -396,7 +328,7 @@ fn reuse_option_b(program: HostProcess) {
 }
 
 test "Ctrl-C and a signal rescue a floor whose name now belongs to another" with scenarios {
-  scenarios.run(main, autostart: false, () => {
+  on_machine(() => {
     (first, second) = start_two()
     reuse_option_b(second)
     interrupt(first, each(none, :term, :hup))
@@ -408,7 +340,7 @@ test "Ctrl-C and a signal rescue a floor whose name now belongs to another" with
 }
 
 test "the comparison notices that the floor's name now belongs to another" with scenarios {
-  scenarios.run(main, autostart: false, () => {
+  on_machine(() => {
     (first, second) = start_two()
     reuse_option_b(second)
     press(first, "c", "Travel a day")
@@ -420,7 +352,7 @@ test "the comparison notices that the floor's name now belongs to another" with 
 
 test "a layout that's deleted while the comparison is open is opened as unsaved work"
     with scenarios {
-  scenarios.run(main, autostart: false, () => {
+  on_machine(() => {
     (first, second) = start_two()
     press(first, "c{up}{up}", "Travel a day")
     press(second, "c{up}{up}xy", "Deleted Today.")
@@ -431,7 +363,7 @@ test "a layout that's deleted while the comparison is open is opened as unsaved 
 }
 
 test "a floor is still saved after another planner saves the same one over it" with scenarios {
-  scenarios.run(main, autostart: false, () => {
+  on_machine(() => {
     (first, second) = start_two()
     press(second, "w\x15Option C\r", "Saved Option C")
     press(second, "w\x15Option B\ry", "Saved Option B")
@@ -445,8 +377,8 @@ test "a floor is still saved after another planner saves the same one over it" w
 
 test "whatever has become of the folder, an interrupted program leaves its floor saved or says not"
     with scenarios {
-  scenarios.run(main, autostart: false, () => {
-    write_file("week.csv", week)
+  on_machine(() => {
+    write_file("week.csv", small_week)
     program = start()
     press(program, "{build_plant}wNow\r", "Saved Now")
     saved = read_file("plant/layouts.json") else panic("it was just saved")
@@ -466,7 +398,7 @@ test "whatever has become of the folder, an interrupted program leaves its floor
       return
     }
 
-    layouts = archive.from_json(read_file("plant/layouts.json") else "").layouts
+    layouts = layouts_in_file()
     expect layouts.map(layout => layout.name).join(" ") == names
     expect layouts.last()?.layout == archive.from_json(saved).layouts[0].layout
   })
@@ -475,8 +407,7 @@ test "whatever has become of the folder, an interrupted program leaves its floor
 // Starts on the sample plant, in a folder where one of the two files is a link to the other.
 fn start_linked() -> HostProcess {
   is_reversed = each(false, true)
-  write_file("week.csv", sample_week)
-  write_file(if is_reversed { "plant/comparison.csv" } else { "plant/layouts.json" }, sample_plant)
+  write_sample(layouts: if is_reversed { "plant/comparison.csv" } else { "plant/layouts.json" })
   scenarios.main_host().edit_disk(disk => with Fs, Disk, FileInfo, FileControl = edit disk {
     if is_reversed {
       file_details.make_symlink("comparison.csv", "plant/layouts.json")
@@ -491,7 +422,7 @@ fn start_linked() -> HostProcess {
 const overwrites = "it would overwrite the saved layouts"
 
 test "a save and a deletion keep the layouts if the comparison is the same file" with scenarios {
-  scenarios.run(main, autostart: false, () => {
+  on_machine(() => {
     program = start_linked()
     press(program, "w\x15Z\r", "Saved Z")
     expect listed_at_next_start() == ["Today 26.32", "Z 26.32"]
@@ -504,7 +435,7 @@ test "a save and a deletion keep the layouts if the comparison is the same file"
 }
 
 test "so does a rescue, and it says that the comparison wasn't written" with scenarios {
-  scenarios.run(main, autostart: false, () => {
+  on_machine(() => {
     program = start_linked()
     press(program, "s\r", "21.71 mi a day")
     program.type_text("\x03")
@@ -525,7 +456,7 @@ fn with_long_names(file: [u8]) -> Text {
 }
 
 test "the chosen swap gives both of its stations' whole names" with scenarios {
-  scenarios.run(main, autostart: false, () => {
+  on_machine(() => {
     write_file("week.csv", with_long_names(sample_week))
     write_file("plant/layouts.json", with_long_names(sample_plant))
     program = start()
@@ -542,9 +473,8 @@ test "the chosen swap gives both of its stations' whole names" with scenarios {
 }
 
 test "the status line gives what failed, the reason and the line" with scenarios {
-  scenarios.run(main, autostart: false, () => {
-    write_file("examples/week.csv", sample_week)
-    write_file("examples/plant/layouts.json", sample_plant)
+  on_machine(() => {
+    write_sample("examples/week.csv", "examples/plant/layouts.json")
     write_file("examples/plant/comparison.csv/inside", "")
     program = start_command("examples/week.csv examples/plant", has_terminal: true)
     press(program, "", "26.32 mi")
@@ -561,32 +491,8 @@ test "the status line gives what failed, the reason and the line" with scenarios
   })
 }
 
-fn start_on_sample() -> HostProcess {
-  write_file("week.csv", sample_week)
-  write_file("plant/layouts.json", sample_plant)
-  program = start()
-  press(program, "", "26.32 mi a day  no change from Today")
-  program
-}
-
-// Types the keys, and returns the screen once it has settled.
-fn screen_after(program: HostProcess, keys: Str) -> Text {
-  program.type_text(keys)
-  wait(1s)
-  screen(program)
-}
-
-fn first_line(shown: Str) -> Text { "{shown.lines()[0].trim()}" }
-fn status_line(shown: Str) -> Text { "{shown.lines()[22].trim()}" }
-
-fn saved_layouts() -> List<archive.Saved> {
-  archive.from_json(read_file("plant/layouts.json") else panic("a layout has been saved")).layouts
-}
-
-const take_best_swap = "s\r\x1b"
-
 test "while the folder can't be read, w still offers the floor's name" with scenarios {
-  scenarios.run(main, autostart: false, () => {
+  on_machine(() => {
     program = start_on_sample()
     write_file("plant/layouts.json", "shopping list")
     asked = screen_after(program, "q")
@@ -603,7 +509,7 @@ test "while the folder can't be read, w still offers the floor's name" with scen
 
 test "after a failed read, the change in mileage only comes back when a look finds the floor saved"
     with scenarios {
-  scenarios.run(main, autostart: false, () => {
+  on_machine(() => {
     program = start_on_sample()
     expect first_line(screen_after(program, take_best_swap))
       == "21.71 mi a day  -4.61 mi from Today"
@@ -624,7 +530,7 @@ test "after a failed read, the change in mileage only comes back when a look fin
 
 test "a layout that was seen to be deleted stays forgotten, even if it's saved again"
     with scenarios {
-  scenarios.run(main, autostart: false, () => {
+  on_machine(() => {
     (first, second) = (start_on_sample(), start())
     press(second, "cxy", "Deleted Today.")
     press(first, "c", "No layout has been saved yet.")
@@ -650,12 +556,12 @@ fn start_carrying_pack() -> HostProcess {
 }
 
 test "a carried station is rescued where it was last put down" with scenarios {
-  scenarios.run(main, autostart: false, () => {
+  on_machine(() => {
     program = start_carrying_pack()
     program.type_text("\x03")
     expect program.wait_for_exit(5s) == 130
 
-    recovered = saved_layouts()[1]
+    recovered = layouts_in_file()[1]
     pack = recovered.layout.stations.first_where(station => station.name == "Pack")
     expect recovered.name == "Recovered" and pack?.spot.left == 13
     expect comparison_rows().last() == "All products,143,138970,116530"
@@ -663,14 +569,14 @@ test "a carried station is rescued where it was last put down" with scenarios {
 }
 
 test "q puts a carried station back before it asks" with scenarios {
-  scenarios.run(main, autostart: false, () => {
+  on_machine(() => {
     shown = screen_after(start_carrying_pack(), "q\x1b")
     expect shown.starts_with("22.07 mi a day") and shown.lines()[23].starts_with("n new")
   })
 }
 
 test "a new, empty floor isn't rescued until its walls have moved" with scenarios {
-  scenarios.run(main, autostart: false, () => {
+  on_machine(() => {
     write_file("week.csv", sample_week)
     first = start()
     press(first, "", "Floor 26 × 18")
@@ -684,13 +590,13 @@ test "a new, empty floor isn't rescued until its walls have moved" with scenario
     press(second, "f\x1530 x 20\r", "Floor 30 × 20")
     second.type_text("\x03")
     expect second.wait_for_exit(5s) == 130
-    expect saved_layouts().map(saved => saved.name) == ["Recovered"]
+    expect layouts_in_file().map(saved => saved.name) == ["Recovered"]
     expect comparison_rows().last() == "All products,143,incomplete"
   })
 }
 
 test "a blank name saves nothing, and the spaces around a name are dropped" with scenarios {
-  scenarios.run(main, autostart: false, () => {
+  on_machine(() => {
     program = start_on_sample()
     expect screen_after(program, "w\x15   \r").contains("Save the layout as")
     expect read_file("plant/layouts.json") == sample_plant.utf8()
@@ -698,15 +604,15 @@ test "a blank name saves nothing, and the spaces around a name are dropped" with
 
     press(program, "\x15  Today \r", "Replace it?")
     expect status_line(screen_after(program, "y")) == "Saved Today, and the comparison by product."
-    expect saved_layouts().map(saved => saved.name) == ["Today"]
+    expect layouts_in_file().map(saved => saved.name) == ["Today"]
   })
 }
 
 test "carts return between one station's own doors, unless the column is misspelled"
     with scenarios {
-  scenarios.run(main, autostart: false, () => {
+  on_machine(() => {
     rework = "{returns_header}Rework,25,10,Paint > Paint,yes\n"
-    write_file("plant/layouts.json", sample_plant)
+    write_sample()
     write_file("week.csv", rework)
     returning = screen_after(start(), "")
     expect returning.starts_with("300 ft a day (150 ft empty)")
@@ -721,11 +627,10 @@ test "carts return between one station's own doors, unless the column is misspel
 
 test "a long path loses its middle on the screen, and is whole at a start that fails"
     with scenarios {
-  scenarios.run(main, autostart: false, () => {
+  on_machine(() => {
     path = "weekly-mixes-for-the-north-plant/".repeat(6) + "week.csv"
     reason = "cart_size: must be at least 1, on line 6"
-    write_file(path, sample_week)
-    write_file("plant/layouts.json", sample_plant)
+    write_sample(mix: path)
     program = start_command("{path} plant", has_terminal: true)
     press(program, "", "26.32 mi")
     write_file(path, concat([sample_week, "X,5,0,Press > Pack\n"]))

@@ -2,34 +2,22 @@
 import io
 import system { FakeDisk }
 import tasks
+import extra/term_ui as ui
+import extra/tui
 import ./archive { Archive, Saved }
-import ./grid { Point }
+import ./grid { Point, Side }
 import ./layout { Layout }
+import ./routes { is_aisle }
+import ./helpers/desk { Desk, comparing, desk, ring_desk }
 import ./helpers/folder { plant_files, saved_layouts, saved_names }
-import ./helpers/keys { down, escape, up }
+import ./helpers/keys { down, escape, letter, up }
 import ./helpers/model { model_feet }
 import ./helpers/plants {
   Plant, aisles_of, header, mix_of, mix_with_returns, returns_header, ring, street,
 }
-import ./routes { is_aisle }
+import ./helpers/screens { colors_of, dialog_text, first_line, unspaced, words_beside }
 
 with Fs, Disk, FileInfo, FileControl = FakeDisk.new()
-
-type Desk { app: App, session: ui.Session, files: Files = plant_files() }
-
-// A washer that goes from one end of the street to the other, in ten carts a day.
-fn desk() -> Desk {
-  app = App.new(mix_of("Washer,95,10,A>C"), street(["A", "B", "C"]))
-  Desk { app, session: ui.Session.new((80, 24)) }
-}
-
-// Types the keys, and returns the screen.
-fn Desk.frame_after(edit self, keys: Str) -> tui.Frame {
-  @session.send_keys(keys, uses_alt: false)
-  @session.render((edit provider) => with ui.View = edit provider { show(edit @app, @files) })
-}
-
-fn Desk.press(edit self, keys: Str) -> Text { @frame_after(keys).text() }
 
 test "the screen shows the mileage, the products and the busy aisle" {
   var desk = desk()
@@ -151,12 +139,6 @@ test "the walls can move, but not through a station" {
   expect desk.press("\x154 x 3\r").contains("C is in the way.")
   expect desk.press("f\x1540X30\r").contains("Floor 40 × 30")
   expect desk.press("LLJJu").contains("Floor 6 × 3") and desk.app.cursor == Point { x: 5, y: 2 }
-}
-
-// The words that follow this text on the screen, up to the next border.
-fn words_beside(screen: Str, text: Str) -> Text {
-  (_, some(rest)) = screen.cut_text(text) else panic("{text} isn't in {screen}")
-  rest.cut_text("│").0.words().list().join(" ")
 }
 
 test "after a save, changes are shown against the saved layout" {
@@ -302,12 +284,6 @@ test "the help fits on the screen, and a long list of products scrolls" {
   expect desk.press("?").contains("marks a bolted station")
   expect not desk.press(escape).contains("Model 8")
   expect desk.press("\x1b[6~").contains("Model 8")
-}
-
-// The color of each place on the screen that has this text, from the top down.
-fn colors_of(frame: tui.Frame, text: Str) -> List<tui.Color> {
-  frame.runs()
-    .flat_map(row => row.filter(run => run.text.contains(text)).map(run => run.style.color))
 }
 
 // The glyph and the color of the first squares in one row of the floor.
@@ -483,8 +459,6 @@ table Week | rows: Str {
   returns  | "Washer,3,1,A>D>B,yes\nDryer,30,4,B>D,no"
 }
 
-fn letter(side: Side) -> Char { direction_keys(side).1 }
-
 fn keys_for(action: Action) -> Text {
   match action {
     :walk(side) => "{letter(side)}{letter(side)}"
@@ -569,14 +543,6 @@ test "over a day's work, the headline, undo and the saved layout follow a model"
   }
 }
 
-// The ring, with a washer that goes from Press to Pack in three carts, and the cursor below Press.
-fn ring_desk(upper: Str, lower: Str = "#####") -> Desk {
-  var desk = desk()
-  desk.app = App.new(mix_of("Washer,25,10,Press>Pack"), ring(upper, lower))
-  _ = desk.press("j")
-  desk
-}
-
 test "o gives each square that it leaves an arrow, and one u takes them all away" {
   var desk = ring_desk("#####")
   expect desk.press("wNow\rollll{escape}").contains("(unsaved)")
@@ -613,8 +579,8 @@ test "a long step does what five short ones do" (plant: Plant, sides: List<Side>
   tool = each("a", "o", "e", "n\x15Spare\r[[[--")
   expect long.press(tool) == short.press(tool)
   for side in sides.first_items(4) {
-    _ = long.press("{direction_keys(side).2}")
-    _ = short.press("{letter(side)}".repeat(5))
+    _ = long.press(letter(side).upper_ascii())
+    _ = short.press(letter(side).repeat(5))
     expect long.app.cursor == short.app.cursor
     expect long.app.shown().layout == short.app.shown().layout
   }
@@ -653,8 +619,6 @@ fn Desk.load_washer(edit self, carts_return: Str, quantity: Int = 25) -> Text {
   io.save("week.csv", "{returns_header}Washer,{quantity},10,Press > Pack,{carts_return}")
   @press("m")
 }
-
-fn first_line(screen: Str) -> Text { "{screen.lines()[0].trim()}" }
 
 test "the headline gives the empty part, if any product's carts return" {
   var desk = ring_desk(each("#####", "##v##"))
@@ -718,20 +682,6 @@ test "with no way there, that's the only reason, and no aisle has carts" {
   expect first_line(desk.load_washer(each("yes", "no")))
     == "Incomplete: No aisle leads from Press to Pack."
   expect desk.app.plan.traffic.peak == 0
-}
-
-// Saves the street under each name, and opens the comparison with the last one chosen.
-fn comparing(names: [Str]) -> Desk {
-  var desk = desk()
-  for name in names { _ = desk.press("w\x15{name}\r") }
-  _ = desk.press("c")
-  desk
-}
-
-// The names in the comparison, and the one that's chosen.
-fn Desk.listed(self) -> (List<Text>, Text) {
-  some(:compare(layouts)) = @app.dialog else panic("the comparison isn't open")
-  (layouts.map(scored => scored.saved.name), layouts[@app.selected].saved.name)
 }
 
 test "after a deletion the layout below is chosen, or else the last" {
@@ -985,14 +935,6 @@ fn LongName.ending_in(self, digit: Int) -> Text {
       .join("")
     + "{digit}"
 }
-
-// What's inside the open dialog, without the spaces that wrapping would change.
-fn dialog_text(screen: Str) -> Text {
-  rows = screen.lines().map(line => line.split_text("│").list())
-  unspaced(rows.filter_map(row => row.first_where(part => tui.display_width(part) == 70)).join(""))
-}
-
-fn unspaced(text: Str) -> Text { text.replace(" ", "") }
 
 test "whichever swap is chosen, the screen has its saving and both whole names" (drawn: LongName) {
   shape = LongName { ..drawn, length: each(drawn.length, 60) }
