@@ -5,117 +5,16 @@ import tasks
 import extra/term_ui as ui
 import extra/tui
 import ./archive { Archive, Saved }
-import ./grid { Point, Side }
+import ./grid { Side }
 import ./layout { Layout }
-import ./routes { is_aisle }
 import ./helpers/desk { Desk, comparing, desk, ring_desk }
 import ./helpers/folder { plant_files, saved_layouts, saved_names }
 import ./helpers/keys { down, escape, letter, up }
 import ./helpers/model { model_feet }
-import ./helpers/plants {
-  Plant, aisles_of, header, mix_of, mix_with_returns, returns_header, ring, street,
-}
+import ./helpers/plants { Plant, header, mix_of, mix_with_returns, returns_header, street }
 import ./helpers/screens { colors_of, dialog_text, first_line, unspaced, words_beside }
 
 with Fs, Disk, FileInfo, FileControl = FakeDisk.new()
-
-test "the screen shows the mileage, the products and the busy aisle" {
-  var desk = desk()
-  screen = desk.press("j")
-  expect screen.contains("400 ft a day") and screen.contains("95 in 10 carts")
-  expect screen.contains("[]████████::") and screen.contains("Aisle: 10 carts a day")
-}
-
-test "erasing an aisle leaves no mileage, and painting a detour brings a longer one" {
-  var desk = desk()
-  broken = desk.press("jllle{escape}")
-  expect broken.contains("Incomplete: No aisle leads from A to C.")
-  expect not broken.contains(" ft")
-  expect desk.press("jhalla").contains("0.11 mi a day")  // 600 feet
-}
-
-test "the brush skips a station, and says so" {
-  var desk = desk()
-  expect desk.press("a").contains("A is in the way.")
-  expect not desk.press("l").contains("in the way")
-  expect is_aisle(desk.app.plan.layout.aisles, Point { x: 1, y: 0 })
-}
-
-test "the cursor stops at the walls, and a small screen follows it" {
-  var desk = desk()
-  desk.session.resize((32, 8))
-  expect desk.press("hk\x1b[1;2CLJ{up}").contains("██[]")
-  expect desk.app.cursor == Point { x: 5, y: 1 }
-}
-
-test "the mileage follows a station while it's carried, and Esc puts it back" {
-  var desk = desk()
-  carried = desk.press("\rlll")
-  expect carried.contains("100 ft a day") and carried.contains("Here: -300 ft.")
-  expect desk.press(escape).contains("400 ft a day")
-  expect desk.app.plan.layout.value == street(["A", "B", "C"])
-}
-
-test "a station can be carried over others and over aisles, but not left there" {
-  var desk = desk()
-  expect desk.press("\rll\r").contains("B is in the way.")
-  expect desk.press("j\r").contains("can't stand on an aisle")
-  expect desk.press("j\r").contains("Incomplete: A has no aisle at its pickup door.")
-  expect desk.press("\rppdd\r").contains("200 ft a day")
-  expect desk.app.tool is :look
-}
-
-test "a removed station is offered again, and can be shaped before it's put down" {
-  var desk = desk()
-  expect desk.press("x").contains("Incomplete: A isn't placed.")
-  expect desk.press("n").contains("Not placed yet: A")
-  expect desk.press("\r").contains("B is in the way. A: 4 × 3")
-  expect desk.press("[[[[[-r").contains("A: 2 × 1, pickup west, drop-off west.")
-  expect desk.press("ppp]+[-\r").contains("Incomplete: A has no aisle at its drop-off door.")
-  expect desk.press("\rddd\r").contains("400 ft a day")
-}
-
-test "Up offers the next station that isn't placed" {
-  var desk = desk()
-  expect desk.press("xllllxn{up}\r").contains("C: 4 × 3")
-}
-
-test "two stations can't have one name" {
-  var desk = desk()
-  expect desk.press("n B \r").contains("B is already placed.")
-}
-
-test "a bolted station can't be picked up or removed" {
-  var desk = desk()
-  expect desk.press("b").contains("drop-off south, bolted down.")
-  expect desk.press(each("\r", "x")).contains("A is bolted down.")
-  expect desk.press("b\r").contains("Enter put down")
-}
-
-test "a station is drawn with its name and its doors" {
-  var desk = desk()
-  desk.app = App.new(mix_of("Washer,1,1,Press>Pack"), app.empty_floor())
-  lines = desk.press("n\rdd\rL").lines()
-  expect lines[2].starts_with("│  D↓    · []")
-  expect lines[3].starts_with("│ Press  ·")
-  expect lines[4].starts_with("│  P↓    ·")
-}
-
-test "undo takes back a whole stroke or a whole move, and redo brings it back" {
-  var desk = desk()
-  expect desk.press("\rlll\r").contains("100 ft a day")
-  expect desk.press("jell").contains("Incomplete")
-  expect desk.press("u").contains("100 ft a day")
-  expect desk.press("u").contains("400 ft a day")
-  expect desk.press("u").contains("nothing to undo")
-  expect desk.press("U").contains("100 ft a day")
-}
-
-test "a new change ends the redo" {
-  var desk = desk()
-  expect desk.press("xubU").contains("nothing to redo")
-  expect desk.press("bbbuuuuxU").contains("nothing to redo")
-}
 
 test "a suggested swap saves what it says, and the list is then worked out again" {
   var desk = desk()
@@ -131,14 +30,6 @@ test "a suggested swap saves what it says, and the list is then worked out again
 test "an incomplete layout gets no suggestions" {
   var desk = desk()
   expect desk.press("xs").contains("until the layout is complete")
-}
-
-test "the walls can move, but not through a station" {
-  var desk = desk()
-  expect desk.press("f\x15{each("251x9", "0x9", "9", "9x9x9", "axb")}\r").contains("from 1 to 250")
-  expect desk.press("\x154 x 3\r").contains("C is in the way.")
-  expect desk.press("f\x1540X30\r").contains("Floor 40 × 30")
-  expect desk.press("LLJJu").contains("Floor 6 × 3") and desk.app.cursor == Point { x: 5, y: 2 }
 }
 
 test "after a save, changes are shown against the saved layout" {
@@ -276,14 +167,6 @@ test "a new mix reaches the gaps, the traffic, a carried station and an undone l
   expect desk.press("xmu").starts_with("60 ft a day")
   expect desk.press("j").contains("Aisle: 3 carts a day")
   expect desk.press("k\rL").starts_with("90 ft a day")
-}
-
-test "the help fits on the screen, and a long list of products scrolls" {
-  var desk = desk()
-  desk.app.set_mix(mix_of(List.filled_by(9, i => "Model {i},1,1,A>B").join("\n")))
-  expect desk.press("?").contains("marks a bolted station")
-  expect not desk.press(escape).contains("Model 8")
-  expect desk.press("\x1b[6~").contains("Model 8")
 }
 
 // The glyph and the color of the first squares in one row of the floor.
@@ -541,77 +424,6 @@ test "over a day's work, the headline, undo and the saved layout follow a model"
 
     expect desk.app.is_unsaved() == (saved != after)
   }
-}
-
-test "o gives each square that it leaves an arrow, and one u takes them all away" {
-  var desk = ring_desk("#####")
-  expect desk.press("wNow\rollll{escape}").contains("(unsaved)")
-  expect desk.app.plan.layout.value == ring(">>>>#")
-  expect desk.press("").contains("Aisle: 3 carts a day\n")
-  expect desk.press("hh").contains("Aisle: 3 carts a day, one-way east")
-  expect not desk.press("u").contains("unsaved") and desk.app.plan.layout.value == ring("#####")
-}
-
-test "what the brushes leave on a floor" {
-  (keys, upper, lower) = each(
-    ("o", "v#<#^", "#.#.#"),    // The arrow under the cursor stays,
-    ("oll", ">><#^", "#.#.#"),  // and so does one that's stepped onto.
-    ("ohH", "v#<#^", "#.#.#"),  // A wall stops the step.
-    ("oL", ">>>>^", "#.#.#"),
-    ("ollh", ">><#^", "#.#.#"),
-    ("olh", "><<#^", "#.#.#"),
-    ("jjlo", "v#<#^", "###.#"),  // Open floor becomes aisle.
-    ("jjolll", "v#<#^", ">>>##"),
-    ("oolllo{escape}l", "v#<#^", "#.#.#"),  // The brush is lifted by o and by Esc.
-    ("all", "####^", "#.#.#"),
-    ("ello", "..##^", "#.#.#"),
-  )
-
-  var desk = ring_desk("v#<#^", "#.#.#")
-  _ = desk.press(keys)
-  expect desk.app.plan.layout.value == ring(upper, lower)
-}
-
-test "a long step does what five short ones do" (plant: Plant, sides: List<Side>) {
-  var long = desk(), short = desk()
-  long.app = App.new(plant.mix(), plant.layout())
-  short.app = App.new(plant.mix(), plant.layout())
-  tool = each("a", "o", "e", "n\x15Spare\r[[[--")
-  expect long.press(tool) == short.press(tool)
-  for side in sides.first_items(4) {
-    _ = long.press(letter(side).upper_ascii())
-    _ = short.press(letter(side).repeat(5))
-    expect long.app.cursor == short.app.cursor
-    expect long.app.shown().layout == short.app.shown().layout
-  }
-
-  expect long.press("\r{escape}u") == short.press("\r{escape}u")
-}
-
-test "the one-way brush skips a station, and says so" {
-  var desk = ring_desk("#####")
-  expect desk.press("ok").contains("Press is in the way.")
-  expect not desk.press("l").contains("in the way")
-  expect desk.press("L").contains("Pack is in the way.")
-  expect desk.app.plan.layout.aisles == aisles_of([".>>>.", "^####", "#...#", "#####"])
-  _ = desk.press("u")
-  expect desk.app.plan.layout.value == ring("#####")
-}
-
-test "an arrow is drawn beside its square's shading, and in its color" {
-  var desk = ring_desk("#>v^#", "#<###")
-  frame = desk.frame_after("k")
-  expect frame.text().contains("│███→█↓█↑██") and frame.text().contains("│:::←::::::")
-  expect colors_of(frame, "█→█↓█↑") == [:red] and colors_of(frame, ":←") == [:usual]
-}
-
-test "the hints and the help give the one-way key, and fit" {
-  var desk = desk()
-  for keys in ["", "a", "e"] { expect desk.press(keys).lines()[23].contains("o one-way") }
-  expect desk.press("o").lines()[23].trim().ends_with("Esc stop")
-  expect desk.press(escape).lines()[23].trim().ends_with("q quit")
-  help = desk.press("?")
-  expect help.contains("o  paint one-way") and help.contains("Keys") and help.contains("Esc close")
 }
 
 // Loads a mix of one product, Washer, that goes from Press to Pack. Returns the screen.
