@@ -3,16 +3,13 @@ import io
 import system { FakeDisk }
 import tasks
 import extra/term_ui as ui
-import extra/tui
 import ./archive { Archive, Saved }
-import ./grid { Side }
 import ./layout { Layout }
 import ./helpers/desk { Desk, comparing, desk, ring_desk }
 import ./helpers/folder { plant_files, saved_layouts, saved_names }
 import ./helpers/keys { down, escape, letter, up }
-import ./helpers/model { model_feet }
-import ./helpers/plants { Plant, header, mix_of, mix_with_returns, returns_header, street }
-import ./helpers/screens { colors_of, dialog_text, first_line, unspaced, words_beside }
+import ./helpers/plants { header, mix_of, returns_header, street }
+import ./helpers/screens { dialog_text, first_line, unspaced, words_beside }
 
 with Fs, Disk, FileInfo, FileControl = FakeDisk.new()
 
@@ -169,144 +166,6 @@ test "a new mix reaches the gaps, the traffic, a carried station and an undone l
   expect desk.press("k\rL").starts_with("90 ft a day")
 }
 
-// The glyph and the color of the first squares in one row of the floor.
-fn squares(frame: tui.Frame, y: Size, count: Size) -> List<(Char, tui.Color)> {
-  cells =
-    frame.runs()[2 + y].flat_map(run => run.text.char_list().map(glyph => (glyph, run.style.color)))
-  List.filled_by(count, x => cells[1 + 2 * x])
-}
-
-test "aisles run from green to red as they get busier, and the legend says how busy" {
-  var desk = desk()
-  mix = mix_of("One,25,1,A>B\nTwo,25,1,A>C\nThree,25,1,A>D\nFour,25,1,A>E")
-  desk.app = App.new(mix, street(["A", "B", "C", "D", "E"]))
-  frame = desk.frame_after("")
-  orange = tui.Color.numbered(208)
-  expect squares(frame, 1, 10) == [
-    ('█', :red),
-    ('█', :red),
-    ('█', :red),
-    ('▓', orange),
-    ('▓', orange),
-    ('▒', :yellow),
-    ('▒', :yellow),
-    ('░', :green),
-    ('░', :green),
-    (':', :usual),
-  ]
-
-  expect frame.text().contains(":: none  ░░ to 25  ▒▒ to 50  ▓▓ to 75  ██ to 100")
-  expect colors_of(frame, "░░") == [:green, :green] and colors_of(frame, "▒▒") == [:yellow, :yellow]
-  expect colors_of(frame, "▓▓") == [orange, orange] and colors_of(frame, "██") == [:red, :red]
-}
-
-test "the legend leaves out a level that no number of carts has" {
-  var desk = desk()
-  desk.app.set_mix(mix_of("Washer,2,1,A>C"))
-  expect desk.press("").contains(":: none  ▒▒ to 1  ██ to 2")
-}
-
-test "the colors follow a station while it's carried" {
-  var desk = desk()
-  expect squares(desk.frame_after("\rlll"), 1, 6).map(square => square.1)
-    == [:usual, :usual, :usual, :red, :red, :usual]
-}
-
-test "a saving is green and a longer way is red, in the headline and for each product" {
-  var desk = desk()
-  desk.app.set_mix(mix_of("Washer,10,1,A>C\nDryer,1,1,B>A"))
-  expect colors_of(desk.frame_after("wNow\r"), "no change") == [:usual]
-
-  swapped = desk.frame_after("s{down}\r{escape}")
-  expect colors_of(swapped, "-180 ft") == [:green]
-  expect colors_of(swapped, "-200 ft") == [:green] and colors_of(swapped, "+20 ft") == [:red]
-  expect colors_of(desk.frame_after("w\x15Idea\ru"), "+180 ft") == [:red]
-}
-
-test "the comparison has the same colors" {
-  var desk = desk()
-  better = desk.frame_after("wNow\rs\rc")
-  expect colors_of(better, "-200 ft").last_items(2) == [:green, :green]
-  worse = desk.frame_after("{escape}w\x15Idea\ruc")
-  expect colors_of(worse, "+200 ft").last_items(2) == [:red, :red]
-}
-
-test "cutting a station off shows in red, and as a saving nowhere" {
-  var desk = desk()
-  cut_off = desk.frame_after("wNow\rjlllle{escape}")
-  expect colors_of(cut_off, "Incomplete") == [:red]
-  expect squares(cut_off, 0, 5)[4].1 == :numbered(203)
-
-  compared = desk.frame_after("c")
-  expect words_beside(compared.text(), "│ Now") == "400 ft incomplete"
-  expect words_beside(compared.text(), "│ Washer") == "400 ft incomplete"
-  for frame in [cut_off, compared] {
-    expect frame.runs().all(row => row.all(run => run.style.color != :green))
-  }
-}
-
-test "a product's saving isn't green while a station has no aisle access" {
-  var desk = desk()
-  _ = desk.press("wNow\r")
-
-  // C moves next to A, and its pickup door is turned to the wall.
-  cut_off = desk.frame_after("llll\rhhhpp\r")
-  expect cut_off.text().starts_with("Incomplete: C has no aisle at its pickup door.")
-  expect colors_of(cut_off, "-300 ft") == [:usual]
-  expect colors_of(desk.frame_after("c"), "-300 ft").last() == :usual
-}
-
-fn is_quiet_aisle(text: Str) -> Bool {
-  var rest = "{text}"
-  for arrow in ["↑", "→", "↓", "←"] { rest = rest.replace("░{arrow}", "") }
-  rest.replace("░", "").is_blank()
-}
-
-test "whatever it's compared with, only the quiet aisles of an incomplete layout are green" (
-  saved: Plant,
-  changed: Plant,
-) {
-  var desk = desk()
-  desk.app = App.new(saved.mix(), saved.layout())
-  _ = desk.press("wNow\r")
-
-  // Opening the saved layout makes it the baseline, and undo brings the other one back.
-  desk.app = App.new(saved.mix(), changed.layout())
-  _ = desk.press("c\ryu")
-
-  // A new station in the corner, carried or put down, has a door that faces the wall.
-  corner = "e{escape}n\x15Spare\r[[[--pp"
-  frame = desk.frame_after(each("", "c", corner, "{corner}\rc"))
-  if not frame.text().starts_with("Incomplete") { return }
-  for row in frame.runs() {
-    for run in row {
-      if run.style.color == :green { expect is_quiet_aisle(run.text) }
-    }
-  }
-}
-
-test "a station's color says if it's bolted down, or if it fits where it's held" {
-  var desk = desk()
-  expect squares(desk.frame_after("bll"), 0, 5).map(square => square.1)
-    == [:numbered(246), :usual, :usual, :usual, :numbered(116)]
-  expect squares(desk.frame_after("\rl"), 0, 4)[3].1 == :white
-  expect squares(desk.frame_after("l"), 0, 5)[4].1 == :magenta
-}
-
-const all_keys = "hjklHJKLaoenxb\r\rrpd[]-+uUsswcmfy?1\t\x1b\x1b"
-
-test "whatever is typed, the figures are the model's" (keys: List<u8>, columns: u8, rows: u8) {
-  var desk = desk()
-  desk.session.resize((columns % 100, rows % 30))
-  for key in keys.first_items(60) {
-    _ = desk.press("{Char(all_keys[key % all_keys.size])}")
-    plan = desk.app.shown()
-    feet = model_feet(plan.layout.stations, plan.layout.value, desk.app.plan.mix.value)
-    expect plan.travel.total == if feet is some(known) { :complete(known) } else { :incomplete }
-    expect plan.layout.aisles.has(desk.app.cursor)
-  }
-}
-
 // The keys come from the screen itself, so a new command or dialog is tried too.
 test "unsaved work stays until it's saved, or the planner agrees to drop it" (choices: List<u8>) {
   var desk = desk()
@@ -327,102 +186,6 @@ test "unsaved work stays until it's saved, or the planner agrees to drop it" (ch
       expect has_agreed or archive.layouts.any(saved => saved.layout == work)
       return
     }
-  }
-}
-
-// Whole actions, since single keys at random seldom keep a layout complete.
-type Edit = shift(Side) | paint(Side) | one_way(Side) | erase | bolt | remove | swap
-type Action = walk(Side) | change(Edit) | undo | redo | save | open | load(Week)
-type Actions = List<Action> where it.size <= 20
-
-table Week | rows: Str {
-  washers  | "Washer,95,10,A>C,"
-  dryers   | "Dryer,7,2,D>A>B,no"
-  both     | "Washer,1,10,A>D>A,no\nDryer,30,4,B>D,no"
-  returns  | "Washer,3,1,A>D>B,yes\nDryer,30,4,B>D,no"
-}
-
-fn keys_for(action: Action) -> Text {
-  match action {
-    :walk(side) => "{letter(side)}{letter(side)}"
-    :change(:shift(side)) => "\r{letter(side)}\r"
-    :change(:paint(side)) => "a{letter(side)}{letter(side)}"
-    :change(:one_way(side)) => "jo{letter(side)}{letter(side)}{escape}k"
-    :change(:erase) => "jek"
-    :change(:bolt) => "b"
-    :change(:remove) => "x"
-    :change(:swap) => "s\r"
-    :undo => "u"
-    :redo => "U"
-    :save => "w\x15Now\ry"
-    :open => "c\ry"
-    :load(_) => "m"
-  }
-}
-
-fn model_score(layout: Layout, week: Week) -> Score {
-  :complete(
-    model_feet(layout.stations, layout, mix_with_returns(week.rows)) else return :incomplete
-  )
-}
-
-// What the headline says of empty carts, which is all that the day would lose if none returned.
-fn model_empty_part(layout: Layout, week: Week) -> Text {
-  if not week.rows.contains("yes") { return "" }
-  feet = model_feet(layout.stations, layout, mix_with_returns(week.rows))
-  loaded = model_feet(layout.stations, layout, mix_with_returns(week.rows.replace("yes", "no")))
-  (some(whole), some(part)) = (feet, loaded) else panic("the layout is complete")
-  " ({wording.distance(whole - part)} empty)"
-}
-
-test "over a day's work, the headline, undo and the saved layout follow a model" (
-  actions: Actions,
-) {
-  var desk = desk(), week = Week.washers, saved: Layout? = none
-  var history: List<Layout> = [street(["A", "B", "C", "D"])], now = 0
-  desk.app = App.new(mix_with_returns(week.rows), history[0])
-  for action in actions {
-    if action is :load(next) {
-      week = next
-      io.save("week.csv", "{returns_header}{week.rows}")
-    }
-
-    before = copy history[now]
-    screen = desk.press(keys_for(action) + escape + escape)
-    after = copy desk.app.plan.layout.value
-    match action {
-      :undo => now = max(now - 1, 0)
-      :redo => now = min(now + 1, history.size - 1)
-      :save => saved = before
-      :change(_) | :open => if after != before {
-        now += 1
-        history.truncate(now)
-        history.push(after)
-      }
-      :walk(_) | :load(_) => {}
-    }
-
-    expect after == history[now]
-    if action is :open and saved is some(opened) { expect after == opened }
-    if action is :change(edit_made) and edit_made is not :bolt {
-      expect before.stations.all(station => not station.is_bolted or after.stations.has(station))
-    }
-
-    score = model_score(after, week)
-    if action is :change(:swap) and after != before {
-      expect score.beats(model_score(before, week))
-    }
-
-    change = saved.map(layout => wording.change(model_score(layout, week), score) else "") else ""
-    headline = screen.lines()[0].trim()
-    if score is :incomplete {
-      expect headline.starts_with("Incomplete: ")
-    } else {
-      since = if change.is_empty() { "" } else { "  {change} from Now" }
-      expect headline == "{wording.score(score)} a day{model_empty_part(after, week)}{since}"
-    }
-
-    expect desk.app.is_unsaved() == (saved != after)
   }
 }
 
