@@ -11,7 +11,6 @@ import ./helpers/machine {
   quit, return_all_carts, sample_plant, sample_week, screen, screen_after, small_week, start,
   start_on_sample, start_with_options, take_best_swap, write_sample,
 }
-import ./helpers/plants { returns_header }
 import ./helpers/screens { first_line, status_line }
 
 // Only this file can name main, so the tests of every subject run it through here.
@@ -140,59 +139,6 @@ test "it says so if unsaved work can't be kept" with scenarios {
     program.type_text("\x03")
     expect program.wait_for_exit(5s) == 1 and program.stderr().contains("the layout wasn't saved")
     expect read_file("plant/layouts.json") == "shopping list"
-  })
-}
-
-// Whether the comparison has these feet for the sample's four products, in its last column.
-fn compares_as(feet: [Text]) -> Bool {
-  rows = read_file("plant/comparison.csv") else return false
-  rows.lines()[1..5].map(row => "{row.cut_last(',').1 else ""}") == feet
-}
-
-// Starts on the sample plant, and makes its central loop run clockwise.
-fn start_clockwise() -> HostProcess {
-  program = start_on_sample()
-  press(program, "LljjjjoLLlllJjjjjHHhhhKkkkk\x1b", "40.29 mi a day  +13.97 mi from Today")
-  program
-}
-
-fn floor_of(program: HostProcess) -> List<Text> {
-  screen(program).lines()[2..20].map(line => "{line.cut_text("││").0}")
-}
-
-// The first line of the suggestions.
-fn best_swap(program: HostProcess) -> Text {
-  press(program, "s", "Suggested swaps")
-  shown = screen(program)
-  "{shown.lines().first_where(line => line.contains("less a day")) else ""}"
-}
-
-test "the sample's advice changes when its loop runs clockwise" with scenarios {
-  on_machine(() => {
-    program = start_clockwise()
-    expect best_swap(program).contains("7.92 mi less a day: Weld and Tub")
-    expect not screen(program).contains("Wet test and Weld")
-    press(program, "\x1bw\x15Loop\r", "Saved Loop")
-    expect compares_as(["95930", "55860", "48640", "12300"])
-  })
-}
-
-test "the sample's carts return round the loop, and a rescue keeps its arrows" with scenarios {
-  on_machine(() => {
-    program = start_clockwise()
-    return_all_carts()
-    press(program, "m", "97.27 mi a day (56.98 mi empty)  +44.63 mi from Today")
-    floor = floor_of(program)
-    expect best_swap(program).contains("0.95 mi less a day: Drum and Heat test")
-    press(program, "\x1bc", "52.64 mi")
-    program.type_text("\x03")
-    expect program.wait_for_exit(5s) == 130
-    expect compares_as(["203520", "145320", "126920", "37800"])
-
-    again = start()
-    press(again, "", "97.27 mi a day (56.98 mi empty)  no change from Recovered")
-    press(again, "Lljjjj", "one-way east")
-    expect floor_of(again) == floor
   })
 }
 
@@ -445,33 +391,6 @@ test "so does a rescue, and it says that the comparison wasn't written" with sce
   })
 }
 
-const stand = "Washer wet test stand 1"
-const cell = "Cabinet line robot cell"
-
-fn with_long_names(file: [u8]) -> Text {
-  file.utf8_lossy()
-    .replace("Wet test", stand)
-    .replace("Weld", "{cell} 1")
-    .replace("Drum", "{cell} 2")
-}
-
-test "the chosen swap gives both of its stations' whole names" with scenarios {
-  on_machine(() => {
-    write_file("week.csv", with_long_names(sample_week))
-    write_file("plant/layouts.json", with_long_names(sample_plant))
-    program = start()
-    for (key, saving, number) in [("s", "4.61 mi", 1), (down, "4.25 mi", 2)] {
-      program.type_text(key)
-      wait(1s)
-
-      // The other swaps' rows name some of the same stations.
-      rows = screen(program).lines().map(row => "{row}")
-      shown = rows.filter(row => row.contains(saving) or not row.contains("less a day")).join("\n")
-      expect shown.contains(saving) and shown.contains(stand) and shown.contains("{cell} {number}")
-    }
-  })
-}
-
 test "the status line gives what failed, the reason and the line" with scenarios {
   on_machine(() => {
     write_sample("examples/week.csv", "examples/plant/layouts.json")
@@ -605,23 +524,6 @@ test "a blank name saves nothing, and the spaces around a name are dropped" with
     press(program, "\x15  Today \r", "Replace it?")
     expect status_line(screen_after(program, "y")) == "Saved Today, and the comparison by product."
     expect layouts_in_file().map(saved => saved.name) == ["Today"]
-  })
-}
-
-test "carts return between one station's own doors, unless the column is misspelled"
-    with scenarios {
-  on_machine(() => {
-    rework = "{returns_header}Rework,25,10,Paint > Paint,yes\n"
-    write_sample()
-    write_file("week.csv", rework)
-    returning = screen_after(start(), "")
-    expect returning.starts_with("300 ft a day (150 ft empty)")
-    expect returning.lines()[21].trim().ends_with("to 6")
-
-    write_file("week.csv", rework.replace("carts_return", "cart_return"))
-    ignored = screen_after(start(), "")
-    expect first_line(ignored) == "150 ft a day  no change from Today"
-    expect status_line(ignored) == "Open floor"  // A message would take its place.
   })
 }
 

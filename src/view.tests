@@ -5,29 +5,13 @@ import tasks
 import extra/term_ui as ui
 import ./archive { Archive, Saved }
 import ./layout { Layout }
-import ./helpers/desk { Desk, comparing, desk, ring_desk }
+import ./helpers/desk { Desk, comparing, desk }
 import ./helpers/folder { plant_files, saved_layouts, saved_names }
-import ./helpers/keys { down, escape, letter, up }
-import ./helpers/plants { header, mix_of, returns_header, street }
+import ./helpers/keys { down, escape, up }
+import ./helpers/plants { header, mix_of, street }
 import ./helpers/screens { dialog_text, first_line, unspaced, words_beside }
 
 with Fs, Disk, FileInfo, FileControl = FakeDisk.new()
-
-test "a suggested swap saves what it says, and the list is then worked out again" {
-  var desk = desk()
-  offered = desk.press("s")
-  expect offered.contains("200 ft less a day: A and B") and offered.contains("B and C")
-
-  taken = desk.press("{down}\r")
-  expect taken.starts_with("200 ft a day")
-  expect taken.contains("Swapped B and C. No swap would shorten the travel.")
-  expect desk.press("u").starts_with("400 ft a day")
-}
-
-test "an incomplete layout gets no suggestions" {
-  var desk = desk()
-  expect desk.press("xs").contains("until the layout is complete")
-}
 
 test "after a save, changes are shown against the saved layout" {
   var desk = desk()
@@ -146,26 +130,6 @@ test "the question before quitting can save the layout" {
   expect desk.session.has_quit()
 }
 
-test "a new mix is measured on both the layout and its baseline" {
-  var desk = desk()
-  _ = desk.press("wNow\rs\r")
-  expect desk.press("m").contains("Mix not changed: can't read the product mix")
-
-  io.save("week.csv", "{header}Dryer,1,1,B>A\nCombo,1,1,A>C")
-  expect desk.press("m").starts_with("40 ft a day  -20 ft from Now")
-}
-
-test "a new mix reaches the gaps, the traffic, a carried station and an undone layout" {
-  var desk = desk()
-  io.save("week.csv", "{header}Dryer,3,1,B>C>D")
-  expect desk.press("m").starts_with("Incomplete: D isn't placed.")
-
-  io.save("week.csv", "{header}Dryer,3,1,A>B")
-  expect desk.press("xmu").starts_with("60 ft a day")
-  expect desk.press("j").contains("Aisle: 3 carts a day")
-  expect desk.press("k\rL").starts_with("90 ft a day")
-}
-
 // The keys come from the screen itself, so a new command or dialog is tried too.
 test "unsaved work stays until it's saved, or the planner agrees to drop it" (choices: List<u8>) {
   var desk = desk()
@@ -187,76 +151,6 @@ test "unsaved work stays until it's saved, or the planner agrees to drop it" (ch
       return
     }
   }
-}
-
-// Loads a mix of one product, Washer, that goes from Press to Pack. Returns the screen.
-fn Desk.load_washer(edit self, carts_return: Str, quantity: Int = 25) -> Text {
-  io.save("week.csv", "{returns_header}Washer,{quantity},10,Press > Pack,{carts_return}")
-  @press("m")
-}
-
-test "the headline gives the empty part, if any product's carts return" {
-  var desk = ring_desk(each("#####", "##v##"))
-  expect first_line(desk.press("")) == "120 ft a day"
-  expect first_line(desk.load_washer(each("", "no"))) == "120 ft a day"
-  expect first_line(desk.load_washer("YES", quantity: 0)) == "0 ft a day (0 ft empty)"
-  expect first_line(desk.load_washer("YES")) == "240 ft a day (120 ft empty)"
-
-  refused = desk.load_washer("maybe")
-  expect refused.contains("Mix not changed: week.csv: line 2: carts_return")
-  expect first_line(refused) == "240 ft a day (120 ft empty)"
-}
-
-test "empty carts go round a one-way aisle, on the screen and in what's saved" {
-  var desk = ring_desk("#####")
-  _ = desk.load_washer("yes")
-  painted = desk.press("wNow\rollll{escape}")
-  expect first_line(painted) == "360 ft a day (240 ft empty)  +120 ft from Now"
-  expect painted.contains("Aisle: 6 carts a day\n")
-  expect desk.press("hh").contains("Aisle: 3 carts a day, one-way east")
-
-  expect words_beside(desk.press("w\x15Loop\rc"), "│ Washer") == "360 ft 360 ft no change"
-  expect io.read_text("plant/layouts.json").contains(`">>>>#"`)
-  expect io.read_text("plant/comparison.csv").contains("Washer,3,240,360\r\n")
-  expect first_line(desk.press("{escape}u")) == "240 ft a day (120 ft empty)  -120 ft from Loop"
-}
-
-test "a carried station's preview counts the empty carts" {
-  var desk = ring_desk(">>>>#")
-  _ = desk.load_washer("yes")
-  carried = desk.press("k\rl")
-  expect first_line(carried) == "360 ft a day (270 ft empty)"
-    and carried.contains("Here: no change.")
-}
-
-test "a swap that only helps the loaded carts isn't offered once they return" {
-  var desk = ring_desk("##<##")
-  offered = desk.press("s")
-  expect offered.starts_with("240 ft a day")
-    and offered.contains("120 ft less a day: Press and Pack")
-  _ = desk.press(escape)
-  expect first_line(desk.load_washer("yes")) == "360 ft a day (120 ft empty)"
-  expect desk.press("s").contains("No swap would shorten the travel.")
-}
-
-test "with no way back the layout is incomplete, until its aisle is painted two-way" {
-  var desk = ring_desk(">>>>#", "##.##")
-  expect first_line(desk.press("")) == "120 ft a day"
-  for quantity in [0, 25] {
-    expect first_line(desk.load_washer("yes", quantity))
-      == "Incomplete: No way back from Pack to Press for empty carts."
-  }
-
-  stranded = desk.press("h")
-  expect stranded.contains("Aisle: 3 carts a day, one-way east") and not stranded.contains(" ft")
-  expect first_line(desk.press("aL")) == "240 ft a day (120 ft empty)"
-}
-
-test "with no way there, that's the only reason, and no aisle has carts" {
-  var desk = ring_desk("#<<<<", "##.##")
-  expect first_line(desk.load_washer(each("yes", "no")))
-    == "Incomplete: No aisle leads from Press to Pack."
-  expect desk.app.plan.traffic.peak == 0
 }
 
 test "after a deletion the layout below is chosen, or else the last" {
@@ -496,38 +390,6 @@ test "a floor is unsaved while the folder can't be read, and saved again once it
   Fs.denied = []
   _ = desk.press("{escape}q")
   expect desk.session.has_quit()
-}
-
-// A name of up to 60 characters, which may be wide ones, and may have spaces to wrap at.
-data LongName { length: NameLength, is_wide: Bool, word_length: NameLength }
-type NameLength = Int where 1 <= it <= 60
-
-// Only the last character tells the names apart.
-fn LongName.ending_in(self, digit: Int) -> Text {
-  letter = if @is_wide { "機" } else { "w" }
-  List
-      .filled_by(@length - 1, i => if i > 0 and i % (@word_length + 1) == 0 { " " } else { letter })
-      .join("")
-    + "{digit}"
-}
-
-test "whichever swap is chosen, the screen has its saving and both whole names" (drawn: LongName) {
-  shape = LongName { ..drawn, length: each(drawn.length, 60) }
-  names = List.filled_by(7, i => shape.ending_in(i))
-  var desk = desk()
-  route = "{names[0]}>{names[6]}>{names[1]}>{names[5]}"
-  desk.app = App.new(mix_of("Washer,300000000,1,{route}"), street(names.map(name => name[..])))
-
-  // After a swap is taken, its message shares the dialog with the next ones.
-  for keys in ["s", down, down, down, down, "\r", down] {
-    screen = desk.press(keys)
-    some(:swaps(swaps)) = desk.app.dialog else panic("there are swaps to take")
-    swap = swaps[desk.app.selected]
-    expect screen.contains(wording.distance(swap.saved_feet)) and screen.contains("Esc close")
-
-    shown = dialog_text(screen).replace(unspaced(desk.app.notice), "")
-    for index in [swap.first, swap.second] { expect shown.contains(unspaced(names[index])) }
-  }
 }
 
 // A long name or path is made of one of these, over and over.

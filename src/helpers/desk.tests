@@ -1,4 +1,4 @@
-// A desk runs the view with no terminal. A test that saves needs a fake disk too.
+// A desk runs the view with no terminal. A test that uses files there needs `with files`.
 import extra/term_ui as ui
 import extra/tui
 import ../app { App }

@@ -101,3 +101,23 @@ pub fn comparison_rows() -> List<Text> {
   text = read_file("plant/comparison.csv") else panic("the comparison has been written")
   text.lines().map(row => "{row}")
 }
+
+// Starts on the sample plant, and makes its central loop run clockwise.
+pub fn start_clockwise() -> HostProcess {
+  program = start_on_sample()
+  press(program, "LljjjjoLLlllJjjjjHHhhhKkkkk\x1b", "40.29 mi a day  +13.97 mi from Today")
+  program
+}
+
+// Whether the comparison has these feet for the sample's four products, in its last column.
+pub fn compares_as(feet: [Text]) -> Bool {
+  rows = read_file("plant/comparison.csv") else return false
+  rows.lines()[1..5].map(row => "{row.cut_last(',').1 else ""}") == feet
+}
+
+// The first line of the suggestions.
+pub fn best_swap(program: HostProcess) -> Text {
+  press(program, "s", "Suggested swaps")
+  shown = screen(program)
+  "{shown.lines().first_where(line => line.contains("less a day")) else ""}"
+}

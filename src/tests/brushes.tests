@@ -1,13 +1,13 @@
 // Painting and erasing aisles, both two-way and one-way.
-import system { FakeDisk }
 import ../app { App }
+import ../files
 import ../grid { Point, Side }
 import ../routes { is_aisle }
 import ../helpers/desk { desk, ring_desk }
 import ../helpers/keys { escape, letter }
 import ../helpers/plants { Plant, aisles_of, ring }
 
-with Fs, Disk, FileInfo, FileControl = FakeDisk.new()
+with files
 
 test "erasing an aisle leaves no mileage, and painting a detour brings a longer one" {
   var desk = desk()

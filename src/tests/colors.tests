@@ -1,13 +1,13 @@
 // The colors of aisles, stations and changes in mileage.
-import system { FakeDisk }
 import extra/tui
 import ../app { App }
+import ../files
 import ../helpers/desk { desk }
 import ../helpers/keys { down, escape }
 import ../helpers/plants { Plant, mix_of, street }
 import ../helpers/screens { colors_of, words_beside }
 
-with Fs, Disk, FileInfo, FileControl = FakeDisk.new()
+with files
 
 // The glyph and the color of the first squares in one row of the floor.
 fn squares(frame: tui.Frame, y: Size, count: Size) -> List<(Char, tui.Color)> {

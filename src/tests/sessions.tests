@@ -1,7 +1,7 @@
 // Generated sessions of keys, compared with the slow model.
 import io
-import system { FakeDisk }
 import ../app { App }
+import ../files
 import ../grid { Side }
 import ../layout { Layout }
 import ../travel { Score }
@@ -11,7 +11,7 @@ import ../helpers/keys { escape, letter }
 import ../helpers/model { model_feet }
 import ../helpers/plants { mix_with_returns, returns_header, street }
 
-with Fs, Disk, FileInfo, FileControl = FakeDisk.new()
+with files
 
 const all_keys = "hjklHJKLaoenxb\r\rrpd[]-+uUsswcmfy?1\t\x1b\x1b"
 
