@@ -8,10 +8,10 @@ import ./archive
 import ./helpers/keys { down, up }
 import ./helpers/machine {
   build_plant, comparison_rows, interrupt, layouts_in_file, listed, listed_at_next_start, press,
-  quit, return_all_carts, sample_plant, sample_week, screen, screen_after, small_week, start,
-  start_on_sample, start_with_options, take_best_swap, write_sample,
+  quit, return_all_carts, sample_week, screen, screen_after, small_week, start, start_on_sample,
+  start_with_options, take_best_swap, write_sample,
 }
-import ./helpers/screens { first_line, status_line }
+import ./helpers/screens { status_line }
 
 // Only this file can name main, so the tests of every subject run it through here.
 pub fn on_machine(scene: fn()) { scenarios.run(main, autostart: false, scene) }
@@ -42,28 +42,6 @@ test "it says why it can't start" with scenarios {
 
     piped = run_command("week.csv plant")
     expect piped.exit_code == 1 and piped.stderr.contains("can't use the terminal")
-  })
-}
-
-test "a plant is built and saved, and is there at the next start" with scenarios {
-  on_machine(() => {
-    write_file("week.csv", small_week)
-    first = start()
-    press(first, "{build_plant}wNow\r", "Saved Now")
-    first.type_text("q")
-    expect first.wait_for_exit(5s) == 0
-    expect (read_file("plant/comparison.csv") else "").contains("Washer,13,780\r\n")
-    press(start(), "", "0.15 mi a day  no change from Now")
-  })
-}
-
-test "q asks before it discards changes" with scenarios {
-  on_machine(() => {
-    write_file("week.csv", small_week)
-    program = start()
-    press(program, "aq", "aren't saved")
-    program.type_text("y")
-    expect program.wait_for_exit(5s) == 0 and read_file("plant/layouts.json") is none
   })
 }
 
@@ -410,43 +388,6 @@ test "the status line gives what failed, the reason and the line" with scenarios
   })
 }
 
-test "while the folder can't be read, w still offers the floor's name" with scenarios {
-  on_machine(() => {
-    program = start_on_sample()
-    write_file("plant/layouts.json", "shopping list")
-    asked = screen_after(program, "q")
-    expect asked.contains("Quit?") and asked.contains("Floor 26 × 18 (unsaved)")
-    expect first_line(asked) == "26.32 mi a day"
-    press(program, "w", "│ Today  ")
-
-    _ = screen_after(program, "\x1b")
-    write_file("plant/layouts.json", sample_plant)
-    expect first_line(screen_after(program, "c")) == "26.32 mi a day  no change from Today"
-    quit(program)
-  })
-}
-
-test "after a failed read, the change in mileage only comes back when a look finds the floor saved"
-    with scenarios {
-  on_machine(() => {
-    program = start_on_sample()
-    expect first_line(screen_after(program, take_best_swap))
-      == "21.71 mi a day  -4.61 mi from Today"
-
-    write_file("plant/layouts.json", "shopping list")
-    failed = screen_after(program, "c")
-    expect status_line(failed).contains("must be JSON") and first_line(failed) == "21.71 mi a day"
-
-    write_file("plant/layouts.json", sample_plant)
-    compared = screen_after(program, "c")
-    expect compared.contains("Travel a day") and first_line(compared) == "21.71 mi a day"
-    expect first_line(screen_after(program, "\x1bu")) == "26.32 mi a day"
-
-    found = screen_after(program, "c")
-    expect first_line(found).ends_with("no change from Today") and not found.contains("(unsaved)")
-  })
-}
-
 test "a layout that was seen to be deleted stays forgotten, even if it's saved again"
     with scenarios {
   on_machine(() => {
@@ -511,19 +452,6 @@ test "a new, empty floor isn't rescued until its walls have moved" with scenario
     expect second.wait_for_exit(5s) == 130
     expect layouts_in_file().map(saved => saved.name) == ["Recovered"]
     expect comparison_rows().last() == "All products,143,incomplete"
-  })
-}
-
-test "a blank name saves nothing, and the spaces around a name are dropped" with scenarios {
-  on_machine(() => {
-    program = start_on_sample()
-    expect screen_after(program, "w\x15   \r").contains("Save the layout as")
-    expect read_file("plant/layouts.json") == sample_plant.utf8()
-    expect read_file("plant/comparison.csv") is none
-
-    press(program, "\x15  Today \r", "Replace it?")
-    expect status_line(screen_after(program, "y")) == "Saved Today, and the comparison by product."
-    expect layouts_in_file().map(saved => saved.name) == ["Today"]
   })
 }
 

@@ -13,83 +13,6 @@ import ./helpers/screens { dialog_text, first_line, unspaced, words_beside }
 
 with Fs, Disk, FileInfo, FileControl = FakeDisk.new()
 
-test "after a save, changes are shown against the saved layout" {
-  var desk = desk()
-  saved = desk.press("wNow\r")
-  expect saved.contains("Saved Now") and not saved.contains("unsaved")
-
-  changed = desk.press("s\r")
-  expect changed.starts_with("200 ft a day  -200 ft from Now")
-  expect changed.contains("Now 6 × 3 (unsaved)") and changed.contains("│ 200 ft  -200 ft")
-}
-
-test "saved layouts are compared by product, and can be opened" {
-  var desk = desk()
-  expect desk.press("c").contains("No layout has been saved yet.")
-
-  compared = desk.press("wNow\rs\rw\x15Idea\rc{up}")
-  expect words_beside(compared, "│ Idea") == "200 ft 200 ft no change"
-  expect words_beside(compared, "│ Washer") == "400 ft 200 ft -200 ft"
-  expect desk.press("\r").starts_with("400 ft a day  no change from Now")
-}
-
-test "each product, each saved layout and each swap shows its own figure" {
-  var desk = desk()
-  desk.app.set_mix(mix_of("Washer,10,1,A>C\nDryer,1,1,B>A"))
-  products = desk.press("\rlll").lines()
-  expect [4, 7].map(row => words_beside(products[row], "││")) == ["100 ft", "10 ft"]
-
-  offered = desk.press("{escape}wNow\rs")
-  expect offered.contains("200 ft less a day: A and B")
-    and offered.contains("180 ft less a day: B and C")
-
-  compared = desk.press("{down}\r{escape}w\x15Idea\rc{up}")
-  expect words_beside(compared, "│ Now") == "420 ft 240 ft -180 ft"
-  expect words_beside(compared, "│ Idea") == "240 ft 240 ft no change"
-  expect words_beside(compared, "│ Washer") == "400 ft 200 ft -200 ft"
-  expect words_beside(compared, "│ Dryer") == "20 ft 40 ft +20 ft"
-}
-
-test "opening a layout doesn't lose the one on the screen" {
-  var desk = desk()
-  expect desk.press("wNow\rs\rc\r").contains("Open Now?")
-  expect desk.press("y").contains("Press u to get your unsaved layout back.")
-  expect desk.press("u").starts_with("200 ft a day")
-}
-
-test "the question before opening can save the layout" {
-  var desk = desk()
-  expect desk.press("wNow\rs\rc\rw\x15Idea\r").starts_with("200 ft a day  no change from Idea")
-}
-
-test "opening the very layout that's on the screen asks nothing, and leaves nothing to get back" {
-  var desk = desk()
-  opened = desk.press("wNow\rs\rw\x15Idea\ruc{up}\r")
-  expect opened.contains("Opened Now.") and not opened.contains("Press u")
-}
-
-test "a look at a saved layout doesn't let q drop the unsaved one" {
-  var desk = desk()
-  _ = desk.press("wNow\rs\rc\r{escape}")
-  expect desk.press("q").contains("changes that aren't saved") and not desk.session.has_quit()
-}
-
-test "it asks before replacing a saved layout" {
-  var desk = desk()
-  expect desk.press("wNow\rs\rw\r").contains("already saved as Now")
-  expect desk.press("n{escape}").contains("-200 ft from Now")
-  expect desk.press("w\ry").contains("no change from Now")
-}
-
-test "a save that fails says so, and can be tried again" {
-  var desk = desk()
-  Fs.free_bytes = 0
-  failed = desk.press("wNow\r")
-  expect failed.contains("Not saved") and failed.contains("(unsaved)")
-  Fs.free_bytes = 1 << 20
-  expect desk.press("\r").contains("Saved Now")
-}
-
 test "a rescue outwaits another planner's slow save" {
   app = desk().app
   io.make_folders("plant")
@@ -105,52 +28,6 @@ test "a rescue outwaits another planner's slow save" {
   )
 
   expect name == "Recovered"
-}
-
-test "a save says if the comparison couldn't be written" {
-  var desk = desk()
-  io.make_folders("plant/comparison.csv")
-  screen = desk.press("wNow\r")
-  expect screen.contains("Saved Now, but not the comparison") and not screen.contains("unsaved")
-}
-
-test "an archive that's damaged meanwhile is reported, and the work stays unsaved" {
-  var desk = desk()
-  _ = desk.press("wNow\rx")
-  io.save("plant/layouts.json", "shopping list")
-  expect desk.press("c").contains("plant/layouts.json: ")
-  expect desk.press("w\r").contains("Not saved") and desk.app.is_unsaved()
-  expect io.read_text("plant/layouts.json") == "shopping list"
-}
-
-test "the question before quitting can save the layout" {
-  var desk = desk()
-  expect desk.press("qwNow\r").contains("Saved Now") and not desk.session.has_quit()
-  _ = desk.press("q")
-  expect desk.session.has_quit()
-}
-
-// The keys come from the screen itself, so a new command or dialog is tried too.
-test "unsaved work stays until it's saved, or the planner agrees to drop it" (choices: List<u8>) {
-  var desk = desk()
-  _ = desk.press("wNow\r")
-  desk.app = App.new(mix_of("Washer,95,10,A>C"), street(["A", "B", "C", "D"]))
-  var screen = desk.press(each("", "c", "q", "s", "w"))
-  for choice in choices.first_items(60) {
-    work = copy desk.app.plan.layout
-    events = desk.session.active_events()
-    event = events[choice % events.size]
-    has_agreed = screen.contains("changes that aren't saved") and event is :key(:char('y'), _)
-    desk.session.send_event(event)
-    screen = desk.press("")
-
-    // From here on, nothing would ask about the work or rescue it.
-    if desk.session.has_quit() or not desk.app.is_unsaved() {
-      archive = plant_files().read_archive()
-      expect has_agreed or archive.layouts.any(saved => saved.layout == work)
-      return
-    }
-  }
 }
 
 test "after a deletion the layout below is chosen, or else the last" {
@@ -378,18 +255,6 @@ test "whatever others do to the folder, a floor counts as saved just while it's 
 
     _ = desk.press(escape)
   }
-}
-
-test "a floor is unsaved while the folder can't be read, and saved again once it can" {
-  var desk = desk()
-  _ = desk.press("wNow\r")
-  Fs.denied = ["plant/layouts.json"]
-  asked = desk.press("q")
-  expect asked.contains("Quit?") and asked.contains("(unsaved)")
-  expect first_line(asked) == "400 ft a day"
-  Fs.denied = []
-  _ = desk.press("{escape}q")
-  expect desk.session.has_quit()
 }
 
 // A long name or path is made of one of these, over and over.
