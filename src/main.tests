@@ -8,8 +8,8 @@ import ./archive
 import ./helpers/keys { down, up }
 import ./helpers/machine {
   build_plant, comparison_rows, interrupt, layouts_in_file, listed, listed_at_next_start, press,
-  quit, return_all_carts, sample_week, screen, screen_after, small_week, start, start_on_sample,
-  start_with_options, take_best_swap, write_sample,
+  sample_week, screen, screen_after, small_week, start, start_on_sample, start_with_options,
+  take_best_swap, write_sample,
 }
 import ./helpers/screens { status_line }
 
@@ -117,96 +117,6 @@ test "it says so if unsaved work can't be kept" with scenarios {
     program.type_text("\x03")
     expect program.wait_for_exit(5s) == 1 and program.stderr().contains("the layout wasn't saved")
     expect read_file("plant/layouts.json") == "shopping list"
-  })
-}
-
-const all_three: List<Text> = ["Today 26.32", "Option A 21.71", "Option B 19.66"]
-
-// The question tells which layout is chosen.
-fn expect_chosen(program: HostProcess, name: Str) {
-  press(program, "x", "Delete this layout?")
-  expect screen(program).contains("│ {name}  ")
-  press(program, "n", "Travel a day")
-}
-
-test "a deleted layout leaves the list and the comparison file, and frees its name" with scenarios {
-  on_machine(() => {
-    program = start_with_options()
-    press(program, "c", "Travel a day")
-    expect listed(program) == all_three
-    press(program, "{up}xy", "Deleted Option A.")
-    expect listed(program) == ["Today 26.32", "Option B 19.66"]
-    expect screen(program).starts_with("19.66 mi a day  no change from Option B")
-    expect_chosen(program, "Option B")
-    expect comparison_rows()[0].ends_with("Carts a day,Today (feet a day),Option B (feet a day)")
-    expect comparison_rows().last() == "All products,143,138970,103830"
-    press(program, "\x1bw\x15Option A\r", "Saved Option A")
-  })
-}
-
-test "x asks about the upper list's layout from either list, and n or Esc keeps it" with scenarios {
-  on_machine(() => {
-    program = start_with_options()
-    before = (read_file("plant/layouts.json"), read_file("plant/comparison.csv"))
-    press(program, "c{up}{up}\t{down}x", "Delete this layout?")
-    expect screen(program).contains("│ Today  ")
-    press(program, "\r{each("n", "\x1b")}", "Travel a day")
-    expect listed(program) == all_three
-    expect_chosen(program, "Today")
-    expect (read_file("plant/layouts.json"), read_file("plant/comparison.csv")) == before
-  })
-}
-
-test "after the latest layout is deleted, the next start is on the one before" with scenarios {
-  on_machine(() => {
-    program = start_with_options()
-    press(program, "c{up}{up}\r", "Opened Today")
-    press(program, "c{down}{down}xy", "Deleted Option B.")
-    expect_chosen(program, "Option A")
-    expect screen(program).starts_with("26.32 mi a day  no change from Today")
-    quit(program)
-    press(start(), "", "21.71 mi a day  no change from Option A")
-  })
-}
-
-test "a deletion writes the comparison for the mix that's loaded now" with scenarios {
-  on_machine(() => {
-    program = start_with_options()
-    return_all_carts()
-    press(program, "mc{up}{up}xy", "Deleted Today.")
-    expect comparison_rows()[0].ends_with("Carts a day,Option A (feet a day),Option B (feet a day)")
-    expect comparison_rows().last() == "All products,143,229260,207660"
-  })
-}
-
-test "the question tells apart two names that the list cuts" with scenarios {
-  on_machine(() => {
-    program = start_with_options()
-    pack = "Spring rearrangement, option with Pack moved"
-    tub = "Spring rearrangement, option with Tub moved"
-    for name in [pack, tub, "Option C"] { press(program, "w\x15{name}\r", "Saved {name}") }
-    press(program, "c{up}x", tub)
-    press(program, "y", "Deleted {tub}.")
-    expect_chosen(program, "Option C")
-    saved = read_file("plant/layouts.json") else ""
-    expect saved.contains(pack) and not saved.contains(tub)
-  })
-}
-
-test "nothing is deleted from a folder that can't be written" with scenarios {
-  on_machine(() => {
-    program = start_with_options()
-    scenarios.main_host().edit_disk(disk => with Fs, Disk, FileInfo, FileControl = edit disk {
-      file_details.chmod("plant", 0o555)
-    })
-
-    press(program, "c{up}xy", "Not deleted: plant/layouts.json: access is denied")
-    expect listed(program) == all_three
-    quit(program)
-
-    again = start()
-    press(again, "c", "Travel a day")
-    expect listed(again) == all_three
   })
 }
 

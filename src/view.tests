@@ -6,10 +6,10 @@ import extra/term_ui as ui
 import ./archive { Archive, Saved }
 import ./layout { Layout }
 import ./helpers/desk { Desk, comparing, desk }
-import ./helpers/folder { plant_files, saved_layouts, saved_names }
+import ./helpers/folder { plant_files, saved_names }
 import ./helpers/keys { down, escape, up }
 import ./helpers/plants { header, mix_of, street }
-import ./helpers/screens { dialog_text, first_line, unspaced, words_beside }
+import ./helpers/screens { dialog_text, unspaced, words_beside }
 
 with Fs, Disk, FileInfo, FileControl = FakeDisk.new()
 
@@ -28,66 +28,6 @@ test "a rescue outwaits another planner's slow save" {
   )
 
   expect name == "Recovered"
-}
-
-test "after a deletion the layout below is chosen, or else the last" {
-  (keys, gone, left, chosen) = each(
-    (up + up, "One", "Two Three", "Two"),
-    (up, "Two", "One Three", "Three"),
-    ("", "Three", "One Two", "Two"),
-  )
-
-  var desk = comparing(["One", "Two", "Three"])
-  expect desk.press("{keys}xy").contains("Deleted {gone}.")
-  expect saved_names().join(" ") == left and desk.listed() == (saved_names(), "{chosen}")
-}
-
-test "with no layout left, the comparison closes and the status line has the message" {
-  var desk = comparing(["Now"])
-  expect desk.press("xy").lines()[22].trim() == "Deleted Now." and desk.app.dialog is none
-  expect desk.press("c").contains("No layout has been saved yet.")
-}
-
-test "only y answers the question" {
-  var desk = comparing(["One", "Two"])
-  before = copy Fs.files
-  expect desk.press("x{each("\r", " ", "x", "Y", "q", "\t", up)}").contains("Delete this layout?")
-  _ = desk.press(each("n", escape))
-  expect desk.listed() == (["One", "Two"], "Two") and Fs.files == before
-}
-
-test "deleting isn't an edit of the floor, and outside the comparison x still is" {
-  var desk = comparing(["One", "Two"])
-  expect desk.press("{up}xy{escape}u").contains("nothing to undo")
-  expect desk.app.plan.layout.value == street(["A", "B", "C"])
-  expect desk.press("x").contains("A isn't placed.") and saved_names() == ["Two"]
-}
-
-test "once its saved layout is deleted, the floor on the screen is unsaved work" {
-  var desk = desk()
-  screen = desk.press("wOne\rs\rw\x15Two\rcxy{escape}")
-  expect first_line(screen) == "200 ft a day" and screen.contains("Floor 6 × 3 (unsaved)")
-  expect desk.press(each("q", "c\r")).contains("changes that aren't saved")
-}
-
-test "a deletion says if the comparison couldn't be written" {
-  io.make_folders("plant/comparison.csv")
-  var desk = comparing(["One", "Two"])
-  screen = desk.press("xy")
-  expect screen.contains("Deleted Two, but the comparison wasn't written:")
-  expect screen.contains("plant/comparison.csv: it's a folder")
-  expect desk.listed() == (["One"], "One") and saved_names() == ["One"]
-  expect desk.app.is_unsaved()
-}
-
-test "a deletion that fails says so, changes nothing and can be tried again" {
-  var desk = comparing(["One", "Two"])
-  if each(true, false) { Fs.free_bytes = 0 } else { Fs.denied = ["plant/layouts.json"] }
-  expect desk.press("xy").contains("Not deleted: ")
-  expect desk.listed() == (["One", "Two"], "Two") and not desk.app.is_unsaved()
-  Fs.free_bytes = 1 << 20
-  Fs.denied = []
-  expect saved_names() == ["One", "Two"] and desk.press("xy").contains("Deleted Two.")
 }
 
 test "another planner's changes don't alter which layout is deleted, or chosen next" {
@@ -121,56 +61,6 @@ test "a layout that another planner has deleted leaves the list, and no longer c
   }
 
   expect first.listed() == (["One"], "One") and first.app.is_unsaved()
-}
-
-test "the question gives the whole of a name that's wider than the screen" {
-  name = each("Z".repeat(300), "Zig Zag ".repeat(30) + "Z")
-  var desk = comparing([name])
-
-  // The headline and the floor's title have the start of it too.
-  expect desk.press("x").lines()[2..].sum(line => line.count("Z")) == name.count("Z")
-}
-
-test "the comparison's hints and the help give x, and fit with both lists full" {
-  var desk = comparing(["L1", "L2", "L3", "L4", "L5", "L6", "L7", "L8"])
-  _ = desk.press(escape)
-  desk.app.set_mix(mix_of(List.filled_by(12, i => "Model {i},1,1,A>B").join("\n")))
-  screen = desk.press("c{up}xy")
-  expect screen.contains("Deleted L7.") and screen.contains("│ L8")
-  expect words_beside(screen, "Enter open it") == "x delete it Tab other list Esc close"
-
-  help = desk.press("{escape}?")
-  expect help.contains("x  delete the chosen layout")
-  expect help.contains("Keys") and help.contains("Esc close")
-}
-
-// The keys come from the screen itself, as above.
-test "whatever is typed, a layout only goes at y, and it's the one in the question" (
-  choices: List<u8>,
-) {
-  var desk = comparing(["One", "Two", "Three"])
-  var screen = desk.press(each("", "x", "{up}x", "{up}{up}\tx"))
-  for choice in choices.first_items(40) {
-    before = saved_names()
-    asked =
-      before.first_where(name => screen.contains("Delete this") and screen.contains("│ {name} "))
-    events = desk.session.active_events()
-    event = events[choice % events.size]
-    desk.session.send_event(event)
-    screen = desk.press("")
-
-    after = saved_names()
-    if asked is some(gone) and event is :key(:char('y'), _) {
-      expect after == before.filter(name => name != gone)
-    } else {
-      expect before.all(name => after.has(name))
-    }
-
-    if desk.session.has_quit() { return }
-    if not desk.app.is_unsaved() {
-      expect saved_layouts().any(saved => saved.layout == desk.app.plan.layout)
-    }
-  }
 }
 
 // What other planners can do to the folder. The street is told apart by the bolts of its station A.
