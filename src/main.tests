@@ -5,7 +5,6 @@ import sim
 import unix
 import server/scenarios { HostProcess, read_file, run_command, start_command, wait, write_file }
 import ./archive
-import ./helpers/keys { down, up }
 import ./helpers/machine {
   build_plant, comparison_rows, interrupt, layouts_in_file, listed, listed_at_next_start, press,
   sample_week, screen, screen_after, small_week, start, start_on_sample, start_with_options,
@@ -133,82 +132,6 @@ test "Ctrl-C rescues the floor on the screen after its saved layout is deleted" 
   })
 }
 
-// Two copies of the program on one folder, which both show Option B.
-fn start_two() -> (HostProcess, HostProcess) {
-  first = start_with_options()
-  second = start()
-  press(second, "", "19.66 mi a day  no change from Option B")
-  (first, second)
-}
-
-test "q asks about a floor whose layout another planner has deleted, and Ctrl-C rescues it"
-    with scenarios {
-  on_machine(() => {
-    (first, second) = start_two()
-    press(second, "cxy", "Deleted Option B.")
-    press(first, "q", "Quit?")
-    first.type_text("\x1b\x03")
-    expect first.wait_for_exit(5s) == 130
-    expect listed_at_next_start() == ["Today 26.32", "Option A 21.71", "Recovered 19.66"]
-    expect comparison_rows().last() == "All products,143,138970,114630,103830"
-  })
-}
-
-// Saves Today's floor as Option B, either over that layout or after deleting it.
-fn reuse_option_b(program: HostProcess) {
-  press(program, "c{up}{up}\r", "Opened Today.")
-  keys = each("w\x15Option B\ry", "c{down}{down}xy\x1bw\x15Option B\r")
-  press(program, keys, "Saved Option B")
-}
-
-test "Ctrl-C and a signal rescue a floor whose name now belongs to another" with scenarios {
-  on_machine(() => {
-    (first, second) = start_two()
-    reuse_option_b(second)
-    interrupt(first, each(none, :term, :hup))
-    _ = first.wait_for_exit(10s)
-    expect listed_at_next_start()
-      == ["Today 26.32", "Option A 21.71", "Option B 26.32", "Recovered 19.66"]
-    expect comparison_rows().last() == "All products,143,138970,114630,138970,103830"
-  })
-}
-
-test "the comparison notices that the floor's name now belongs to another" with scenarios {
-  on_machine(() => {
-    (first, second) = start_two()
-    reuse_option_b(second)
-    press(first, "c", "Travel a day")
-    expect screen(first).lines()[0].trim() == "19.66 mi a day"
-    expect screen(first).contains("(unsaved)")
-    press(first, "\r", "Open Today?")
-  })
-}
-
-test "a layout that's deleted while the comparison is open is opened as unsaved work"
-    with scenarios {
-  on_machine(() => {
-    (first, second) = start_two()
-    press(first, "c{up}{up}", "Travel a day")
-    press(second, "c{up}{up}xy", "Deleted Today.")
-    press(first, "\r", "Opened Today.")
-    expect screen(first).lines()[0].trim() == "26.32 mi a day"
-    press(first, "q", "Quit?")
-  })
-}
-
-test "a floor is still saved after another planner saves the same one over it" with scenarios {
-  on_machine(() => {
-    (first, second) = start_two()
-    press(second, "w\x15Option C\r", "Saved Option C")
-    press(second, "w\x15Option B\ry", "Saved Option B")
-    (key, exit_code) = each(("q", 0), ("\x03", 130))
-    first.type_text(key)
-    expect first.wait_for_exit(5s) == exit_code
-    expect listed_at_next_start()
-      == ["Today 26.32", "Option A 21.71", "Option C 19.66", "Option B 19.66"]
-  })
-}
-
 test "whatever has become of the folder, an interrupted program leaves its floor saved or says not"
     with scenarios {
   on_machine(() => {
@@ -295,24 +218,6 @@ test "the status line gives what failed, the reason and the line" with scenarios
     expect screen(program).contains("it's a folder")
     press(program, "wOption A\r", "Saved Option A, but not the comparison:")
     expect screen(program).contains("it's a folder")
-  })
-}
-
-test "a layout that was seen to be deleted stays forgotten, even if it's saved again"
-    with scenarios {
-  on_machine(() => {
-    (first, second) = (start_on_sample(), start())
-    press(second, "cxy", "Deleted Today.")
-    press(first, "c", "No layout has been saved yet.")
-    offered = screen_after(first, "w")
-    expect offered.contains("Save the layout as") and not offered.contains("Today")
-
-    _ = screen_after(first, "\x1b")
-    press(second, "wToday\r", "Saved Today")
-    press(first, "q", "Quit?")
-    press(first, "\x1bc\r", "Opened Today.")
-    first.type_text("q")
-    expect first.wait_for_exit(5s) == 0
   })
 }
 

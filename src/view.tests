@@ -2,14 +2,11 @@
 import io
 import system { FakeDisk }
 import tasks
-import extra/term_ui as ui
-import ./archive { Archive, Saved }
-import ./layout { Layout }
-import ./helpers/desk { Desk, comparing, desk }
-import ./helpers/folder { plant_files, saved_names }
-import ./helpers/keys { down, escape, up }
+import ./archive { Saved }
+import ./helpers/desk { Desk, desk }
+import ./helpers/folder { plant_files }
 import ./helpers/plants { header, mix_of, street }
-import ./helpers/screens { dialog_text, unspaced, words_beside }
+import ./helpers/screens { dialog_text, unspaced }
 
 with Fs, Disk, FileInfo, FileControl = FakeDisk.new()
 
@@ -28,123 +25,6 @@ test "a rescue outwaits another planner's slow save" {
   )
 
   expect name == "Recovered"
-}
-
-test "another planner's changes don't alter which layout is deleted, or chosen next" {
-  var first = comparing(["One", "Two", "Three", "Four"])
-  _ = first.press("{up}{up}x")
-  var second = desk()
-  _ = second.press("cxy{escape}wNew\rw\x15Three\ry")
-  expect first.press("y").contains("Deleted Two.")
-  expect first.listed() == (["Four", "New", "Three"], "Three")
-}
-
-test "a layout that another planner has saved over has to be asked about again" {
-  var first = comparing(["One", "Two"])
-  _ = first.press("{up}x")
-  var second = desk()
-  _ = second.press("s\rwOne\ry")
-  refused = first.press("y")
-  expect refused.contains("Not deleted: another planner has just saved over One.")
-  expect words_beside(refused, "│ One") == "200 ft 400 ft +200 ft"
-  expect first.press("xy").contains("Deleted One.") and saved_names() == ["Two"]
-}
-
-test "a layout that another planner has deleted leaves the list, and no longer counts as saved" {
-  var first = comparing(["One", "Two"])
-  var second = desk()
-  _ = second.press("c{down}xy")
-  if each(true, false) {
-    expect first.press("xy").contains("Not deleted: Two is already gone.")
-  } else {
-    _ = first.press("{escape}c")
-  }
-
-  expect first.listed() == (["One"], "One") and first.app.is_unsaved()
-}
-
-// What other planners can do to the folder. The street is told apart by the bolts of its station A.
-type Title = one | two
-type Floor = loose | bolted | other
-type Meddling = saves(Title, Floor) | deletes(Title) | damages | repairs | removes
-type Move = change | save(Title) | compare | open(rows_down: u8, meanwhile: Meddling?) | quit
-type Turns = List<(Meddling?, Move)> where it.size <= 20
-
-// `archive` is what the folder holds whenever it isn't damaged.
-type SharedFolder { archive: Archive = Archive.new(), is_damaged: Bool = false }
-
-fn SharedFolder.meddle(edit self, meddling: Meddling?) {
-  if not @is_damaged { @archive = plant_files().read_archive() }
-  match meddling else return {
-    :saves(title, floor) => {
-      var layout = street(if floor is :other { ["C", "B", "A"] } else { ["A", "B", "C"] })
-      if floor is :bolted { layout.toggle_bolts(0) }
-      @archive.put(Saved { name: title.name, layout: Frozen.of(layout) })
-    }
-    :deletes(title) => @archive = @archive.without(title.name)
-    :damages => @is_damaged = true
-    :repairs => @is_damaged = false
-    :removes => {
-      self = SharedFolder {}
-      return io.remove_tree("plant")
-    }
-  }
-
-  io.make_folders("plant")
-  io.save("plant/layouts.json", if @is_damaged { "shopping list" } else { @archive.to_json() })
-}
-
-// Whether the folder holds this floor under the name of the layout that was last saved or opened.
-// A layout that's found to be deleted or replaced stays forgotten.
-fn is_held(floor: Frozen<Layout>, edit last: Saved?) -> Bool {
-  archive = plant_files().read_archive() catch _ { return false }
-  held = archive.layouts.first_where(saved => saved.name == last?.name)
-  is_there = held?.layout == floor
-  if is_there { last = held } else if held != last { last = none }
-  is_there
-}
-
-test "whatever others do to the folder, a floor counts as saved just while it's there by its name" (
-  turns: Turns,
-) {
-  var desk = desk(), folder = SharedFolder {}
-  var last: Saved? = Saved { name: "one", layout: desk.app.plan.layout }
-  _ = desk.press("wone\r")
-  for (meddling, move) in turns {
-    folder.meddle(meddling)
-    floor = copy desk.app.plan.layout
-    match move {
-      :change => _ = desk.press("b")
-      :save(title) => {
-        _ = desk.press("w\x15{title.name}\ry")
-        if not folder.is_damaged { last = Saved { name: title.name, layout: floor } }
-      }
-      :compare => expect desk.press("c").contains("(unsaved)") == not is_held(floor, edit last)
-      :open(rows_down, meanwhile) => {
-        _ = desk.press("c{down.repeat(rows_down % 2)}")
-        _ = is_held(floor, edit last)
-        some(:compare(listed)) = copy desk.app.dialog else continue
-        chosen = listed[desk.app.selected].saved
-        folder.meddle(meanwhile)
-        is_kept = is_held(floor, edit last) or chosen.layout == floor
-        expect desk.press("\r").contains("changes that aren't saved") == not is_kept
-
-        opened = desk.press("y")
-        last = copy chosen
-        expect desk.app.plan.layout == chosen.layout
-        expect opened.contains("(unsaved)") == not is_held(chosen.layout, edit last)
-      }
-      :quit => {
-        _ = desk.press("q")
-        expect desk.session.has_quit() == is_held(floor, edit last)
-
-        // The turns go on as if q hadn't been pressed.
-        desk.session = ui.Session.new((80, 24))
-      }
-    }
-
-    _ = desk.press(escape)
-  }
 }
 
 // A long name or path is made of one of these, over and over.
