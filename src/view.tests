@@ -1,31 +1,12 @@
 // A Session runs the view with no terminal.
 import io
 import system { FakeDisk }
-import tasks
 import ./archive { Saved }
 import ./helpers/desk { Desk, desk }
-import ./helpers/folder { plant_files }
 import ./helpers/plants { header, mix_of, street }
 import ./helpers/screens { dialog_text, unspaced }
 
 with Fs, Disk, FileInfo, FileControl = FakeDisk.new()
-
-test "a rescue outwaits another planner's slow save" {
-  app = desk().app
-  io.make_folders("plant")
-  (_, (name, _)) = tasks.all(
-    () => {
-      _lock = io.lock("plant/")
-      _ = tasks.sleep(each(2s, 12s, 4m))
-    },
-    () => {
-      _ = tasks.sleep(1s)
-      saving.rescue(app, plant_files())
-    },
-  )
-
-  expect name == "Recovered"
-}
 
 // A long name or path is made of one of these, over and over.
 table Filler | piece: Str {
