@@ -1,12 +1,54 @@
-// A Session runs the view with no terminal.
+// Fitting the message about a failure on the screen.
 import io
-import system { FakeDisk }
-import ./archive { Saved }
-import ./helpers/desk { Desk, desk }
-import ./helpers/plants { header, mix_of, street }
-import ./helpers/screens { dialog_text, unspaced }
+import server/scenarios { run_command, start_command, write_file }
+import ../app { App }
+import ../archive { Saved }
+import ../files { Files }
+import ../main { on_machine }
+import ../helpers/desk { Desk, desk }
+import ../helpers/machine { press, sample_week, screen, screen_after, write_sample }
+import ../helpers/plants { header, mix_of, street }
+import ../helpers/screens { dialog_text, unspaced }
 
-with Fs, Disk, FileInfo, FileControl = FakeDisk.new()
+test "the status line gives what failed, the reason and the line" with scenarios {
+  on_machine(() => {
+    write_sample("examples/week.csv", "examples/plant/layouts.json")
+    write_file("examples/plant/comparison.csv/inside", "")
+    program = start_command("examples/week.csv examples/plant", has_terminal: true)
+    press(program, "", "26.32 mi")
+    write_file("examples/week.csv", concat([sample_week, "X,1.5,3,Press > Pack\n"]))
+    press(program, "m", "Mix not changed:")
+    for part in ["daily_quantity", "must be a whole number", "line 6"] {
+      expect screen(program).contains(part)
+    }
+
+    press(program, "cxy", "Deleted Today, but the comparison wasn't written:")
+    expect screen(program).contains("it's a folder")
+    press(program, "wOption A\r", "Saved Option A, but not the comparison:")
+    expect screen(program).contains("it's a folder")
+  })
+}
+
+test "a long path loses its middle on the screen, and is whole at a start that fails"
+    with scenarios {
+  on_machine(() => {
+    path = "weekly-mixes-for-the-north-plant/".repeat(6) + "week.csv"
+    reason = "cart_size: must be at least 1, on line 6"
+    write_sample(mix: path)
+    program = start_command("{path} plant", has_terminal: true)
+    press(program, "", "26.32 mi")
+    write_file(path, concat([sample_week, "X,5,0,Press > Pack\n"]))
+
+    rows = screen_after(program, "m").lines().map(row => "{row.trim()}")
+    expect rows[19].starts_with("Carts a day") and rows[20] == "Mix not changed:"
+    expect rows[21].starts_with("weekly-mixes") and rows[21].contains("…")
+    expect rows[21].ends_with("week.csv:") and rows[22] == reason
+    expect screen_after(program, "l").lines()[21].starts_with("Carts a day")
+
+    again = run_command("{path} plant")
+    expect again.exit_code == 1 and again.stderr.contains("{path}: {reason}")
+  })
+}
 
 // A long name or path is made of one of these, over and over.
 table Filler | piece: Str {
@@ -85,7 +127,7 @@ test "whatever fails, the screen has what, why and any line, however long the pa
   name_repeats: u8,
   folder_repeats: u8,
   folders: u8,
-) {
+) with files {
   folder = (if filler is :phrases { "z" } else { filler.piece }).repeat(folder_repeats % 30) + "z"
   root: Path = "plants"
   inside = root.inside(List.filled(folders % 12 + 1, folder).join("/")) else panic("it's inside")
