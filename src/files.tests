@@ -61,7 +61,7 @@ test "planners who save at the same time lose nothing, and only one gets a name"
   expect header.contains("Ann") and header.contains("Bob")
 }
 
-test "that holds in whatever order they run" {
+test "in whatever order saves take the lock, none is lost, and only one gets a name" {
   names = ["Ann", "Bob", "Ann"]
   simulate(only: [], () => {
     results = tasks.map([0, 1, 2], i => save(street_named(names[i], ["S{i}"])))
@@ -243,7 +243,7 @@ test "however the files are linked, the comparison changes neither the layouts n
   expect says_written == io.read_text("plant/comparison.csv").contains("All products")
 }
 
-test "nor does it take the place of the first layout, through a link that led nowhere" {
+test "the comparison doesn't take the first layout's place through a link that led nowhere" {
   io.make_folders("plant")
   (at, target) = each(("comparison.csv", "layouts.json"), ("layouts.json", "comparison.csv"))
   link(each(Link.direct, Link.through_another), at, target)

@@ -5,7 +5,7 @@ import ./helpers/machine { press, small_week }
 // Only this file can name main, so the tests of every subject run it through here.
 pub fn on_machine(scene: fn()) { scenarios.run(main, autostart: false, scene) }
 
-test "it shows the mix, and q quits" with scenarios {
+test "the program shows the mix, and q quits" with scenarios {
   on_machine(() => {
     write_file("week.csv", small_week)
     program = start_command("week.csv plant", has_terminal: true)
@@ -15,7 +15,7 @@ test "it shows the mix, and q quits" with scenarios {
   })
 }
 
-test "it says why it can't start" with scenarios {
+test "the program says why it can't start" with scenarios {
   on_machine(() => {
     missing = run_command("week.csv plant")
     expect missing.exit_code == 1 and missing.stderr.contains("can't read the product mix")

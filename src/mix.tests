@@ -90,12 +90,12 @@ test "carts return if the mix says yes, in either case" {
   expect parse("Carts Return,{header}yes,W,1,1,A>B").has_returns()
 }
 
-test "any other answer is refused with its line" {
+test "a carts_return that isn't yes, no or blank is refused with its line" {
   expect complaint("{returns_header}W,1,1,A>B,{each("maybe", "y", "true", "1", "yes no")}")
     == "line 2: carts_return must be yes, no or blank"
 }
 
-test "empty trips count toward the limit" {
+test "empty trips count toward the limit on trips" {
   expect complaint("{returns_header}W,250000000,1,A>B>C,yes") == "accepted"
   expect complaint("{returns_header}W,250000001,1,A>B>C,yes").contains("over a billion")
   expect complaint("{returns_header}W,{Int.max_value()},1,A>B>C,yes").contains("over a billion")

@@ -15,12 +15,12 @@ test "the best swap comes first, and one that saves nothing isn't suggested" {
   expect summary(street(["A", "B", "C"]), "Washer,0,1,A>C").is_empty()
 }
 
-test "only the five best are shown" {
+test "only the five best swaps are suggested" {
   expect summary(street(["A", "B", "C", "D", "E"]), "Washer,1,1,A>E")
     == [(0, 3, 60), (1, 4, 60), (0, 2, 40), (2, 4, 40), (0, 1, 20)]
 }
 
-test "a bolted station is left alone" {
+test "no swap moves a bolted station" {
   var layout = street(["A", "B", "C"])
   layout.toggle_bolts(0)
   expect summary(layout, "Washer,1,1,A>C") == [(1, 2, 20)]

@@ -33,7 +33,7 @@ test "a station with no access makes the layout incomplete, even if no product v
   expect messages(layout, mix) == ["C has no aisle at its pickup door."]
 }
 
-test "so does a broken aisle, or a station that isn't placed" {
+test "a broken aisle, or a station that isn't placed, makes the layout incomplete" {
   var layout = street(["A", "B", "C"])
   layout.set_aisle(Point { x: 3, y: 1 }, none)
   mix = mix_of("Washer,1,1,A>B\nDryer,1,1,B>C\nCombo,1,1,B>C>D")

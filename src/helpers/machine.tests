@@ -4,6 +4,7 @@ import extra/tui
 import server/scenarios { HostProcess, becomes_true, read_file, start_command, wait, write_file }
 import ../archive { Saved }
 import ./plants { header }
+import ./screens { status_line }
 
 pub const small_week = "{header}Washer,100,8,Press > Pack\n"
 
@@ -46,6 +47,22 @@ pub fn start_with_options() -> HostProcess {
   program
 }
 
+// Starts on the sample plant, and makes its central loop run clockwise.
+pub fn start_clockwise() -> HostProcess {
+  program = start_on_sample()
+  press(program, "LljjjjoLLlllJjjjjHHhhhKkkkk\x1b", "40.29 mi a day  +13.97 mi from Today")
+  program
+}
+
+// Takes the best swap, moves Pack a square to the west, and then holds it a square further.
+pub fn start_carrying_pack() -> HostProcess {
+  program = start_on_sample()
+  expect status_line(screen_after(program, "{take_best_swap}LLLj h")).ends_with("Here: +0.36 mi.")
+  expect screen_after(program, " ").starts_with("22.07 mi a day")
+  press(program, " h", "Enter put down")
+  program
+}
+
 pub fn screen(program: HostProcess) -> Text {
   var pane = tui.Pane.new(80, 24, 0)
   _ = pane.push(program.terminal_output().bytes)
@@ -75,6 +92,13 @@ pub fn interrupt(program: HostProcess, signal: unix.SignalKind?) {
   if signal is some(kind) { program.signal(kind) } else { program.type_text("\x03") }
 }
 
+// The first line of the suggestions.
+pub fn best_swap(program: HostProcess) -> Text {
+  press(program, "s", "Suggested swaps")
+  shown = screen(program)
+  "{shown.lines().first_where(line => line.contains("less a day")) else ""}"
+}
+
 // The name and the saved mileage in each row of the comparison's upper list.
 pub fn listed(program: HostProcess) -> List<Text> {
   shown = screen(program)
@@ -102,22 +126,8 @@ pub fn comparison_rows() -> List<Text> {
   text.lines().map(row => "{row}")
 }
 
-// Starts on the sample plant, and makes its central loop run clockwise.
-pub fn start_clockwise() -> HostProcess {
-  program = start_on_sample()
-  press(program, "LljjjjoLLlllJjjjjHHhhhKkkkk\x1b", "40.29 mi a day  +13.97 mi from Today")
-  program
-}
-
 // Whether the comparison has these feet for the sample's four products, in its last column.
 pub fn compares_as(feet: [Text]) -> Bool {
   rows = read_file("plant/comparison.csv") else return false
   rows.lines()[1..5].map(row => "{row.cut_last(',').1 else ""}") == feet
-}
-
-// The first line of the suggestions.
-pub fn best_swap(program: HostProcess) -> Text {
-  press(program, "s", "Suggested swaps")
-  shown = screen(program)
-  "{shown.lines().first_where(line => line.contains("less a day")) else ""}"
 }

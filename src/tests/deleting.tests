@@ -35,7 +35,7 @@ test "x asks about the upper list's layout from either list, and n or Esc keeps 
   })
 }
 
-test "only y answers the question" with files {
+test "only y deletes the layout at the question" with files {
   var desk = comparing(["One", "Two"])
   before = copy Fs.files
   expect desk.press("x{each("\r", " ", "x", "Y", "q", "\t", up)}").contains("Delete this layout?")
@@ -43,7 +43,7 @@ test "only y answers the question" with files {
   expect desk.listed() == (["One", "Two"], "Two") and Fs.files == before
 }
 
-// The keys come from the screen itself, as above.
+// The keys come from the screen itself, so a new command or dialog is tried too.
 test "whatever is typed, a layout only goes at y, and it's the one in the question" (
   choices: List<u8>,
 ) with files {
@@ -72,7 +72,7 @@ test "whatever is typed, a layout only goes at y, and it's the one in the questi
   }
 }
 
-test "the question tells apart two names that the list cuts" with scenarios {
+test "the question about deleting tells apart two names that the list cuts" with scenarios {
   on_machine(() => {
     program = start_with_options()
     pack = "Spring rearrangement, option with Pack moved"
@@ -86,7 +86,8 @@ test "the question tells apart two names that the list cuts" with scenarios {
   })
 }
 
-test "the question gives the whole of a name that's wider than the screen" with files {
+test "the question about deleting gives the whole of a name that's wider than the screen"
+    with files {
   name = each("Z".repeat(300), "Zig Zag ".repeat(30) + "Z")
   var desk = comparing([name])
 

@@ -92,7 +92,7 @@ test "with no way back the layout is incomplete, until its aisle is painted two-
   expect first_line(desk.press("aL")) == "240 ft a day (120 ft empty)"
 }
 
-test "with no way there, that's the only reason, and no aisle has carts" with files {
+test "a leg with no way there gives one reason, and puts no carts on any aisle" with files {
   var desk = ring_desk("#<<<<", "##.##")
   expect first_line(desk.load_washer(each("yes", "no")))
     == "Incomplete: No aisle leads from Press to Pack."

@@ -34,7 +34,7 @@ test "a save and a deletion keep the layouts if the comparison is the same file"
   })
 }
 
-test "so does a rescue, and it says that the comparison wasn't written" with scenarios {
+test "a rescue keeps the layouts if the comparison is the same file, and says so" with scenarios {
   on_machine(() => {
     program = start_linked()
     press(program, "s\r", "21.71 mi a day")

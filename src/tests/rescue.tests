@@ -3,7 +3,7 @@ import io
 import sim
 import tasks
 import unix
-import server/scenarios { HostProcess, read_file, wait, write_file }
+import server/scenarios { read_file, wait, write_file }
 import ../archive
 import ../files
 import ../main { on_machine }
@@ -11,10 +11,9 @@ import ../saving
 import ../helpers/desk { desk }
 import ../helpers/folder { plant_files }
 import ../helpers/machine {
-  build_plant, comparison_rows, interrupt, layouts_in_file, listed, press, sample_week,
-  screen_after, small_week, start, start_on_sample, start_with_options, take_best_swap,
+  build_plant, comparison_rows, interrupt, layouts_in_file, listed, press, sample_week, small_week,
+  start, start_carrying_pack, start_with_options,
 }
-import ../helpers/screens { status_line }
 
 test "Ctrl-C and a signal keep unsaved work, each under a name of its own" with scenarios {
   on_machine(() => {
@@ -79,15 +78,6 @@ test "a new, empty floor isn't rescued until its walls have moved" with scenario
   })
 }
 
-// Takes the best swap, moves Pack a square to the west, and then holds it a square further.
-fn start_carrying_pack() -> HostProcess {
-  program = start_on_sample()
-  expect status_line(screen_after(program, "{take_best_swap}LLLj h")).ends_with("Here: +0.36 mi.")
-  expect screen_after(program, " ").starts_with("22.07 mi a day")
-  press(program, " h", "Enter put down")
-  program
-}
-
 test "a carried station is rescued where it was last put down" with scenarios {
   on_machine(() => {
     program = start_carrying_pack()
@@ -98,13 +88,6 @@ test "a carried station is rescued where it was last put down" with scenarios {
     pack = recovered.layout.stations.first_where(station => station.name == "Pack")
     expect recovered.name == "Recovered" and pack?.spot.left == 13
     expect comparison_rows().last() == "All products,143,138970,116530"
-  })
-}
-
-test "q puts a carried station back before it asks" with scenarios {
-  on_machine(() => {
-    shown = screen_after(start_carrying_pack(), "q\x1b")
-    expect shown.starts_with("22.07 mi a day") and shown.lines()[23].starts_with("n new")
   })
 }
 
@@ -158,7 +141,7 @@ test "a rescue that's slow at any point ends with the work saved, whatever signa
   })
 }
 
-test "it says so if unsaved work can't be kept" with scenarios {
+test "a rescue that fails says that the layout wasn't saved" with scenarios {
   on_machine(() => {
     write_file("week.csv", small_week)
     program = start()

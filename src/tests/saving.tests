@@ -48,7 +48,7 @@ test "a blank name saves nothing, and the spaces around a name are dropped" with
   })
 }
 
-test "it asks before replacing a saved layout" with files {
+test "a save asks before replacing a saved layout" with files {
   var desk = desk()
   expect desk.press("wNow\rs\rw\r").contains("already saved as Now")
   expect desk.press("n{escape}").contains("-200 ft from Now")

@@ -7,7 +7,8 @@ import ../helpers/desk { desk }
 import ../helpers/folder { plant_files }
 import ../helpers/keys { escape, up }
 import ../helpers/machine {
-  press, quit, sample_plant, screen_after, small_week, start, start_on_sample, take_best_swap,
+  press, quit, sample_plant, screen_after, small_week, start, start_carrying_pack, start_on_sample,
+  take_best_swap,
 }
 import ../helpers/plants { mix_of, street }
 import ../helpers/screens { first_line, status_line }
@@ -19,6 +20,13 @@ test "q asks before it discards changes" with scenarios {
     press(program, "aq", "aren't saved")
     program.type_text("y")
     expect program.wait_for_exit(5s) == 0 and read_file("plant/layouts.json") is none
+  })
+}
+
+test "q puts a carried station back before it asks" with scenarios {
+  on_machine(() => {
+    shown = screen_after(start_carrying_pack(), "q\x1b")
+    expect shown.starts_with("22.07 mi a day") and shown.lines()[23].starts_with("n new")
   })
 }
 
