@@ -4,18 +4,14 @@
 Run it in an empty folder. The figures that it saves are checked by a search of this script's own,
 which takes a minute or two.
 """
-import csv
-import fcntl
-import json
-import os
-import pty
-import select
-import struct
-import subprocess
-import termios
-import time
+import sys
+from pathlib import Path
 
-from arrow_floor import EXTENT, products, stations, write_inputs
+sys.path.append(str(Path(__file__).resolve().parent.parent / "test"))
+
+from arrow_floor import EXTENT, floor, products, stations
+from driver import Planner
+from plant_files import read_comparison, read_layouts, write_layout, write_mix
 
 
 def expected_feet(layout):
@@ -39,42 +35,24 @@ def expected_feet(layout):
     empty = [lengths(start, pickups) for start in drop_offs]
     feet = [
         carts * 10 * sum(loaded[a][b] + empty[b][a] for a, b in zip(route, route[1:]))
-        for _, carts, route in products
+        for _, carts, _, route in products  # Each cart holds one.
     ]
     return feet + [sum(feet)]
 
 
-def press(keys, expected):
-    started, output = time.monotonic(), b""
-    os.write(keyboard, keys)
-    while expected not in output:
-        assert select.select([keyboard], [], [], 120)[0], f"no {expected} in {output}"
-        output += os.read(keyboard, 65536)
-    print(f"{keys}: {time.monotonic() - started:.2f} s")
+write_layout(floor, stations)
+write_mix(products, carts_return=True)
+with Planner() as planner:
+    planner.press(b"", b"empty)")
+    planner.press(b"jol", b"unsaved")
+    planner.press(b"s", b"Suggested")
+    planner.press(b"\r", b"Swapped")
+    planner.press(b"\x1bw\x15After\r", b"product.")
+    planner.press(b"c", b"On screen")
 
-
-write_inputs()
-keyboard, terminal = pty.openpty()
-fcntl.ioctl(terminal, termios.TIOCSWINSZ, struct.pack("4H", 24, 80, 0, 0))
-command = [os.environ["PROGRAM"], "week.csv", "plant"]
-program = subprocess.Popen(command, stdin=terminal, stdout=terminal)
-os.close(terminal)
-try:
-    press(b"", b"empty)")
-    press(b"jol", b"unsaved")
-    press(b"s", b"Suggested")
-    press(b"\r", b"Swapped")
-    press(b"\x1bw\x15After\r", b"product.")
-    press(b"c", b"On screen")
-finally:
-    program.kill()
-
-with open("plant/layouts.json") as file:
-    before, after = json.load(file)["layouts"]
-with open("plant/comparison.csv", encoding="utf-8-sig") as file:
-    rows = list(csv.reader(file))[1:]
-
+before, after = read_layouts()
+(_, feet_before), (_, feet_after) = read_comparison()
 assert after["floor"][1] == ">" + before["floor"][1][1:]
-assert [int(row[2]) for row in rows] == expected_feet(before)
-assert [int(row[3]) for row in rows] == expected_feet(after)
-assert int(rows[-1][3]) < int(rows[-1][2])
+assert feet_before == expected_feet(before)
+assert feet_after == expected_feet(after)
+assert feet_after[-1] < feet_before[-1]

@@ -4,17 +4,10 @@
 The floor is all aisle, which is the most that a search can have to cover. It has 400 stations, and
 the mix has 200 products that visit 20 of them each.
 """
-import csv
-import fcntl
-import json
-import os
-import pty
 import random
-import select
-import struct
-import subprocess
-import termios
-import time
+
+from driver import Planner
+from plant_files import read_comparison, read_layouts, write_layout, write_mix
 
 EXTENT = 250
 rng = random.Random(1)
@@ -40,14 +33,8 @@ def write_inputs():
     floor = [["#"] * EXTENT for _ in range(EXTENT)]
     for station in stations:
         floor[station["spot"]["top"]][station["spot"]["left"]] = "."
-    layout = {"name": "Before", "floor": ["".join(row) for row in floor], "stations": stations}
-    os.mkdir("plant")
-    with open("plant/layouts.json", "w") as file:
-        json.dump({"layouts": [layout]}, file)
-    with open("week.csv", "w") as file:
-        file.write("product,daily_quantity,cart_size,route\n")
-        for name, quantity, cart_size, route in products:
-            file.write(f"{name},{quantity},{cart_size},{' > '.join(f'S{i}' for i in route)}\n")
+    write_layout(floor, stations)
+    write_mix(products)
 
 
 def squares_between(one, other):
@@ -65,53 +52,24 @@ def expected_feet(layout):
     return feet + [sum(feet)]
 
 
-def press(keys, expected):
-    started, output = time.monotonic(), b""
-    os.write(keyboard, keys)
-    while expected not in output:
-        assert select.select([keyboard], [], [], 120)[0], f"no {expected} in {output}"
-        output += os.read(keyboard, 65536)
-    print(f"{keys}: {time.monotonic() - started:.2f} s")
-
-
 write_inputs()
-keyboard, terminal = pty.openpty()
-fcntl.ioctl(terminal, termios.TIOCSWINSZ, struct.pack("4H", 24, 80, 0, 0))
-command = [os.environ["PROGRAM"], "week.csv", "plant"]
-program = subprocess.Popen(command, stdin=terminal, stdout=terminal)
-os.close(terminal)
-try:
-    press(b"", b"Before")
-    press(b"e", b"unsaved")
-    press(b"u", b"n new")
-    press(b"s", b"Suggested")
-    press(b"\r", b"Swapped")
-    press(b"\x1bw\x15After\r", b"product.")
-    press(b"c", b"On screen")
-    press(b"xy", b"Deleted")
-    with open("plant/layouts.json") as file:
-        assert [layout["name"] for layout in json.load(file)["layouts"]] == ["Before"]
-    with open("plant/comparison.csv", encoding="utf-8-sig") as file:
-        assert next(csv.reader(file))[2:] == ["Before (feet a day)"]
-    press(b"\x1bwAfter\r", b"product.")
-    os.write(keyboard, b"\x1bq")
-    try:
-        while select.select([keyboard], [], [], 120)[0] and os.read(keyboard, 65536):
-            pass
-    except OSError:
-        pass  # On Linux, this is how a read says that the program has closed the terminal.
-    assert program.wait(10) == 0
-finally:
-    program.kill()
+with Planner() as planner:
+    planner.press(b"", b"Before")
+    planner.press(b"e", b"unsaved")
+    planner.press(b"u", b"n new")
+    planner.press(b"s", b"Suggested")
+    planner.press(b"\r", b"Swapped")
+    planner.press(b"\x1bw\x15After\r", b"product.")
+    planner.press(b"c", b"On screen")
+    planner.press(b"xy", b"Deleted")
+    assert [layout["name"] for layout in read_layouts()] == ["Before"]
+    assert [heading for heading, _ in read_comparison()] == ["Before (feet a day)"]
+    planner.press(b"\x1bwAfter\r", b"product.")
+    assert planner.finish(60, keys=b"\x1bq") == 0
 
-with open("plant/layouts.json") as file:
-    before, after = json.load(file)["layouts"]
-with open("plant/comparison.csv", encoding="utf-8-sig") as file:
-    rows = list(csv.reader(file))[1:]
-
+before, after = read_layouts()
 assert before["stations"] == stations
-assert [int(row[2]) for row in rows] == expected_feet(before)
-assert [int(row[3]) for row in rows] == expected_feet(after)
+assert [feet for _, feet in read_comparison()] == [expected_feet(before), expected_feet(after)]
 assert expected_feet(after)[-1] < expected_feet(before)[-1]
 moved = [old for old, new in zip(stations, after["stations"]) if old != new]
 assert len(moved) == 2 and not any(station["is_bolted"] for station in moved), moved
