@@ -9,6 +9,8 @@ pub data Files { mix: Path, folder: Path }
 
 pub data FileProblem { message: Text }
 
+fn problem(error: io.Error) -> FileProblem { FileProblem { message: "{error.unquoted()}" } }
+
 // The screen is frozen while a save or a deletion waits for another planner's.
 const usual_lock_wait = 10s
 
@@ -42,10 +44,10 @@ pub fn Files.read_archive(self) -> Archive {
   }
 }
 
-pub type SaveResult =
-  | saved
-  | name_taken
-  | without_comparison(reason: Text)  // The layout itself was saved.
+// What became of the comparison after a save or a deletion, which stands either way.
+pub type ComparisonResult = written | not_written(reason: Text)
+
+pub type SaveResult = saved(ComparisonResult) | name_taken
 
 // Saves a layout beside the others, and writes the comparison of them all. The archive is read
 // again under a lock, since another planner may have saved since this one started.
@@ -80,25 +82,21 @@ pub fn Files.save(
       }
   }
 
-  {
-    io.make_folders(@folder)
-    _lock = io.lock("{@folder}/", wait: lock_wait)
-    var archive = @read_archive()
-    if archive.has(saved.name) and not may_replace { return :name_taken }
+  io.make_folders(@folder) catch e { fail problem(e) }
+  _lock = @lock(lock_wait)
+  var archive = @read_archive()
+  if archive.has(saved.name) and not may_replace { return :name_taken }
 
-    archive.put(saved)
-    @write_archive(archive)
-    layouts = comparison.score_all(archive, mix)
-    @save_comparison(layouts, mix) catch e { return :without_comparison(e.message) }
-    :saved
-  } catch io.Error(e) {
-    fail FileProblem { message: "{e.unquoted()}" }
-  }
+  // Unlike a deletion, this isn't undone if the write fails after it has replaced the file. That
+  // leaves just what the planner asked for, and undoing it could remove a rescue's only copy.
+  archive.put(saved)
+  @write_archive(archive)
+  (outcome, _) = @update_comparison(archive, mix)
+  :saved(outcome)
 }
 
 pub type DeleteResult =
-  | deleted
-  | without_comparison(reason: Text)  // The layout itself was deleted.
+  | deleted(ComparisonResult)
   | already_gone
   | replaced  // Another layout has been saved under its name.
 
@@ -123,10 +121,10 @@ pub fn Files.delete(self, chosen: Saved, mix: Mix) -> (DeleteResult, List<Scored
   // It's reported as deleted just when the layouts have been written without it.
   claim if succeeds {
     Files.write_archive never failed
-      and (result.0 is :deleted | :without_comparison(_)) == (Files.write_archive returned _)
+      and (result.0 is :deleted(_)) == (Files.write_archive returned _)
   }
 
-  claim if succeeds and result.0 is :deleted | :without_comparison(_) {
+  claim if succeeds and result.0 is :deleted(_) {
     result.1.all(other => other.saved.name != chosen.name)
   }
 
@@ -135,33 +133,41 @@ pub fn Files.delete(self, chosen: Saved, mix: Mix) -> (DeleteResult, List<Scored
     any Files.read_archive(_) returned read_back { not read_back.layouts.has(chosen) }
   }
 
-  {
-    _lock = io.lock("{@folder}/", wait: usual_lock_wait)
-    archive = @read_archive()
-    if not archive.layouts.has(chosen) {
-      refusal: DeleteResult = if archive.has(chosen.name) { :replaced } else { :already_gone }
-      return (refusal, comparison.score_all(archive, mix))
-    }
-
-    others = archive.without(chosen.name)
-    @write_archive(others) catch e {
-      // A write can fail at its last sync, when the file has already been replaced.
-      if not @read_archive().has(chosen.name) { @write_archive(archive) }
-      fail e
-    }
-
-    layouts = comparison.score_all(others, mix)
-    @save_comparison(layouts, mix) catch e { return (:without_comparison(e.message), layouts) }
-    (:deleted, layouts)
-  } catch io.Error(e) {
-    fail FileProblem { message: "{e.unquoted()}" }
+  _lock = @lock(usual_lock_wait)
+  archive = @read_archive()
+  if not archive.layouts.has(chosen) {
+    refusal: DeleteResult = if archive.has(chosen.name) { :replaced } else { :already_gone }
+    return (refusal, comparison.score_all(archive, mix))
   }
+
+  others = archive.without(chosen.name)
+  @write_archive(others) catch e {
+    // A write can fail at its last sync, when the file has already been replaced. "Not deleted"
+    // tells the planner that the layout is still there, so it's put back.
+    if not @read_archive().has(chosen.name) { @write_archive(archive) }
+    fail e
+  }
+
+  (outcome, layouts) = @update_comparison(others, mix)
+  (:deleted(outcome), layouts)
+}
+
+// Keeps other planners from saving or deleting until the result is dropped.
+fn Files.lock(self, wait: Duration) -> io.Lock {
+  io.lock("{@folder}/", wait: wait) catch e { fail problem(e) }
 }
 
 fn Files.write_archive(self, archive: Archive) {
   claim if succeeds { io.save returned _ }
 
-  io.save(@archive_path(), archive.to_json())
+  io.save(@archive_path(), archive.to_json()) catch e { fail problem(e) }
+}
+
+// The last step of a save or a deletion. Also returns the layouts that it has measured.
+fn Files.update_comparison(self, archive: Archive, mix: Mix) -> (ComparisonResult, List<Scored>) {
+  layouts = comparison.score_all(archive, mix)
+  @save_comparison(layouts, mix) catch e { return (:not_written(e.message), layouts) }
+  (:written, layouts)
 }
 
 fn Files.save_comparison(self, layouts: [Scored], mix: Mix) {
@@ -184,6 +190,6 @@ fn Files.save_comparison(self, layouts: [Scored], mix: Mix) {
 
     io.save(@comparison_path(), text)
   } catch io.Error(e) {
-    fail FileProblem { message: "{e.unquoted()}" }
+    fail problem(e)
   }
 }

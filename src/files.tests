@@ -18,8 +18,8 @@ fn save(saved: Saved, may_replace: Bool = false) -> SaveResult {
 }
 
 test "each save writes the comparison of all the layouts, by product" {
-  expect save(street_named("Now", ["A", "B", "C"])) == :saved
-  expect save(street_named("Small, early", ["A", "C"])) == :saved
+  expect save(street_named("Now", ["A", "B", "C"])) == :saved(:written)
+  expect save(street_named("Small, early", ["A", "C"])) == :saved(:written)
   expect io.read("plant/comparison.csv").utf8_lossy().split_text("\r\n").list() == [
     "\u{feff}Product,Carts a day,Now (feet a day),\"Small, early (feet a day)\"",
     "Washer,10,400,200",
@@ -33,7 +33,7 @@ test "a layout is only replaced with permission" {
   _ = save(street_named("Now", ["A"]))
   expect save(street_named("Now", ["B"])) == :name_taken
   expect saved_layouts() == [street_named("Now", ["A"])]
-  expect save(street_named("Now", ["B"]), may_replace: true) == :saved
+  expect save(street_named("Now", ["B"]), may_replace: true) == :saved(:written)
   expect saved_layouts() == [street_named("Now", ["B"])]
 }
 
@@ -48,13 +48,13 @@ test "the comparison never overwrites the mix" {
   io.make_folders("plant")
   io.save("plant/comparison.csv", "the mix")
   files = Files { mix: "plant/comparison.csv", folder: "plant" }
-  expect files.save(street_named("Now", ["A"]), week(), false) is :without_comparison(_)
+  expect files.save(street_named("Now", ["A"]), week(), false) is :saved(:not_written(_))
   expect io.read_text("plant/comparison.csv") == "the mix" and saved_names() == ["Now"]
 }
 
 test "planners who save at the same time lose nothing, and only one gets a name" {
   results = tasks.map(["Ann", "Bob", "Ann"], name => save(street_named(name, ["A"])))
-  expect results.count(each => each is :saved) == 2 and results.has(:name_taken)
+  expect results.count(each => each is :saved(:written)) == 2 and results.has(:name_taken)
   expect saved_names().sorted() == ["Ann", "Bob"]
 
   header = io.read_text("plant/comparison.csv").lines()[0]
@@ -65,9 +65,10 @@ test "in whatever order saves take the lock, none is lost, and only one gets a n
   names = ["Ann", "Bob", "Ann"]
   simulate(only: [], () => {
     results = tasks.map([0, 1, 2], i => save(street_named(names[i], ["S{i}"])))
-    expect results[1] is :saved and (results[0] is :saved) != (results[2] is :saved)
+    expect results[1] is :saved(:written)
+      and (results[0] is :saved(:written)) != (results[2] is :saved(:written))
 
-    winner = if results[0] is :saved { "S0" } else { "S2" }
+    winner = if results[0] is :saved(:written) { "S0" } else { "S2" }
     expect saved_layouts().sorted_by(saved => saved.name[..])
       == [street_named("Ann", [winner]), street_named("Bob", ["S1"])]
   })
@@ -104,13 +105,13 @@ test "a power cut during a save loses no layout that was reported as saved" {
 const delete_changes = 24
 
 fn save_all(names: [Str]) {
-  for name in names { expect save(street_named(name)) == :saved }
+  for name in names { expect save(street_named(name)) == :saved(:written) }
 }
 
 // Whether the layout is reported as deleted.
 fn deletes(name: Str) -> Bool {
   (result, _) = plant_files().delete(street_named(name), week()) catch _ { return false }
-  result is :deleted | :without_comparison(_)
+  result is :deleted(_)
 }
 
 fn comparison_header() -> Text { "{io.read_text("plant/comparison.csv").lines()[0]}" }
@@ -120,7 +121,7 @@ test "a deletion keeps the others in order, drops its column and frees its name"
   changes_before = Fs.changes_tried
   (result, left) = plant_files().delete(street_named("Idea"), week())
   expect Fs.changes_tried - changes_before < delete_changes
-  expect result == :deleted and left.map(scored => scored.saved.name) == ["Now", "Idea 2"]
+  expect result == :deleted(:written) and left.map(scored => scored.saved.name) == ["Now", "Idea 2"]
   expect saved_layouts() == [street_named("Now"), street_named("Idea 2")]
   expect comparison_header().ends_with("Carts a day,Now (feet a day),Idea 2 (feet a day)")
   save_all(["Idea"])
@@ -144,7 +145,7 @@ test "a deletion overwrites neither a damaged archive nor the mix" {
   save_all(["Now", "Idea"])
   io.save("plant/comparison.csv", "the mix")
   files = Files { mix: "plant/comparison.csv", folder: "plant" }
-  expect files.delete(street_named("Now"), week()).0 is :without_comparison(_)
+  expect files.delete(street_named("Now"), week()).0 is :deleted(:not_written(_))
   expect io.read_text("plant/comparison.csv") == "the mix" and saved_names() == ["Idea"]
 
   io.save("plant/layouts.json", "shopping list")
@@ -156,7 +157,7 @@ test "planners who delete and save at the same time undo none of each other's wo
   save_all(["Now", "Ann", "Bob"])
   simulate(only: [], () => {
     done = tasks.map(["Ann", "Ann", "Bob", "New"], name => {
-      if name == "New" { save(street_named(name)) is :saved } else { deletes(name) }
+      if name == "New" { save(street_named(name)) is :saved(:written) } else { deletes(name) }
     })
 
     expect done[0] != done[1] and done[2] and done[3]
@@ -232,10 +233,10 @@ test "however the files are linked, the comparison changes neither the layouts n
 
   var says_written = false
   if each(true, false) {
-    says_written = files.save(street_named("New"), week(), false) is :saved
+    says_written = files.save(street_named("New"), week(), false) is :saved(:written)
     expect saved_names() == ["Now", "Idea", "New"]
   } else {
-    says_written = files.delete(street_named("Idea"), week()).0 is :deleted
+    says_written = files.delete(street_named("Idea"), week()).0 is :deleted(:written)
     expect saved_names() == ["Now"]
   }
 
@@ -247,6 +248,6 @@ test "the comparison doesn't take the first layout's place through a link that l
   io.make_folders("plant")
   (at, target) = each(("comparison.csv", "layouts.json"), ("layouts.json", "comparison.csv"))
   link(each(Link.direct, Link.through_another), at, target)
-  expect save(street_named("Now")) is :without_comparison(_)
+  expect save(street_named("Now")) is :saved(:not_written(_))
   expect saved_names() == ["Now"]
 }

@@ -66,12 +66,11 @@ fn run_and_rescue(edit app: App, files: Files) -> u8 {
   // Ctrl-C, a signal or a lost connection gave the planner no chance to save.
   saving.look_at_folder(edit app, files)
   if app.is_unsaved() {
-    (name, reason) = saving.rescue(app, files) catch e {
+    message = saving.rescue(app, files) catch e {
       return report("the layout wasn't saved: {e.message}")
     }
 
-    caveat = if reason is some(why) { ", but not the comparison: {why}" } else { "" }
-    Log.line("floorplan: the layout was saved as {system.unquoted_line(name + caveat)}")
+    Log.line("floorplan: {system.unquoted_line(message)}")
   }
 
   130  // as a shell reports Ctrl-C

@@ -4,7 +4,7 @@ import unicode
 import ./app { App, Contents, empty_floor, is_safe_to_drop }
 import ./archive { Saved }
 import ./comparison { Scored }
-import ./files { Files }
+import ./files { ComparisonResult, Files }
 
 // Starts on the layout that was saved last, or on an empty floor.
 pub fn start(files: Files) -> App {
@@ -32,9 +32,7 @@ pub fn reload_mix(edit app: App, files: Files) {
 // Saves the layout under the typed name.
 pub fn save(edit app: App, files: Files, may_replace: Bool) {
   // The layout only stops counting as unsaved once it has been written.
-  claim before App.mark_saved_as(_, _) {
-    Files.save returned :saved or Files.save returned :without_comparison(_)
-  }
+  claim before App.mark_saved_as(_, _) { Files.save returned :saved(_) }
 
   name = "{unicode.trim(app.typed)}"
   if name.is_empty() { return }
@@ -52,12 +50,17 @@ pub fn save(edit app: App, files: Files, may_replace: Bool) {
       app.dialog = :replace
       return
     }
-    :saved => app.notice = "Saved {name}, and the comparison by product."
-    :without_comparison(reason) => app.notice = "Saved {name}, but not the comparison: {reason}"
+    :saved(:written) => app.notice = "Saved {name}, and the comparison by product."
+    :saved(outcome) => app.notice = "Saved {what_was_saved(name, outcome)}"
   }
 
   app.dialog = none
   app.mark_saved_as(name)
+}
+
+table what_was_saved(name: Str, outcome: ComparisonResult) -> Text {
+  _ | :written             => name
+  _ | :not_written(reason) => "{name}, but not the comparison: {reason}"
 }
 
 pub fn read_contents(files: Files) -> Contents {
@@ -100,7 +103,7 @@ pub fn delete(edit app: App, files: Files, listed: [Scored]) {
   claim identical(app.plan, old app.plan)
 
   // What has been deleted no longer vouches for the floor on the screen being saved.
-  claim if Files.delete returned (:deleted | :without_comparison(_), _) {
+  claim if Files.delete returned (:deleted(_), _) {
     app.origin.baseline()?.saved.name != listed[old app.selected].saved.name
   }
 
@@ -112,8 +115,8 @@ pub fn delete(edit app: App, files: Files, listed: [Scored]) {
   }
 
   app.notice = match result {
-    :deleted => "Deleted {chosen.name}."
-    :without_comparison(reason) =>
+    :deleted(:written) => "Deleted {chosen.name}."
+    :deleted(:not_written(reason)) =>
       "Deleted {chosen.name}, but the comparison wasn't written: {reason}"
     :already_gone => "Not deleted: {chosen.name} is already gone."
     :replaced => "Not deleted: another planner has just saved over {chosen.name}."
@@ -136,15 +139,14 @@ fn next_choice(candidates: [Scored], left: [Scored]) -> Size {
 // A rescue can't be tried again, so it waits much longer for another planner's save.
 const rescue_lock_wait = 5m
 
-// Saves the layout under a name that's free, when there's nobody to ask for one. Returns the name,
-// and the reason if the comparison wasn't written.
-pub fn rescue(app: App, files: Files) -> (Text, Text?) {
+// Saves the layout under a name that's free, when there's nobody to ask for one. Returns the
+// message that tells the planner so.
+pub fn rescue(app: App, files: Files) -> Text {
   (layout, mix) = (app.plan.layout, app.plan.mix.value)
   var name = "Recovered", attempt = 1
   loop {
     match files.save(Saved { name, layout }, mix, may_replace: false, lock_wait: rescue_lock_wait) {
-      :saved => return (name, none)
-      :without_comparison(reason) => return (name, reason)
+      :saved(outcome) => return "the layout was saved as {what_was_saved(name, outcome)}"
       :name_taken => attempt += 1
     }
 

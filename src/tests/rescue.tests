@@ -94,7 +94,7 @@ test "a carried station is rescued where it was last put down" with scenarios {
 test "a rescue outwaits another planner's slow save" with files {
   app = desk().app
   io.make_folders("plant")
-  (_, (name, _)) = tasks.all(
+  (_, message) = tasks.all(
     () => {
       _lock = io.lock("plant/")
       _ = tasks.sleep(each(2s, 12s, 4m))
@@ -105,7 +105,7 @@ test "a rescue outwaits another planner's slow save" with files {
     },
   )
 
-  expect name == "Recovered"
+  expect message == "the layout was saved as Recovered"
 }
 
 // A rescue makes fewer file operations than this.
