@@ -4,15 +4,9 @@ import extra/tui { Style }
 import ./app { App }
 import ./comparison { Scored }
 import ./plan { Plan }
+import ./room
 import ./travel { Score }
 import ./wording
-
-// Longer lists scroll, so that the dialog fits in 24 rows.
-const visible_layouts = 5
-const visible_products = 9
-
-// The products give up a row for each that the message below them needs beyond these.
-const spare_rows = 4
 
 fn columns(first_title: Str) -> List<ui.TableColumn> {
   [
@@ -31,7 +25,7 @@ pub fn show(edit app: App, layouts: [Scored], message_rows: Size) {
     columns("Layout"),
     layouts.size,
     app.selected,
-    height: :fixed(min(layouts.size, visible_layouts) + 1),
+    height: :fixed(min(layouts.size, room.max_layout_rows) + 1),
     (row, column) => cell(
       column,
       layouts[row].saved.name,
@@ -44,13 +38,12 @@ pub fn show(edit app: App, layouts: [Scored], message_rows: Size) {
   ui.separator()
   chosen = layouts[app.selected]
   mix = plan.mix
-  room = visible_products - max(message_rows - spare_rows, 0)
   app.selected_product = ui.table_list(
     "by product",
     columns("Product"),
     mix.products.size,
     app.selected_product,
-    height: :fixed(min(mix.products.size, room) + 1),
+    height: :fixed(min(mix.products.size, room.product_rows(message_rows)) + 1),
     (row, column) => {
       cell(column, mix.products[row].name, chosen.products[row], plan.travel.products[row], plan)
     },

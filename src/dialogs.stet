@@ -7,6 +7,7 @@ import ./compare_view
 import ./comparison { Scored }
 import ./files { Files }
 import ./notice
+import ./room
 import ./saving
 import ./swaps { Swap }
 import ./travel { feet_per_square }
@@ -34,11 +35,6 @@ const help = """
   outside it, or the station turns red. * marks a bolted station.
   """
 
-const dialog_columns = 72
-
-// The border and a space take two columns on each side.
-const inner_columns = dialog_columns - 4
-
 pub fn show(edit app: App, files: Files) {
   open = copy app.dialog
   match open else return {
@@ -59,9 +55,20 @@ pub fn show(edit app: App, files: Files) {
 
 // Draws a dialog with the notice and a line of hints below its contents.
 fn dialog(edit app: App, title: Str, hints: Str, contents: fn(edit App)) {
-  ui.dialog(title, title, width: :fixed(dialog_columns), () => {
+  dialog_with(edit app, title, notice.InDialog(app.notice), hints, contents)
+}
+
+// This is for a dialog whose contents depend on the size of the notice.
+fn dialog_with(
+  edit app: App,
+  title: Str,
+  message: notice.InDialog,
+  hints: Str,
+  contents: fn(edit App),
+) {
+  ui.dialog(title, title, width: :fixed(room.dialog_columns), () => {
     contents(edit app)
-    notice.show(app.notice)
+    message.show()
     ui.label(hints, style: Style { dim: true })
     if ui.is_pressed(:escape) { app.dialog = none }
   })
@@ -128,8 +135,9 @@ fn confirm_replace(edit app: App, files: Files) {
 
 fn compare(edit app: App, files: Files, layouts: Frozen<List<Scored>>) {
   hints = "↑ ↓ choose  Enter open it  x delete it  Tab other list  Esc close"
-  dialog(edit app, "Travel a day", hints, (edit state) => {
-    compare_view.show(edit state, layouts.value, notice.rows(state.notice, inner_columns).size)
+  message = notice.InDialog(app.notice)
+  dialog_with(edit app, "Travel a day", message, hints, (edit state) => {
+    compare_view.show(edit state, layouts.value, message.rows.size)
     if ui.is_pressed(:enter) {
       state.ask_to_open(layouts[state.selected].saved, saving.read_contents(files))
     }

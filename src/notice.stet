@@ -2,20 +2,46 @@
 import unicode
 import extra/term_ui as ui
 import extra/tui { Run, Style }
+import ./room { max_message_rows }
 
-pub const warning = Style { color: :yellow }
+const warning = Style { color: :yellow }
 
-// The comparison has room for this many rows, with a few of its products still in sight.
-const max_rows = 10
-
+// Shows a message on as many rows as it needs.
 pub fn show(message: Str) {
+  ui.with_size(height: :fit, (columns, _) => show_rows(rows(message, columns)))
+}
+
+// Shows a message on one row, with as much of `detail` as fits after it.
+pub fn show_on_one_row(message: Str, detail: Str) {
   ui.with_size(height: :fit, (columns, _) => {
-    for row in rows(message, columns) { ui.label(row, style: warning) }
+    ui.label("{shorten(message, max(columns - 1, 0))} {detail}", style: warning)
   })
 }
 
+// A message that's laid out before its dialog is drawn, so that the rest can make room for it.
+pub type InDialog { message: Text, pub readonly rows: List<Text> }
+
+pub fn InDialog.new(message: Str) -> InDialog {
+  InDialog { message, rows: rows(message, room.inner_columns) }
+}
+
+// A terminal that's too narrow for the dialog squeezes it, and then those rows wouldn't fit.
+pub fn InDialog.show(self) {
+  ui.with_size(height: :fit, (columns, _) => {
+    if columns == room.inner_columns {
+      show_rows(@rows)
+    } else {
+      show_rows(rows(@message, columns))
+    }
+  })
+}
+
+fn show_rows(all: [Text]) {
+  for row in all { ui.label(row, style: warning) }
+}
+
 // A row ends between clauses if it can, so that "on line 6" or "it's a folder" stays in one piece.
-pub fn rows(message: Str, columns: Size) -> List<Text> {
+fn rows(message: Str, columns: Size) -> List<Text> {
   var all = List<Text>()
   for clause in clauses(message) {
     if all.last() is some(last) and tui.display_width("{last}{clause.trim_end()}") <= columns {
@@ -26,12 +52,12 @@ pub fn rows(message: Str, columns: Size) -> List<Text> {
     }
   }
 
-  if all.size <= max_rows { return all }
+  if all.size <= max_message_rows { return all }
 
   // Only a name of many clauses gets here. What failed comes before it, and the reason after.
-  var ends = copy all.first_items(max_rows / 2)
+  var ends = copy all.first_items(max_message_rows / 2)
   ends.push("…")
-  ends.extend(all.last_items(max_rows / 2 - 1))
+  ends.extend(all.last_items(max_message_rows / 2 - 1))
   ends
 }
 
@@ -57,7 +83,7 @@ fn wrap(text: Str, columns: Size) -> List<Text> {
 }
 
 // Leaves out the middle of a clause that's too wide. That's where its path or name is.
-pub fn shorten(clause: Str, columns: Size) -> Text {
+fn shorten(clause: Str, columns: Size) -> Text {
   if tui.display_width(clause) <= columns { return clause }
   unicode.truncate(clause, columns / 2) + unicode.truncate_start(clause, columns / 2, ellipsis: "")
 }

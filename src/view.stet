@@ -100,10 +100,7 @@ fn status(app: App) {
   if app.tool is :carry(carried) {
     match carried.landing {
       // This keeps to one row, so that the floor doesn't jump while a station moves over it.
-      :refused(refusal) => ui.with_size(height: :fit, (columns, _) => {
-        reason = notice.shorten(refusal.message(), max(columns - 1, 0))
-        ui.label("{reason} {describe(carried.station)}", style: notice.warning)
-      })
+      :refused(refusal) => notice.show_on_one_row(refusal.message(), describe(carried.station))
       :fits(preview) => {
         change =
           wording.change(plan.travel.total, preview.travel.total).map(text => " Here: {text}.")
