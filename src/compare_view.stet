@@ -1,7 +1,7 @@
 // The saved layouts, and one of them beside the layout on the screen, product by product.
 import extra/term_ui as ui
-import extra/tui { Style }
 import ./app { App }
+import ./change_color { change_style }
 import ./comparison { Scored }
 import ./plan { Plan }
 import ./room
@@ -58,27 +58,4 @@ fn cell(column: Size, title: Str, saved: Score, now: Score, plan: Plan) {
     else =>
       ui.label(wording.change(saved, now) else "", change_style(saved, now, plan), align: :right)
   }
-}
-
-// `now` is the plan's total, or the figure of one of its products.
-pub fn change_style(before: Score, now: Score, plan: Plan) -> Style {
-  // An incomplete layout never gets the green of a saving, however short its other trips are.
-  claim if now is :incomplete or not plan.gaps.is_empty() { result.color != :green }
-
-  spec saving = if plan.gaps.is_empty() { tui.Color.green } else { :usual }
-  claim result.color == match (before, now) {
-    (:complete(was), :complete(feet)) => if feet < was {
-      saving
-    } else if feet > was {
-      :red
-    } else {
-      :usual
-    }
-    (:complete(_), :incomplete) => :red
-    (:incomplete, :complete(_)) => saving
-    (:incomplete, :incomplete) => :usual
-  }
-
-  if now.beats(before) and plan.travel.total is :complete(_) { return Style { color: :green } }
-  if before.beats(now) { Style { color: :red } } else { Style {} }
 }

@@ -2,7 +2,7 @@
 import extra/term_ui as ui
 import extra/tui { Run, Style }
 import ./app { App, is_safe_to_drop }
-import ./compare_view { change_style }
+import ./change_color { change_style }
 import ./dialogs
 import ./files { Files }
 import ./floor_map
