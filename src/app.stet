@@ -12,7 +12,9 @@ import ./spot { Adjustment, Spot }
 import ./swaps { Swap, suggest }
 
 // What moving the cursor does.
-pub type Tool = look | paint | one_way | erase | carry(Carried)
+pub type Tool = look | brush(Brush) | carry(Carried)
+
+pub type Brush = paint | one_way | erase
 
 // A station that has been picked up. The layout doesn't change until it's put down.
 pub data Carried { station: Station, landing: Landing }
@@ -102,7 +104,7 @@ fn App.adopt(edit self, take layout: Layout) {
   claim @plan.layout.value == layout
 
   if layout == @plan.layout.value { return }
-  is_brushing = @tool is :paint | :one_way | :erase
+  is_brushing = @tool is :brush(_)
   if not (is_brushing and @is_mid_stroke) { @past.push(@plan.layout) }
   @is_mid_stroke = is_brushing
   @future.clear()
@@ -157,38 +159,38 @@ pub fn App.step(edit self, side: Side, squares: Size = 1) {
     left = @cursor
     if not changed.aisles.has(left.toward(side)) { break }
     @cursor = left.toward(side)
-    @use_brush(edit changed, step: (left, side))
+    if @tool is :brush(:one_way) { leave_arrow(edit changed, left, side) }
+    @use_brush(edit changed)
   }
 
   @adopt(changed)
 }
 
 // Starts painting or erasing at the cursor, or stops if that tool is already in use.
-pub fn App.toggle_brush(edit self, take brush: Tool) {
-  require brush is :paint | :one_way | :erase
-
-  @tool = if @tool == brush { :look } else { brush }
+pub fn App.toggle_brush(edit self, brush: Brush) {
+  @tool = if @tool == :brush(brush) { :look } else { :brush(brush) }
   @is_mid_stroke = false
   var changed = copy @plan.layout.value
   @use_brush(edit changed)
   @adopt(changed)
 }
 
-// `step` is the square that the cursor has just left, and the way that it went.
-fn App.use_brush(edit self, edit changed: Layout, step: (Point, Side)? = none) {
-  aisle: Aisle? = match @tool {
+// Paints or erases the square under the cursor, if a brush is in use.
+fn App.use_brush(edit self, edit changed: Layout) {
+  :brush(brush) = @tool else return
+  aisle: Aisle? = match brush {
     :paint => :two_way
     :one_way => aisle_at(changed.aisles, @cursor) else :two_way
     :erase => none
-    :look | :carry(_) => return
-  }
-
-  // A station on either square doesn't keep the other from being painted.
-  if @tool is :one_way and step is some((left, side)) and is_aisle(changed.aisles, left) {
-    changed.set_aisle(left, :one_way(side)) catch _ { panic("no station stands on an aisle") }
   }
 
   changed.set_aisle(@cursor, aisle) catch refusal { @notice = refusal.message() }
+}
+
+// The one-way brush has made an aisle of the square that it leaves, unless a station stands there.
+fn leave_arrow(edit layout: Layout, square: Point, arrow: Side) {
+  if not is_aisle(layout.aisles, square) { return }
+  layout.set_aisle(square, :one_way(arrow)) catch _ { panic("no station stands on an aisle") }
 }
 
 // The stations that the mix needs and the layout lacks.

@@ -125,11 +125,11 @@ fn describe(station: Station) -> Text {
 }
 
 table hints(tool: app.Tool) -> Str {
-  :look     => "n new  Enter move  a aisle  o one-way  s swap  w save  c compare  ? help  q quit"
-  :carry(_) => "Enter put down  p pickup  d drop-off  r turn  [ ] width  - + depth  Esc cancel"
-  :paint    => "PAINTING  arrows lay the aisle  o one-way  e erase  Esc stop"
-  :one_way  => "ONE-WAY  arrows lay the aisle the way you move  a two-way  e erase  Esc stop"
-  :erase    => "ERASING  arrows clear the aisle  a paint  o one-way  Esc stop"
+  :look            => "n new  Enter move  a aisle  o one-way  s swap  w save  c compare  ? help  q quit"
+  :carry(_)        => "Enter put down  p pickup  d drop-off  r turn  [ ] width  - + depth  Esc cancel"
+  :brush(:paint)   => "PAINTING  arrows lay the aisle  o one-way  e erase  Esc stop"
+  :brush(:one_way) => "ONE-WAY  arrows lay the aisle the way you move  a two-way  e erase  Esc stop"
+  :brush(:erase)   => "ERASING  arrows clear the aisle  a paint  o one-way  Esc stop"
 }
 
 table direction_keys(side: Side) -> (tui.Key, Char, Char) {
