@@ -3,13 +3,14 @@ import ./grid { Grid, Point }
 import ./layout { Layout }
 import ./mix { Leg, Mix, Product }
 import ./routes { Aisles, distances_from, is_aisle }
+import ./travel { Door }
 
 // For each of the layout's stations, the carts that it sends to each other station in a day. Both
 // are given by their indexes.
-pub type Flows = List<Map<Size, Int>>
+pub type CartTable = List<Map<Size, Int>>
 
 // Legs whose stations aren't placed yet are left out.
-pub fn flows(layout: Layout, products: [Product]) -> Flows {
+pub fn cart_table(layout: Layout, products: [Product]) -> CartTable {
   claim every sent in result, _, carts in sent { carts >= 0 }
   claim are_counted(result, layout, products)
 
@@ -63,32 +64,46 @@ pub fn count_traffic(layout: Layout, mix: Mix) -> Traffic {
 
   aisles = layout.aisles
   var traffic = Traffic { carts: Grid.filled(aisles.columns, aisles.rows, 0), peak: 0 }
-  returning = flows(layout, mix.products.filter(product => product.carts_return))
-  var sent_back: Flows = List.filled(layout.stations.size, Map<Size, Int>())
-  for from, sent in flows(layout, mix.products) {
+  arrived = traffic.drive(layout, cart_table(layout, mix.products), :pickup, :drop_off)
+
+  // Only the carts that arrive can go back.
+  returning = cart_table(layout, mix.products.filter(product => product.carts_return))
+  var sent_back: CartTable = List.filled(layout.stations.size, Map<Size, Int>())
+  for (from, to) in arrived {
     invariant every each in sent_back, _, carts in each { carts >= 0 }
 
-    if sent.is_empty() { continue }
-    distances = distances_from(aisles, layout.stations[from].spot.pickup_stop())
-    for to, count in sent {
-      route = distances.route_to(aisles, layout.stations[to].spot.drop_off_stop()) else continue
-      traffic.add(proof_only(aisles), route, count)
-
-      // Only the carts that arrive can go back.
-      if returning[from].get(to) is some(empty) { sent_back[to][from] = empty }
-    }
+    if returning[from].get(to) is some(empty) { sent_back[to][from] = empty }
   }
 
-  for from, sent in sent_back {
-    if sent.is_empty() { continue }
-    distances = distances_from(aisles, layout.stations[from].spot.drop_off_stop())
-    for to, count in sent {
-      route = distances.route_to(aisles, layout.stations[to].spot.pickup_stop()) else continue
-      traffic.add(proof_only(aisles), route, count)
-    }
-  }
-
+  _ = traffic.drive(layout, sent_back, :drop_off, :pickup)
   traffic
+}
+
+// Counts the carts on their way from the `start` door of one station to the `end` door of another.
+// Returns the pairs of stations that had a route.
+fn Traffic.drive(
+  edit self,
+  layout: Layout,
+  trips: CartTable,
+  start: Door,
+  end: Door,
+) -> List<(Size, Size)> {
+  proved require every sent in trips, _, carts in sent { carts >= 0 }
+  proved require is_tally(layout.aisles, @carts, @peak)
+  claim is_tally(layout.aisles, @carts, @peak)
+
+  var arrived = List<(Size, Size)>()
+  for from, sent in trips {
+    if sent.is_empty() { continue }
+    distances = distances_from(layout.aisles, start.stop(layout.stations[from].spot))
+    for to, count in sent {
+      route = distances.route_to(layout.aisles, end.stop(layout.stations[to].spot)) else continue
+      @add(proof_only(layout.aisles), route, count)
+      arrived.push((from, to))
+    }
+  }
+
+  arrived
 }
 
 fn Traffic.add(edit self, aisles: ProofOnly<Aisles>, route: [Point], count: Int) {
