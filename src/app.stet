@@ -329,7 +329,8 @@ pub fn App.update_origin(edit self, contents: Contents) {
     holds(contents, scored.saved.name, scored.saved.layout.value)
   }
 
-  claim if (old @origin).saved() is some(last) and holds(contents, last.name, @plan.layout.value) {
+  claim if old @origin is :held(Scored { saved: last, .. }) | :in_doubt(last)
+      and holds(contents, last.name, @plan.layout.value) {
     not @is_unsaved()
   }
 

@@ -76,7 +76,8 @@ pub fn read_contents(files: Files) -> Contents {
 pub fn look_at_folder(edit app: App, files: Files) {
   claim identical(app.plan, old app.plan)
   claim app.is_unsaved()
-    or any read_contents(_) returned contents { is_safe_to_drop(app.plan.layout.value, contents) }
+    or (last read_contents(_) returned contents
+      and is_safe_to_drop(app.plan.layout.value, contents))
 
   app.update_origin(read_contents(files))
 }
@@ -104,7 +105,7 @@ pub fn delete(edit app: App, files: Files, listed: [Scored]) {
 
   // What has been deleted no longer vouches for the floor on the screen being saved.
   claim if Files.delete returned (:deleted(_), _) {
-    app.origin.baseline()?.saved.name != listed[old app.selected].saved.name
+    if app.origin is :held(scored) { scored.saved.name != listed[old app.selected].saved.name }
   }
 
   chosen = listed[app.selected].saved

@@ -159,9 +159,8 @@ fn handle_keys(edit app: App, files: Files) {
 fn quit_or_ask(edit app: App, files: Files) {
   // Without a question, it only quits if the floor has just been seen in the folder, or is empty.
   claim before ui.quit() {
-    any saving.read_contents(_) returned contents {
-      is_safe_to_drop(old app.plan.layout.value, contents)
-    }
+    last saving.read_contents(_) returned contents
+      and is_safe_to_drop(old app.plan.layout.value, contents)
   }
 
   saving.look_at_folder(edit app, files)
