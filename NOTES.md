@@ -28,7 +28,7 @@
 - Carts don't move diagonally. They may enter a one-way square from either side, and leave it in any direction.
 - A door is in the middle of its side, or on the northern or western of the two middle squares. A trip is measured between the aisle squares outside its two doors, so doors that share a square are 0 feet apart.
 - Both doors of every station need an aisle, even if no product uses them. For an unused door, one square that joins nothing will do. A product needs its route, and its way back if its carts return, even for a quantity of 0.
-- An empty cart drives from the drop-off door where it unloaded to the pickup door where it loaded. A leg that can't be driven has no empty trips, and no second reason. The headline gives the empty part even if that's 0 ft.
+- An empty cart drives from the drop-off door where it unloaded to the pickup door where it loaded, and counts toward the aisles' traffic but not the product's number of carts. A leg that can't be driven has no empty trips, and no second reason. The headline gives the empty part even if that's 0 ft.
 - Where two routes are equally short, all of a leg's loaded carts take the same one. So do its empty carts, though theirs may be the other.
 - An incomplete layout has no score, ranks below every complete one and gets no suggestions. Its aisles show the trips that can be driven, and a product whose own trips can all be driven shows its distance and its change.
 - A station that's turned is still the same size, so 2 by 3 can swap with 3 by 2. It takes over the other's doors, so a machine that can only be fed one way round has to be bolted down, or checked by the planner.
@@ -36,7 +36,7 @@
 - The screen shows miles to two places, and feet below a tenth of a mile.
 
 ### Unsaved work
-- The floor counts as saved only while the folder holds that same floor under the name that it was last saved or opened as. Changes in mileage are shown against that layout. The program looks at the folder when it compares, deletes, opens a layout, quits or is interrupted. A new, empty floor of 26 by 18 is never unsaved work.
+- The floor counts as saved only while the folder holds that same floor under the name that it was last saved or opened as, and otherwise its title says "(unsaved)". Changes in mileage are shown against that layout. The program looks at the folder when it compares, deletes, opens a layout, quits or is interrupted. A new, empty floor of 26 by 18 is never unsaved work.
 - If a look finds that layout deleted or replaced, by any planner, the floor is unsaved and shows no change in mileage until the next save or open. That also goes for a layout that's opened from a list that has gone out of date.
 - If a look can't read the folder, the floor is unsaved and shows no change in mileage, though `w` still offers the name. That ends when a later look finds the floor on the screen under that name.
 - Quitting, or opening a different floor, asks first if there's unsaved work. Ctrl-C or a signal saves it under the first free name of "Recovered", "Recovered 2" and so on. If the folder can't take it, the program says that the layout wasn't saved, and it's lost.
